@@ -1,0 +1,130 @@
+// One budget line's money for the current year, and what each order has set aside on it.
+import ./terms { OrderId, Usd }
+
+// What one order still has set aside on one line.
+pub data Commitment {
+  carried: Usd = 0,  // brought forward from earlier years
+  current: Usd = 0,  // taken from this year's budget
+} where carried >= 0 and current >= 0
+
+pub fn Commitment.open(self) -> Usd { @carried + @current }
+
+pub type Line {
+  pub readonly budget: Usd = 0,   // this year's own money
+  pub readonly carried: Usd = 0,  // earlier years' money for their orders, less what has lapsed
+  pub readonly spent: Usd = 0,
+  pub readonly committed: Usd = 0,
+  pub readonly lapsed: Usd = 0,  // released from earlier years' orders, and no longer spendable
+  pub readonly commitments: Map<OrderId, Commitment> = Map(),
+}
+  // The running total never drifts from the orders behind it.
+  claim @committed == @commitments.values().sum(each => each.carried + each.current)
+
+  // All carried money is either spent or still held by the order that brought it, so no other order
+  // can use it.
+  claim 0 <= @carried - @commitments.values().sum(each => each.carried) <= @spent
+
+pub fn Line.new() -> Line { Line {} }
+
+pub fn Line.available(self) -> Usd {
+  claim result
+    == @budget + @carried - @spent - @commitments.values().sum(each => each.carried + each.current)
+
+  // Nothing that happens to an order lets a department spend more than this year's budget.
+  claim result <= @budget
+
+  @budget + @carried - @spent - @committed
+}
+
+pub fn Line.commitment(self, order: OrderId) -> Commitment {
+  @commitments.get(order) else Commitment {}
+}
+
+pub fn Line.set_budget(edit self, budget: Usd) {
+  claim identical(self, Line { ..old self, budget })
+
+  @budget = budget
+}
+
+// Sets more of this year's money aside for the order.
+pub fn Line.commit(edit self, order: OrderId, amount: Usd) {
+  require 0 < amount <= @available()
+  claim @available() == (old self).available() - amount
+  claim @commitment(order).current == (old self).commitment(order).current + amount
+  claim @commitment(order).carried == (old self).commitment(order).carried
+  claim @budget == old @budget and @carried == old @carried and @spent == old @spent
+  claim keeps_others(old self, self, order)
+
+  held = @commitment(order)
+  @commitments[order] = Commitment { ..held, current: held.current + amount }
+  @committed += amount
+}
+
+// Turns part of the order's commitment into spending. The oldest money is used first.
+pub fn Line.pay(edit self, order: OrderId, amount: Usd) {
+  require 0 <= amount <= @commitment(order).open()
+  claim @spent == old @spent + amount
+  claim @commitment(order).open() == (old self).commitment(order).open() - amount
+  claim @available() == (old self).available()
+  claim @budget == old @budget and @carried == old @carried
+  claim keeps_others(old self, self, order)
+
+  held = @commitment(order)
+  from_carried = min(amount, held.carried)
+  left = Commitment {
+    carried: held.carried - from_carried,
+    current: held.current - (amount - from_carried),
+  }
+
+  store(edit @commitments, order, left)
+  @committed -= amount
+  @spent += amount
+}
+
+// Gives up part of the order's commitment. This year's money goes first, and is available again.
+// Carried money lapses.
+pub fn Line.release(edit self, order: OrderId, amount: Usd) {
+  require 0 <= amount <= @commitment(order).open()
+  claim @commitment(order).open() == (old self).commitment(order).open() - amount
+  claim @available() == (old self).available() + min(amount, (old self).commitment(order).current)
+  claim @budget == old @budget and @carried <= old @carried and @spent == old @spent
+  claim @carried + @lapsed == old @carried + old @lapsed
+  claim keeps_others(old self, self, order)
+
+  held = @commitment(order)
+  returning = min(amount, held.current)
+  lapsing = amount - returning
+  left = Commitment { carried: held.carried - lapsing, current: held.current - returning }
+  store(edit @commitments, order, left)
+  @committed -= amount
+  @carried -= lapsing
+  @lapsed += lapsing
+}
+
+// Open commitments go forward with the money to pay them. The rest of the budget expires.
+pub fn Line.start_next_year(edit self) {
+  claim @budget == 0 and @spent == 0 and @lapsed == 0 and @available() == 0
+  claim every order: OrderId {
+    @commitment(order).carried == (old self).commitment(order).open()
+      and @commitment(order).current == 0
+  }
+
+  for _, edit held in @commitments { held = Commitment { carried: held.open() } }
+  @carried = @committed
+  (@budget, @spent, @lapsed) = (0, 0, 0)
+}
+
+// An order that holds nothing has no entry, so the map stays as small as the open orders.
+fn store(edit commitments: Map<OrderId, Commitment>, order: OrderId, commitment: Commitment) {
+  if commitment.open() == 0 {
+    _ = commitments.swap_remove(order)
+  } else {
+    commitments[order] = commitment
+  }
+}
+
+pub spec fn keeps_others(before: Line, after: Line, order: OrderId) -> Bool {
+  every other: OrderId {
+    other == order or after.commitments.get(other) == before.commitments.get(other)
+  }
+}
