@@ -26,9 +26,13 @@ pub type Line {
 
 pub fn Line.new() -> Line { Line {} }
 
+// What's available, worked out from each order and with no limit on a number's size.
+pub spec fn Line.balance(self) -> Usd {
+  @budget + @carried - @spent - @commitments.values().sum(each => each.carried + each.current)
+}
+
 pub fn Line.available(self) -> Usd {
-  claim result
-    == @budget + @carried - @spent - @commitments.values().sum(each => each.carried + each.current)
+  claim result == @balance()
 
   // Nothing that happens to an order lets a department spend more than this year's budget.
   claim result <= @budget
@@ -49,7 +53,7 @@ pub fn Line.set_budget(edit self, budget: Usd) {
 // Sets more of this year's money aside for the order.
 pub fn Line.commit(edit self, order: OrderId, amount: Usd) {
   require 0 < amount <= @available()
-  claim @available() == (old self).available() - amount
+  claim @balance() == (old self).balance() - amount
   claim @commitment(order).current == (old self).commitment(order).current + amount
   claim @commitment(order).carried == (old self).commitment(order).carried
   claim @budget == old @budget and @carried == old @carried and @spent == old @spent
@@ -65,7 +69,7 @@ pub fn Line.pay(edit self, order: OrderId, amount: Usd) {
   require 0 <= amount <= @commitment(order).open()
   claim @spent == old @spent + amount
   claim @commitment(order).open() == (old self).commitment(order).open() - amount
-  claim @available() == (old self).available()
+  claim @balance() == (old self).balance()
   claim @budget == old @budget and @carried == old @carried
   claim keeps_others(old self, self, order)
 
@@ -86,7 +90,7 @@ pub fn Line.pay(edit self, order: OrderId, amount: Usd) {
 pub fn Line.release(edit self, order: OrderId, amount: Usd) {
   require 0 <= amount <= @commitment(order).open()
   claim @commitment(order).open() == (old self).commitment(order).open() - amount
-  claim @available() == (old self).available() + min(amount, (old self).commitment(order).current)
+  claim @balance() == (old self).balance() + min(amount, (old self).commitment(order).current)
   claim @budget == old @budget and @carried <= old @carried and @spent == old @spent
   claim @carried + @lapsed == old @carried + old @lapsed
   claim keeps_others(old self, self, order)
@@ -103,7 +107,7 @@ pub fn Line.release(edit self, order: OrderId, amount: Usd) {
 
 // Open commitments go forward with the money to pay them. The rest of the budget expires.
 pub fn Line.start_next_year(edit self) {
-  claim @budget == 0 and @spent == 0 and @lapsed == 0 and @available() == 0
+  claim @budget == 0 and @spent == 0 and @lapsed == 0 and @balance() == 0
   claim every order: OrderId {
     @commitment(order).carried == (old self).commitment(order).open()
       and @commitment(order).current == 0
