@@ -1,17 +1,20 @@
 // Orders, each of which may be split among several budget lines. This replaces the old module's
 // encumbrances. A request is either carried out on all of its lines, or refused with none changed.
-import ./line { Line, keeps_others }
+import ./line { Line, is_carried_over, keeps_others }
 import ./terms { LineCode, OrderId, Usd }
 
 pub type Refusal =
   | number_in_use
   | no_such_order
+  | already_closed
   | would_overdraw(LineCode)
   | decrease_too_large(LineCode)
+  | bill_too_large(left: Usd)
 
 pub type Ledger {
   pub readonly lines: Map<LineCode, Line> = Map(),
   pub readonly open_orders: Map<OrderId, Set<LineCode>> = Map(),  // with the lines of each
+  pub readonly closed_orders: Set<OrderId> = Set(),
 }
   // Only an open order holds money, and it knows every line where it does.
   claim every code, line in @lines {
@@ -34,7 +37,7 @@ pub fn Ledger.set_budget(edit self, code: LineCode, budget: Usd) {
 pub fn Ledger.place(edit self, order: OrderId, shares: Map<LineCode, Usd>) {
   require every code, share in shares { @lines.has(code) and share > 0 }
   claim succeeds
-    == old (not @open_orders.has(order)
+    == old (not @has_order(order)
       and every code, share in shares { share <= @lines[code].balance() })
 
   claim if fails { identical(self, old self) }
@@ -47,7 +50,7 @@ pub fn Ledger.place(edit self, order: OrderId, shares: Map<LineCode, Usd>) {
     every code, _ in shares { @lines[code].balance() >= 0 }
   }
 
-  if @open_orders.has(order) { fail Refusal.number_in_use }
+  if @has_order(order) { fail Refusal.number_in_use }
   check_changes(@lines, order, shares)
   @open_orders[order] = Set()
   make_changes(edit @lines, edit @open_orders[order], order, shares)
@@ -65,9 +68,104 @@ pub fn Ledger.amend(edit self, order: OrderId, changes: Map<LineCode, Usd>) {
     every code, change in changes { change <= 0 or @lines[code].balance() >= 0 }
   }
 
-  if not @open_orders.has(order) { fail Refusal.no_such_order }
+  @check_open(order)
   check_changes(@lines, order, changes)
   make_changes(edit @lines, edit @open_orders[order], order, changes)
+}
+
+// Pays a bill from the order's lines, in proportion to what's left of it on each.
+pub fn Ledger.pay(edit self, order: OrderId, amount: Usd) {
+  require amount >= 0
+  claim succeeds == old (@open_orders.has(order) and amount <= @open_shares(order).sum())
+  claim if fails { identical(self, old self) }
+  claim identical(@open_orders, old @open_orders)
+  claim if succeeds { total_spent(@lines) == total_spent(old @lines) + amount }
+  claim every code, line in old @lines { @lines.has(code) and is_paid(line, @lines[code], order) }
+
+  @check_open(order)
+  open_shares = @open_shares(order)
+  left = open_shares.sum()
+  if amount > left { fail Refusal.bill_too_large(left) }
+  if amount == 0 { return }
+
+  payments = amount.split_by_weights(open_shares.map(share => share.units))
+    else panic("something is left of the order")
+  for at, code in @open_orders[order].keys() {
+    invariant total_spent(@lines) == total_spent(old @lines) + payments[..at].sum()
+    invariant every each, line in old @lines {
+      @lines.has(each) and is_paid(line, @lines[each], order)
+    }
+
+    @lines[code].pay(order, payments[at])
+  }
+}
+
+// Pays the final bill, which may be zero, and releases the remainder.
+pub fn Ledger.settle(edit self, order: OrderId, amount: Usd) {
+  require amount >= 0
+  claim succeeds == old (@open_orders.has(order) and amount <= @open_shares(order).sum())
+  claim if fails { identical(self, old self) }
+  claim if succeeds { total_spent(@lines) == total_spent(old @lines) + amount }
+  claim if succeeds { not @open_orders.has(order) and @closed_orders.has(order) }
+
+  // No line gains more than the order took from this year's budget.
+  claim every code, line in old @lines {
+    @lines.has(code)
+      and @lines[code].budget == line.budget
+      and 0 <= @lines[code].balance() - line.balance() <= line.commitment(order).current
+  }
+
+  @pay(order, amount)
+  @close(order)
+}
+
+fn Ledger.close(edit self, order: OrderId) {
+  require @open_orders.has(order)
+  claim not @open_orders.has(order) and @closed_orders.has(order)
+  claim total_spent(@lines) == total_spent(old @lines)
+  claim every code, line in old @lines {
+    @lines.has(code) and is_released(line, @lines[code], order)
+  }
+
+  codes = @open_orders[order]
+  for code in codes {
+    invariant every each, before in old @lines {
+      @lines.has(each)
+        and if _rest.has(each) {
+          identical(@lines[each], before)
+        } else {
+          is_released(before, @lines[each], order)
+        }
+    }
+
+    edit line = @lines[code]
+    line.release(order, line.commitment(order).open())
+  }
+
+  _ = @open_orders.swap_remove(order)
+  @closed_orders.add(order)
+}
+
+// Carries every open order forward. Each line starts with no budget of its own.
+pub fn Ledger.start_next_year(edit self) {
+  claim identical(@open_orders, old @open_orders)
+  claim every code, line in old @lines { @lines.has(code) and is_carried_over(line, @lines[code]) }
+
+  for _, edit line in @lines { line.start_next_year() }
+}
+
+pub fn Ledger.has_order(self, order: OrderId) -> Bool {
+  @open_orders.has(order) or @closed_orders.has(order)
+}
+
+// What's left of an open order on each of its lines.
+pub fn Ledger.open_shares(self, order: OrderId) -> List<Usd> {
+  @open_orders[order].keys().map(code => @lines[code].commitment(order).open())
+}
+
+fn Ledger.check_open(self, order: OrderId) {
+  if @open_orders.has(order) { return }
+  fail if @closed_orders.has(order) { Refusal.already_closed } else { Refusal.no_such_order }
 }
 
 fn check_changes(lines: Map<LineCode, Line>, order: OrderId, changes: Map<LineCode, Usd>) {
@@ -150,5 +248,28 @@ pub spec fn is_changed(before: Line, after: Line, order: OrderId, change: Usd) -
     and after.balance() == before.balance() - cost
     and after.budget == before.budget
     and after.spent == before.spent
+    and keeps_others(before, after, order)
+}
+
+pub spec fn total_spent(lines: Map<LineCode, Line>) -> Usd {
+  lines.values().sum(line => line.spent)
+}
+
+// Whatever was spent came out of this order's commitment, so what's available hasn't moved.
+pub spec fn is_paid(before: Line, after: Line, order: OrderId) -> Bool {
+  after.spent >= before.spent
+    and after.spent + after.commitment(order).open()
+      == before.spent + before.commitment(order).open()
+    and after.commitment(order).current <= before.commitment(order).current
+    and after.balance() == before.balance()
+    and after.budget == before.budget
+    and keeps_others(before, after, order)
+}
+
+// The order holds nothing more, and only what it took from this year's budget has come back.
+spec fn is_released(before: Line, after: Line, order: OrderId) -> Bool {
+  not after.commitments.has(order)
+    and after.balance() == before.balance() + before.commitment(order).current
+    and after.budget == before.budget
     and keeps_others(before, after, order)
 }

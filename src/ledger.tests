@@ -49,3 +49,66 @@ test "a line that a cut has overdrawn takes decreases, and no increase" {
   ledger.amend("A", split(-50, 50))
   expect ledger.available() == (-150, 350)
 }
+
+fn Ledger.spent(self) -> (Usd, Usd) { (@lines["ROADS"].spent, @lines["WATER"].spent) }
+
+test "a partial bill is split by what's left, and a final one releases the remainder" {
+  var ledger = city()
+  ledger.place("A", split(600, 300))
+  ledger.pay("A", 100)
+  expect ledger.spent() == (66.67, 33.33) and ledger.available() == (400, 200)
+
+  ledger.settle("A", 500)
+  expect ledger.spent() == (400, 200) and ledger.available() == (600, 300)
+}
+
+test "an odd cent goes to the line that was named first" {
+  var ledger = city()
+  ledger.place("A", split(0.01, 0.01))
+  ledger.pay("A", 0.01)
+  expect ledger.spent() == (0.01, 0)
+
+  ledger.pay("A", 0.01)
+  expect ledger.spent() == (0.01, 0.01)
+}
+
+test "a bill for more than is left is refused, and the order stays open" {
+  var ledger = city()
+  ledger.place("A", split(600, 300))
+  expect ledger.settle("A", 900.01) fails :bill_too_large(900)
+
+  ledger.pay("A", 900)
+  ledger.amend("A", split(0, 5))
+  ledger.settle("A", 5)
+  expect ledger.spent() == (600, 305)
+}
+
+test "a closed order can't be billed, amended or placed again" {
+  var ledger = city()
+  ledger.place("A", split(600, 300))
+  ledger.settle("A", 0)
+  expect ledger.pay("A", 1) fails :already_closed
+  expect ledger.amend("A", split(1, 0)) fails :already_closed
+  expect ledger.place("A", split(1, 0)) fails :number_in_use
+  expect ledger.available() == (1000, 500)
+}
+
+test "an order that's carried twice still releases nothing to the budget" {
+  var ledger = city()
+  ledger.place("A", split(600, 0))
+  ledger.start_next_year()
+  ledger.set_budget("WATER", 100)
+  ledger.amend("A", split(0, 100))
+  ledger.start_next_year()
+  ledger.set_budget("ROADS", 50)
+  ledger.settle("A", 70)
+  expect ledger.spent() == (60, 10) and ledger.available() == (50, 0)
+  expect (ledger.lines["ROADS"].lapsed, ledger.lines["WATER"].lapsed) == (540, 90)
+}
+
+test "carried money can't be moved to another line" {
+  var ledger = city()
+  ledger.place("A", split(600, 0))
+  ledger.start_next_year()
+  expect ledger.amend("A", split(-100, 100)) fails :would_overdraw("WATER")
+}

@@ -92,6 +92,7 @@ pub fn Line.release(edit self, order: OrderId, amount: Usd) {
   claim @commitment(order).open() == (old self).commitment(order).open() - amount
   claim @balance() == (old self).balance() + min(amount, (old self).commitment(order).current)
   claim @budget == old @budget and @carried <= old @carried and @spent == old @spent
+  claim @commitments.has(order) == (@commitment(order).open() > 0)
   claim @carried + @lapsed == old @carried + old @lapsed
   claim keeps_others(old self, self, order)
 
@@ -107,11 +108,7 @@ pub fn Line.release(edit self, order: OrderId, amount: Usd) {
 
 // Open commitments go forward with the money to pay them. The rest of the budget expires.
 pub fn Line.start_next_year(edit self) {
-  claim @budget == 0 and @spent == 0 and @lapsed == 0 and @balance() == 0
-  claim every order: OrderId {
-    @commitment(order).carried == (old self).commitment(order).open()
-      and @commitment(order).current == 0
-  }
+  claim is_carried_over(old self, self)
 
   for _, edit held in @commitments { held = Commitment { carried: held.open() } }
   @carried = @committed
@@ -131,4 +128,17 @@ pub spec fn keeps_others(before: Line, after: Line, order: OrderId) -> Bool {
   every other: OrderId {
     other == order or after.commitments.get(other) == before.commitments.get(other)
   }
+}
+
+// Every order keeps all that it held, and none of that is the new year's money.
+pub spec fn is_carried_over(before: Line, after: Line) -> Bool {
+  after.budget == 0
+    and after.spent == 0
+    and after.lapsed == 0
+    and after.balance() == 0
+    and every order: OrderId {
+      after.commitments.has(order) == before.commitments.has(order)
+        and after.commitment(order).carried == before.commitment(order).open()
+        and after.commitment(order).current == 0
+    }
 }
