@@ -1,7 +1,7 @@
 // Orders, each of which may be split among several budget lines. This replaces the old module's
 // encumbrances. A request is either carried out on all of its lines, or refused with none changed.
 import ./line { Line, is_carried_over, keeps_others }
-import ./terms { LineCode, OrderId, Usd }
+import ./terms { LineCode, OrderId, Request, Usd }
 
 pub type Refusal =
   | number_in_use
@@ -31,6 +31,36 @@ pub fn Ledger.set_budget(edit self, code: LineCode, budget: Usd) {
   }
 
   @lines.get_or_insert(code, Line.new()).set_budget(budget)
+}
+
+// Returns the reason if the request is refused.
+pub fn Ledger.apply(edit self, order: OrderId, request: Request) -> Refusal? {
+  claim if result is not none { identical(self, old self) }
+
+  // No request changes a budget, or frees more than the order took from this year's.
+  claim every code, line in old @lines {
+    @lines.has(code)
+      and @lines[code].budget == line.budget
+      and @lines[code].balance() <= line.balance() + line.commitment(order).current
+  }
+
+  // No request overdraws a line, or adds to an overdraft that a budget cut made.
+  claim every code, line in old @lines { @lines[code].balance() >= min(line.balance(), 0) }
+
+  {
+    match request {
+      // allow(slow-guard): it only visits the lines that the request names.
+      :place(shares) => @place(order, shares)
+      // allow(slow-guard): the same.
+      :amend(changes) => @amend(order, changes)
+      :partial_bill(amount) => @pay(order, amount)
+      :final_bill(amount) => @settle(order, amount)
+    }
+  } catch refusal {
+    return refusal
+  }
+
+  none
 }
 
 // Sets a share aside on each of a new order's lines.
