@@ -1,0 +1,64 @@
+fn parse(row: [u8]) -> Entry? {
+  var parser = Parser.new()
+  parser.parse(row)
+}
+
+test "each kind of row is read" {
+  split = Map<LineCode, Usd>.of_pairs([("A", 1250.5), ("B", 3)])
+  changes = Map<LineCode, Usd>.of_pairs([("A", -5), ("B", 5)])
+  expect parse("year 2026") == :year(2026)
+  expect parse("line A General Public \t Works ") == :line("A", "General", "Public Works")
+  expect parse("budget A -1,000") == :budget("A", -1000)
+  expect parse("  order PO#1 A 1,250.5 B 3") == :request("PO#1", :place(split))
+  expect parse("amend 1 A -5 B +5.00") == :request("1", :amend(changes))
+  expect parse("bill 1 0.01") == :request("1", :partial_bill(0.01))
+  expect parse("final 1 0") == :request("1", :final_bill(0))
+  expect parse("cancel 1") == :request("1", :final_bill(0))
+  expect parse(each("", " \t", "# order 1", " #")) is none
+}
+
+test "a row that's malformed is refused" {
+  expect parse("pay 1 5") fails :unknown_keyword("pay")
+  expect parse("line A General") fails :wrong_operands(:line)
+  expect parse("bill 1 5 6") fails :wrong_operands(:bill)
+  expect parse("year 26") fails :bad_year("26")
+  expect parse("order 1 A 5 A 6") fails :repeated_line("A")
+  expect parse("order 1 A 0") fails :not_positive("0")
+  expect parse("bill 1 -5") fails :not_positive("-5")
+  expect parse("final 1 -5") fails :negative("-5")
+  expect parse([0xff]) fails :not_text
+}
+
+test "an order needs an amount for each of its lines" {
+  expect parse(each("order", "order 1", "order 1 A", "order 1 A 5 B")) fails :wrong_operands(:order)
+}
+
+// C would take a zero byte for the end of a name.
+test "control characters are refused" {
+  expect parse(each("cancel 1\0x", "cancel \x1b[2J")) fails :not_text
+}
+
+test "an amount is never rounded or guessed at" {
+  word = each("1.005", "12,50", "1234,567", "1e3", "$5", ".5", "5.", "-", "-+5", ",500", "1.2.3")
+  expect parse("budget A {word}") fails :bad_amount(_)
+}
+
+test "an amount reads back as it's printed" (cents: i32) {
+  amount = Usd.units(cents)
+  expect parse("budget A {amount}") == :budget("A", amount)
+  expect parse("budget A {amount.text().with_commas()}") == :budget("A", amount)
+}
+
+test "amounts can't add up to more than both sides can count" {
+  var parser = Parser.new()
+  _ = parser.parse("budget A 9,999,999,999,999,999.99")
+  _ = parser.parse("budget A -0.01")
+  expect parser.parse("bill 1 0.01") fails :too_much_money
+  expect parse(
+    "budget A {each("-92233720368547758.08", "99999999999999999999")}"
+  ) fails :too_much_money
+}
+
+test "any operands are read or refused, with no panic" (keyword: Keyword, operands: List<Text>) {
+  _ = parse("{keyword.name} {operands.join(" ")}") catch _ { none }
+}
