@@ -1,5 +1,13 @@
 /*
- * The budget office's older module.
+ * The budget office's older module: budget lines, and the encumbrances of purchase orders.
+ *
+ * It has five habits that the command doesn't share. They're what a comparison finds, so they're
+ * kept as they are.
+ *   1. An order is posted a line at a time. A line without the money is skipped, and the rest stand.
+ *   2. A change order isn't checked against the money that's available.
+ *   3. An invoice isn't checked against its order. Any excess is charged to the order's lines.
+ *   4. Each line's part of an invoice is rounded down, and the last line pays the odd cents.
+ *   5. Year end adds open encumbrances to the new year's money, which keeps whatever they release.
  *
  * Amounts are in cents, and the caller keeps their total within 64 bits. The module aborts if it
  * runs out of memory. Calls on one budget mustn't overlap, unless they all only read.
@@ -7,13 +15,19 @@
 #ifndef BUDGET_H
 #define BUDGET_H
 
+#include <stddef.h>
+
 typedef long long bud_cents;
 
 enum bud_status {
     BUD_OK,
     BUD_NO_LINE,
     BUD_DUPLICATE,
-    BUD_NEGATIVE
+    BUD_NEGATIVE,
+    BUD_NO_FUNDS,
+    BUD_PARTLY_POSTED,
+    BUD_NO_ORDER,
+    BUD_CLOSED
 };
 
 struct bud_line {
@@ -25,6 +39,11 @@ struct bud_line {
     bud_cents expended;
     bud_cents encumbered;
     struct bud_line *next;
+};
+
+struct bud_item {
+    struct bud_line *line;
+    bud_cents amount;
 };
 
 struct budget;
@@ -40,5 +59,12 @@ const struct bud_line *bud_first_line(const struct budget *budget);
 enum bud_status bud_appropriate(struct budget *budget, const char *code, bud_cents change);
 bud_cents bud_available(const struct bud_line *line);
 void bud_close_year(struct budget *budget);
+
+/* orders.c. No two items of one call may have the same line. */
+enum bud_status bud_encumber(struct budget *budget, const char *number,
+                             const struct bud_item *items, size_t count);
+enum bud_status bud_change_order(struct budget *budget, const char *number,
+                                 const struct bud_item *items, size_t count);
+enum bud_status bud_pay(struct budget *budget, const char *number, bud_cents amount, int is_final);
 
 #endif

@@ -2,12 +2,26 @@
 #ifndef BUDGET_INTERNAL_H
 #define BUDGET_INTERNAL_H
 
-#include <stddef.h>
 #include "budget.h"
+
+struct bud_encumbrance {
+    struct bud_line *line;
+    bud_cents balance;
+    struct bud_encumbrance *next;
+};
+
+struct bud_order {
+    char *number;                         /* first, since the index looks an order up by it */
+    struct bud_encumbrance *encumbrances; /* never empty */
+    int is_closed;
+    struct bud_order *next;
+};
 
 struct budget {
     struct bud_line *first_line, *last_line;
     void *line_index;
+    struct bud_order *orders;
+    void *order_index;
 };
 
 void *bud_allocate(size_t size);

@@ -43,8 +43,20 @@ struct budget *bud_open(void)
 
 void bud_close(struct budget *budget)
 {
+    struct bud_order *order;
+    struct bud_encumbrance *encumbrance;
     struct bud_line *line;
 
+    while ((order = budget->orders) != NULL) {
+        budget->orders = order->next;
+        tdelete(order, &budget->order_index, compare_names);
+        while ((encumbrance = order->encumbrances) != NULL) {
+            order->encumbrances = encumbrance->next;
+            free(encumbrance);
+        }
+        free(order->number);
+        free(order);
+    }
     while ((line = budget->first_line) != NULL) {
         budget->first_line = line->next;
         tdelete(line, &budget->line_index, compare_names);

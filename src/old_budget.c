@@ -1,6 +1,6 @@
 // The C side of old_budget.stet. It only converts arguments and results.
 // files: legacy
-// cc: -Ilegacy legacy/store.c legacy/lines.c
+// cc: -Ilegacy legacy/store.c legacy/lines.c legacy/orders.c
 #include <stdlib.h>
 #include <string.h>
 #include "budget.h"
@@ -42,6 +42,55 @@ static StetOutcome old_budget_OldBudget_appropriate(OldBudget *self, Text code, 
 }
 
 static void old_budget_OldBudget_close_year(OldBudget *self) { bud_close_year(budget_of(self)); }
+
+static struct bud_line *known_line(OldBudget *self, Text code) {
+  struct bud_line *line = bud_find_line(budget_of(self), c_string(code));
+  if (!line) abort();
+  return line;
+}
+
+static struct bud_item *items_of(OldBudget *self, TextUsdMap amounts) {
+  struct bud_item *items = stet_allocate(amounts.size * sizeof *items);
+  for (size_t i = 0; i < amounts.size; i++) {
+    items[i].line = known_line(self, amounts.data[i].item0);
+    items[i].amount = amounts.data[i].item1.units;
+  }
+  return items;
+}
+
+static enum bud_status post(OldBudget *self, const char *order, Request request) {
+  struct budget *budget = budget_of(self);
+  switch (request.kind) {
+    case Request_place:
+      return bud_encumber(budget, order, items_of(self, request.place), request.place.size);
+    case Request_amend:
+      return bud_change_order(budget, order, items_of(self, request.amend), request.amend.size);
+    case Request_partial_bill: return bud_pay(budget, order, request.partial_bill.units, 0);
+    case Request_final_bill: return bud_pay(budget, order, request.final_bill.units, 1);
+  }
+  abort();
+}
+
+static Posting old_budget_OldBudget_post(OldBudget *self, Text order, Request request) {
+  switch (post(self, c_string(order), request)) {
+    case BUD_OK: return Posting_posted;
+    case BUD_PARTLY_POSTED: return Posting_posted_in_part;
+    case BUD_NO_FUNDS: return Posting_no_funds;
+    case BUD_DUPLICATE: return Posting_number_in_use;
+    case BUD_NO_ORDER: return Posting_no_such_order;
+    case BUD_CLOSED: return Posting_already_closed;
+    case BUD_NEGATIVE: return Posting_decrease_too_large;
+    default: abort();
+  }
+}
+
+static UsdList old_budget_OldBudget_available(OldBudget *self, TextList codes) {
+  UsdList amounts = {0};
+  for (size_t i = 0; i < codes.size; i++) {
+    stet_push(&amounts, (Usd){bud_available(known_line(self, codes.data[i]))});
+  }
+  return amounts;
+}
 
 static OldLineList old_budget_OldBudget_lines(OldBudget *self) {
   OldLineList lines = {0};

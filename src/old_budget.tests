@@ -33,3 +33,70 @@ test "a mistake about a line changes nothing" {
   expect budget.appropriate("WATER", -500.01) fails :negative_budget
   expect budget.lines() == city().lines()
 }
+
+fn split(roads: Usd, water: Usd) -> Map<LineCode, Usd> {
+  Map<LineCode, Usd>.of_pairs([("ROADS", roads), ("WATER", water)])
+}
+
+fn OldBudget.both(self) -> List<Usd> { @available(["ROADS", "WATER"]) }
+
+test "an order is encumbered, amended, billed and released" {
+  var budget = city()
+  expect budget.post("A", :place(split(600, 500))) == :posted
+  expect budget.post("A", :amend(split(0, -200))) == :posted
+  expect budget.post("A", :partial_bill(300)) == :posted
+  expect budget.both() == [400, 200]
+
+  expect budget.post("A", :final_bill(300)) == :posted
+  expect budget.both() == [600, 300]
+}
+
+test "a request that's rejected changes nothing" {
+  var budget = city()
+  expect budget.post("A", :place(split(1000.01, 500.01))) == :no_funds
+  expect budget.post("A", :partial_bill(1)) == :no_such_order
+  expect budget.post("A", :place(split(10, 10))) == :posted
+  expect budget.post("A", :place(split(10, 10))) == :number_in_use
+  expect budget.post("A", :amend(split(5, -10.01))) == :decrease_too_large
+  expect budget.both() == [990, 490]
+
+  expect budget.post("A", :final_bill(0)) == :posted
+  expect budget.post("A", :amend(split(1, 1))) == :already_closed
+  expect budget.both() == [1000, 500]
+}
+
+test "habit 1: the lines that fit are posted" {
+  var budget = city()
+  expect budget.post("A", :place(split(1000.01, 100))) == :posted_in_part
+  expect budget.both() == [1000, 400]
+}
+
+test "habits 2 and 3: a change order or a bill can overdraw a line" {
+  var budget = city()
+  _ = budget.post("A", :place(split(500, 500)))
+  expect budget.post("A", :amend(split(0, 500))) == :posted
+  expect budget.both() == [500, -500]
+
+  expect budget.post("A", :partial_bill(1530)) == :posted
+  expect budget.both() == [490, -520]
+
+  expect budget.post("A", :partial_bill(5)) == :posted
+  expect budget.both() == [485, -520]
+}
+
+test "habit 4: the last line pays the odd cent" {
+  var budget = city()
+  _ = budget.post("A", :place(split(200, 100)))
+  _ = budget.post("A", :final_bill(100))
+  expect budget.both() == [933.34, 466.66]
+}
+
+test "habit 5: the new year keeps what last year's order releases" {
+  var budget = city()
+  _ = budget.post("A", :place(split(200, 100)))
+  budget.close_year()
+  expect budget.both() == [0, 0]
+
+  _ = budget.post("A", :final_bill(150))
+  expect budget.both() == [100, 50]
+}
