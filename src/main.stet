@@ -5,7 +5,7 @@ import cli
 import io
 import system
 import ./journal { BadRow, Parser }
-import ./replay { Mistake, Replay, Year }
+import ./replay { EmptyJournal, Mistake, Replay, Untraced, Year }
 import ./report
 
 // Tracks the money that a city has set aside for its orders. A JOURNAL of - is standard input.
@@ -18,20 +18,25 @@ type Failure { exit_code: u8, message: Text }
 
 fn replay_journal(file: cli.FileOrDash) -> List<Year> {
   var parser = Parser.new(), replay = Replay.new(), row = 0
-  io.reader_or_stdin(file.path()).each_line(text => {
-    row += 1
-    if parser.parse(text) is some(entry) { replay.add(row, entry) }
-  }) catch e {
-    message = match e {
-      BadRow(problem) => "row {row}: {problem.message()}"
-      Mistake(mistake) => "row {row}: {mistake.message()}"
-      io.Error(error) => "{error}"
+  {
+    io.reader_or_stdin(file.path()).each_line(text => {
+      row += 1
+      if parser.parse(text) is some(entry) { replay.add(row, entry) }
+    })
+
+    replay.finish()
+  } catch e {
+    fail match e {
+      BadRow(problem) => Failure { exit_code: 2, message: "row {row}: {problem.message()}" }
+      Mistake(mistake) => Failure { exit_code: 2, message: "row {row}: {mistake.message()}" }
+      EmptyJournal(_) => Failure { exit_code: 2, message: "the journal is empty" }
+      io.Error(error) => Failure { exit_code: 2, message: "{error}" }
+      Untraced(line) => Failure {
+        exit_code: 3,
+        message: "no order explains the old module's figure for {line.code} in {line.year}",
+      }
     }
-
-    fail Failure { exit_code: 2, message }
   }
-
-  replay.finish() catch mistake { fail Failure { exit_code: 2, message: mistake.message() } }
 }
 
 fn print_reports(reports: [Text]) {

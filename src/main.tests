@@ -39,8 +39,7 @@ test "a mistake in the journal is reported by its row, with no figures" with sce
 test "a journal has to exist, and start with a year" with scenarios {
   with_tool(() => {
     expect run_command("balances x") == stops_with("\"x\": no such file or folder")
-    expect run_command("balances -", input: "")
-      == stops_with("a row such as year 2026 has to come first")
+    expect run_command("balances -", input: "") == stops_with("the journal is empty")
     expect run_command("balances -", input: "cancel 1")
       == stops_with("row 1: a row such as year 2026 has to come first")
   })

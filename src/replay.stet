@@ -1,13 +1,14 @@
-// Replays a journal, and keeps the figures from the end of each year. The old module holds the
-// budget lines, and the ledger gets each line's budget from it.
+// Replays a journal through the old module and the ledger, and keeps the figures from the end of
+// each year. The old module holds the budget lines, and the ledger gets each line's budget from it.
 import ./journal { Entry }
 import ./ledger { Ledger, Refusal }
 import ./line { Line }
 import ./old_budget { LineProblem, OldBudget, OldLine }
 import ./terms { LineCode, OrderId, Request }
+import ./trace { Comparison, Outcome, Trace }
 
 pub data Year { number: Int, lines: List<YearLine>, refused: List<Refused> }
-pub data YearLine { old_line: OldLine, line: Line }
+pub data YearLine { old_line: OldLine, line: Line, comparison: Comparison }
 pub data Refused { row: Int, order: OrderId, refusal: Refusal }
 
 // An error in the journal itself. Unlike a refused request, it ends the replay.
@@ -23,11 +24,23 @@ pub fn Mistake.message(self) -> Text {
   }
 }
 
+pub data EmptyJournal {}
+
+// The old module's figure for a line has moved in a way that no order accounts for.
+pub data Untraced { year: Int, code: LineCode }
+
+type OrderHistory {
+  lines: Set<LineCode> = Set(),  // all that were named, since either side may have used any of them
+  first_disagreement: Int? = none,
+}
+
 pub type Replay {
   old_budget: OldBudget,
   ledger: Ledger = Ledger.new(),
   year: Int? = none,
-  refused: List<Refused> = [],  // in this year
+  refused: List<Refused> = [],                 // in this year
+  traces: Map<LineCode, List<Trace>> = Map(),  // in this year
+  histories: Map<OrderId, OrderHistory> = Map(),
   past_years: List<Year> = [],
 }
 
@@ -51,7 +64,7 @@ pub fn Replay.add(edit self, row: Int, entry: Entry) {
 
 // The last year is left open, as the journal has it.
 pub fn Replay.finish(take self) -> List<Year> {
-  @record_year(@year else fail Mistake.no_year)
+  @record_year(@year else fail EmptyJournal {})
   take @past_years
 }
 
@@ -60,8 +73,31 @@ fn Replay.post(edit self, row: Int, order: OrderId, request: Request) {
     if not @ledger.lines.has(code) { fail Mistake.bad_line(code, :no_such_line) }
   }
 
-  if @ledger.apply(order, request) is some(refusal) {
-    @refused.push(Refused { row, order, refusal })
+  edit history = @histories.get_or_insert(order, OrderHistory {})
+  history.lines.extend(request.lines())
+  codes = history.lines.keys()
+  old_before = @old_budget.available(codes)
+  new_before = codes.map(code => (@ledger.lines[code].available(), @ledger.lines[code].lapsed))
+
+  outcome = Outcome {
+    row,
+    order,
+    refusal: @ledger.apply(order, request),
+    posting: @old_budget.post(order, request),
+    first_disagreement: history.first_disagreement,
+  }
+
+  if outcome.refusal is some(refusal) { @refused.push(Refused { row, order, refusal }) }
+  if outcome.is_disagreement() {
+    history.first_disagreement = history.first_disagreement else row
+  }
+
+  old_after = @old_budget.available(codes)
+  for at, code in codes {
+    line = @ledger.lines[code]
+    (available_before, lapsed_before) = new_before[at]
+    difference = (old_after[at] - old_before[at]) - (line.available() - available_before)
+    @traces.get_or_insert(code, []).append(outcome.explain(difference, line.lapsed - lapsed_before))
   }
 }
 
@@ -77,7 +113,15 @@ fn Replay.start_year(edit self, number: Int) {
 }
 
 fn Replay.record_year(edit self, number: Int) {
-  lines =
-    @old_budget.lines().map(old_line => YearLine { old_line, line: @ledger.lines[old_line.code] })
+  var lines = List<YearLine>()
+  for old_line in @old_budget.lines() {
+    code = old_line.code
+    line = @ledger.lines[code]
+    traces = @traces.swap_remove(code) else []  // A line with no orders this year has no entry.
+    comparison = Comparison.checked(old_line.available, line.available(), traces)
+      else fail Untraced { year: number, code }
+    lines.push(YearLine { old_line, line, comparison })
+  }
+
   @past_years.push(Year { number, lines, refused: replace(edit @refused, []) })
 }

@@ -1,0 +1,76 @@
+// Explains differences in available money. A difference is the old module's figure less the
+// ledger's, so a positive one is money that only the old module would let a department spend.
+import ./ledger { Refusal }
+import ./old_budget { Posting }
+import ./terms { OrderId, Usd }
+
+pub type Cause =
+  | disagreement(Refusal?, Posting)  // the two sides did different things with this request
+  | earlier_disagreement(row: Int)   // they did so with an earlier request for the same order
+  | lapse                            // carried money was released, which the old module keeps
+  | rounding                         // they've divided the order's bills differently
+
+pub data Trace { row: Int, order: OrderId, cause: Cause, amount: Usd }
+
+// What the two sides did with one request.
+pub data Outcome {
+  row: Int,
+  order: OrderId,
+  refusal: Refusal?,
+  posting: Posting,
+  first_disagreement: Int?,  // the first earlier row on which they disagreed about this order
+}
+
+pub fn Outcome.is_disagreement(self) -> Bool {
+  @posting is :posted_in_part or (@refusal is none) != (@posting is :posted)
+}
+
+// Accounts for what the request added to one line's difference. `lapsed` is how much lapsed there.
+pub fn Outcome.explain(self, difference: Usd, lapsed: Usd) -> List<Trace> {
+  claim result.sum(trace => trace.amount) == difference
+  claim every trace in result {
+    trace.row == @row and trace.order == @order and trace.amount != 0
+  }
+
+  if difference == 0 { return [] }
+  if @is_disagreement() {
+    return [@trace(:disagreement(@refusal, @posting), difference)]
+  }
+
+  var traces = List<Trace>()
+  if lapsed != 0 { traces.push(@trace(:lapse, lapsed)) }
+
+  // If both sides have taken every request for the order, they hold the same amounts for it but for
+  // the way that they round.
+  cause: Cause = if @first_disagreement is some(row) {
+    :earlier_disagreement(row)
+  } else {
+    :rounding
+  }
+
+  if difference != lapsed { traces.push(@trace(cause, difference - lapsed)) }
+  traces
+}
+
+fn Outcome.trace(self, cause: Cause, amount: Usd) -> Trace {
+  Trace { row: @row, order: @order, cause, amount }
+}
+
+// One line's available money on both sides. Nothing is proved about the C module, so its figure is
+// checked against the traces when this is made.
+pub type Comparison {
+  pub readonly old_available: Usd,
+  pub readonly new_available: Usd,
+  pub readonly traces: List<Trace>,
+}
+  claim @old_available - @new_available == @traces.sum(trace => trace.amount)
+
+// Returns none if any of the difference is left unexplained.
+pub fn Comparison.checked(old_available: Usd, new_available: Usd, traces: [Trace]) -> Comparison? {
+  claim (result is not none) == (old_available - new_available == traces.sum(trace => trace.amount))
+
+  if old_available - new_available != traces.sum(trace => trace.amount) { return none }
+  Comparison { old_available, new_available, traces }
+}
+
+pub fn Comparison.difference(self) -> Usd { @old_available - @new_available }
