@@ -11,6 +11,7 @@ import ./report
 // Tracks the money that a city has set aside for its orders. A JOURNAL of - is standard input.
 type Command =
   | balances(journal: cli.FileOrDash)  // show what each department can still spend
+  | compare(journal: cli.FileOrDash)   // trace each difference from the old module to an order
 
 Command is cli.Cli
 
@@ -48,6 +49,11 @@ fn print_reports(reports: [Text]) {
 fn run(command: Command) -> u8 {
   match command {
     :balances(file) => print_reports(replay_journal(file).map(report.balances))
+    :compare(file) => {
+      years = replay_journal(file)
+      print_reports(years.map(report.comparison))
+      if years.any(year => year.has_differences()) { return 1 }
+    }
   }
 
   0

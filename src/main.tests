@@ -3,6 +3,7 @@ import server/scenarios { CommandResult, run_command }
 
 const city_journal: [u8] = embed "../examples/city.journal"
 const city_balances: [u8] = embed "../examples/city.balances"
+const city_comparison: [u8] = embed "../examples/city.comparison"
 
 fn with_tool(scene: fn()) {
   scenarios.run(main, autostart: false, files: [("city", city_journal.utf8_lossy())], scene)
@@ -15,6 +16,46 @@ fn stops_with(message: Str) -> CommandResult {
 test "the example's balances" with scenarios {
   with_tool(() => {
     expect run_command("balances city") == CommandResult { stdout: city_balances.utf8_lossy() }
+  })
+}
+
+test "the example's comparison" with scenarios {
+  with_tool(() => {
+    expect run_command("compare city")
+      == CommandResult { exit_code: 1, stdout: city_comparison.utf8_lossy() }
+  })
+}
+
+const small_year = "year 2026\nline A General Fire\nbudget A 100\norder 1 A 60\n"
+
+test "a comparison that finds nothing exits with 0" with scenarios {
+  expected = """
+    Available money in 2026
+
+    Department and line  Fund     Old module    New  Difference
+    Fire                               55.00  55.00        0.00
+      A                  General       55.00  55.00        0.00
+    All departments                    55.00  55.00        0.00
+
+    The two sides never differed.
+
+    """
+
+  with_tool(() => {
+    expect run_command("compare -", input: "{small_year}final 1 45")
+      == CommandResult { stdout: expected }
+  })
+}
+
+test "differences that cancel out are still reported" with scenarios {
+  with_tool(() => {
+    outcome = run_command("compare -", input: "{small_year}amend 1 A 50\ncancel 1")
+    expect outcome.exit_code == 1
+    expect outcome.stdout.cut_text("A differs by 0.00\n").1 == """
+        row 5  1  -50.00  refused, as it would overdraw A, but the old module posted it
+        row 6  1   50.00  the two sides have disagreed about this order since row 5
+
+      """
   })
 }
 

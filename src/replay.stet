@@ -11,6 +11,11 @@ pub data Year { number: Int, lines: List<YearLine>, refused: List<Refused> }
 pub data YearLine { old_line: OldLine, line: Line, comparison: Comparison }
 pub data Refused { row: Int, order: OrderId, refusal: Refusal }
 
+// This is true even if the differences had canceled out by the end of the year.
+pub fn Year.has_differences(self) -> Bool {
+  @lines.any(each => not each.comparison.traces.is_empty())
+}
+
 // An error in the journal itself. Unlike a refused request, it ends the replay.
 pub type Mistake = no_year | wrong_year(expected: Int) | bad_line(LineCode, LineProblem)
 

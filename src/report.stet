@@ -1,9 +1,10 @@
 // Lays out a year's figures for people to read.
 import unicode
 import ./ledger { Refusal }
-import ./old_budget { OldLine }
+import ./old_budget { OldLine, Posting }
 import ./replay { Year, YearLine }
 import ./terms { Usd }
+import ./trace { Cause }
 
 pub fn balances(year: Year) -> Text {
   var text = "Balances for {year.number}\n\n"
@@ -19,6 +20,30 @@ pub fn balances(year: Year) -> Text {
   if not year.refused.is_empty() { text += "\nRefused\n" }
   for refused in year.refused {
     text += "  row {refused.row}, {refused.order}: {reason(refused.refusal)}\n"
+  }
+
+  text
+}
+
+pub fn comparison(year: Year) -> Text {
+  var text = "Available money in {year.number}\n\n"
+  text += by_department(year.lines, ["Old module", "New", "Difference"], each => {
+    sides = each.comparison
+    [sides.old_available, sides.new_available, sides.difference()]
+  })
+
+  if not year.has_differences() { return text + "\nThe two sides never differed.\n" }
+  for each in year.lines {
+    if each.comparison.traces.is_empty() { continue }
+    text += "\n{each.old_line.code} differs by {dollars(each.comparison.difference())}\n"
+    rows: List<List<Text>> = each.comparison.traces.map(trace => [
+      "  row {trace.row}",
+      Text(trace.order),
+      dollars(trace.amount),
+      explanation(trace.cause),
+    ])
+
+    text += unicode.format_table(rows, [:left, :left, :right])
   }
 
   text
@@ -53,6 +78,27 @@ fn table_row(name: Str, fund: Str, cells: [Text]) -> List<Text> {
   var row: List<Text> = [name, fund]
   row.extend(cells)
   row
+}
+
+fn explanation(cause: Cause) -> Text {
+  match cause {
+    :disagreement(some(refusal), posting) =>
+      "refused, as {reason(refusal)}, but the old module {old_action(posting)}"
+    :disagreement(none, posting) => "accepted, but the old module {old_action(posting)}"
+    :earlier_disagreement(row) => "the two sides have disagreed about this order since row {row}"
+    :lapse => "released from a previous year's order, and the old module added it to this year"
+    :rounding => "the old module rounds the shares of a bill differently"
+  }
+}
+
+table old_action(posting: Posting) -> Str {
+  :posted             => "posted it"
+  :posted_in_part     => "posted part of it"
+  :no_funds           => "had no money for it"
+  :number_in_use      => "already had an order with that number"
+  :no_such_order      => "had no such order"
+  :already_closed     => "had closed the order"
+  :decrease_too_large => "had too little left of the order"
 }
 
 fn reason(refusal: Refusal) -> Text {
