@@ -31,6 +31,13 @@ final  PO-104 11,482.16
 order  PO-105 BOOKS 6,000
 cancel PO-105
 
+# Two departments share a sign, whose cost doesn't divide evenly.
+order PO-106 BOOKS 2,000 GROUNDS 1,000
+final PO-106 2,500
+
+# The survey is still going on next year.
+order PO-107 MAINS 18,000
+
 year 2027
 budget PAVING  520,000
 budget MAINS   310,000
@@ -44,3 +51,4 @@ order PO-201 ENGINES 70,000
 
 order PO-202 PAVING 30,000 GROUNDS 95,000
 bill  PO-202 50,000
+amend PO-107 MAINS +2,500

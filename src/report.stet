@@ -17,12 +17,33 @@ pub fn balances(year: Year) -> Text {
     },
   )
 
+  text += open_commitments(year.lines)
   if not year.refused.is_empty() { text += "\nRefused\n" }
   for refused in year.refused {
     text += "  row {refused.row}, {refused.order}: {reason(refused.refusal)}\n"
   }
 
   text
+}
+
+// The orders that make up each line's committed total.
+fn open_commitments(lines: [YearLine]) -> Text {
+  var rows: List<List<Text>> = [["Still committed", "Order", "Amount", "Of which carried"]]
+  for each in lines {
+    commitments = each.line.commitments
+    for order in commitments.keys().sorted() {
+      held = commitments[order]
+      rows.push([
+        "  {each.old_line.code}",
+        Text(order),
+        dollars(held.open()),
+        dollars(held.carried),
+      ])
+    }
+  }
+
+  if rows.size == 1 { return "" }
+  "\n" + unicode.format_table(rows, [:left, :left, :right, :right])
 }
 
 pub fn comparison(year: Year) -> Text {
