@@ -1,0 +1,79 @@
+#!/bin/sh
+# Replays a large city's two years through the built program, $PROGRAM, and adds up what it prints.
+# Then it tries the largest amounts that a journal may have.
+set -eu
+orders_per_year=${ORDERS_PER_YEAR:-50000}
+
+awk -v orders="$orders_per_year" '
+  function below(n) { seed = (seed * 16807) % 2147483647; return seed % n }
+  function money(limit) { return sprintf("%d.%02d", 1 + below(limit), below(100)) }
+  function some_order() { return "PO" (placed - below(placed < 9000 ? placed : 9000)) }
+  BEGIN {
+    seed = 1
+    for (year = 2026; year <= 2027; year++) {
+      print "year", year
+      for (line = 0; line < 2000; line++) {
+        if (year == 2026) print "line L" line, "F" line % 7, "D" line % 40
+        print "budget L" line, money(orders * 2)
+      }
+      for (i = 0; i < orders; i++) {
+        row = "order PO" ++placed
+        first = below(1990)
+        for (share = below(4); share >= 0; share--) row = row " L" (first + share) " " money(3000)
+        print row
+        if (below(4) == 0) print "amend", some_order(), "L" below(2000), money(500)
+        if (below(8) == 0) print "amend PO" placed, "L" first, "-" money(1500)
+        print "bill", some_order(), money(900)
+        print "final", some_order(), money(900)
+      }
+    }
+  }' > journal
+
+cents='function cents(text) { gsub(/[,.]/, "", text); return text + 0 }'
+
+# On each line, available money is the budget less spending and the orders that are listed.
+"$PROGRAM" balances journal > balances
+awk "$cents"'
+  /^Balances for/ { year = $3 }
+  /^  L/ && NF == 8 {
+    lines++
+    left[year, $1] = cents($3) + cents($4) - cents($5) - cents($7)
+    if (cents($7) < 0 || cents($7) > cents($3)) { print "out of its budget: " $0; exit 1 }
+  }
+  /^  L/ && NF == 4 { left[year, $1] -= cents($3) }
+  END {
+    for (key in left) if (left[key] != 0) { print "out of balance: " key; exit 1 }
+    if (lines != 4000) { print "expected 4000 lines, and got " lines; exit 1 }
+  }' balances
+
+# Each line's traces add up to its difference.
+code=0
+"$PROGRAM" compare journal > comparison || code=$?
+[ "$code" = 1 ]
+awk "$cents"'
+  /^Available money in/ { year = $4 }
+  /^  L/ { lines++; left[year, $1] = cents($3) - cents($4) }
+  / differs by / { line = $1 }
+  /^  row / { left[year, line] -= cents($4) }
+  END {
+    for (key in left) if (left[key] != 0) { print "not traced: " key; exit 1 }
+    if (lines != 4000) { print "expected 4000 lines, and got " lines; exit 1 }
+  }' comparison
+
+cat > journal <<'END'
+year 2026
+line A General Fire
+line B Water Fire
+budget A 3,000,000,000,000,000
+budget B 1,000,000,000,000,000
+order 1 A 3,000,000,000,000,000 B 1,000,000,000,000,000
+final 1 2,000,000,000,000,000
+END
+"$PROGRAM" compare journal > comparison
+grep -Eq '^  A +General +1,500,000,000,000,000.00 +1,500,000,000,000,000.00 +0.00$' comparison
+
+echo 'budget A 0.01' >> journal
+code=0
+"$PROGRAM" compare journal 2> error || code=$?
+[ "$code" = 2 ]
+grep -q "row 8: the journal's amounts add up to more than" error
