@@ -20,3 +20,22 @@
 4. A bill is charged exactly once, to the cent, and only to money that its order set aside.
 5. An open order keeps its money across year end, and a closed order holds none.
 6. Every cent of difference between the old module and the command is traced to an order.
+
+## Other rules
+- Each year starts with no budget. Money that's neither spent nor committed at year end expires.
+- An order may be carried for any number of years.
+- Carried money stays on its line. Moving a carried order to another line needs this year's money there.
+- A bill uses an order's carried money first. A decrease gives up this year's money first.
+- A bill's odd cents go to the lines that rounding down cost most, and on a tie to the one that the
+  order named first.
+- An order stays open until its final bill, even if it has nothing left.
+- An accepted order's number can never be used again. A refused order's can.
+- A request for an unknown or closed order is refused, and the replay goes on.
+- A malformed row, an unknown or repeated line, a budget below zero or a year out of sequence ends the
+  replay, with no report.
+- Names are compared exactly, including their case.
+- A journal's amounts, without their signs, may add up to 10,000,000,000,000,000 dollars, so that
+  cents fit in 64 bits on both sides.
+- A difference is reported in the year that it arose, even if it had canceled out by year end.
+- Only available money is compared. If the two sides split the rest differently between spent and
+  committed, that shows when the order releases money.
