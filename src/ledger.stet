@@ -21,6 +21,11 @@ pub type Ledger {
     every order, _ in line.commitments { @open_orders.has(order) and @open_orders[order].has(code) }
   }
 
+  // An order's number is never forgotten, so it can't be used twice.
+  claim every method {
+    every order: OrderId { not (old self).has_order(order) or @has_order(order) }
+  }
+
 pub fn Ledger.new() -> Ledger { Ledger {} }
 
 // Adds the line if it's new.
@@ -36,6 +41,19 @@ pub fn Ledger.set_budget(edit self, code: LineCode, budget: Usd) {
 // Returns the reason if the request is refused.
 pub fn Ledger.apply(edit self, order: OrderId, request: Request) -> Refusal? {
   claim if result is not none { identical(self, old self) }
+  claim if request is :place(shares) {
+    (result is none) == old (not @has_order(order) and can_change(@lines, order, shares))
+  }
+
+  claim if result is none {
+    match request {
+      :place(changes) | :amend(changes) => are_changed(old @lines, @lines, order, changes)
+      :partial_bill(amount) | :final_bill(amount) =>
+        total_spent(@lines) == total_spent(old @lines) + amount
+    }
+  }
+
+  claim every code, line in old @lines { keeps_others(line, @lines[code], order) }
 
   // No request changes a budget, or frees more than the order took from this year's.
   claim every code, line in old @lines {
