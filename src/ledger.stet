@@ -1,6 +1,6 @@
 // Orders, each of which may be split among several budget lines. This replaces the old module's
 // encumbrances. A request is either carried out on all of its lines, or refused with none changed.
-import ./line { Line, is_carried_over, keeps_others }
+import ./line { Line, is_carried_over, is_same_but_for_budget, is_unused, keeps_others }
 import ./terms { LineCode, OrderId, Request, Usd }
 
 pub type Refusal =
@@ -31,9 +31,19 @@ pub fn Ledger.new() -> Ledger { Ledger {} }
 // Adds the line if it's new.
 pub fn Ledger.set_budget(edit self, code: LineCode, budget: Usd) {
   claim @lines.has(code) and @lines[code].budget == budget
-  claim every known, line in old @lines {
-    identical(@lines[known].commitments, line.commitments) and @lines[known].spent == line.spent
+
+  // Nothing else about the line changes, and a new one starts with nothing else.
+  claim if (old @lines).get(code) is some(line) {
+    is_same_but_for_budget(line, @lines[code])
+  } else {
+    is_unused(@lines[code])
   }
+
+  claim every other: LineCode {
+    other == code or identical(@lines.get(other), (old @lines).get(other))
+  }
+
+  claim identical(self, Ledger { ..old self, lines: @lines })
 
   @lines.get_or_insert(code, Line.new()).set_budget(budget)
 }

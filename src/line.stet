@@ -124,6 +124,14 @@ fn store(edit commitments: Map<OrderId, Commitment>, order: OrderId, commitment:
   }
 }
 
+pub spec fn is_unused(line: Line) -> Bool {
+  line.carried == 0 and line.spent == 0 and line.lapsed == 0 and line.commitments.is_empty()
+}
+
+pub spec fn is_same_but_for_budget(before: Line, after: Line) -> Bool {
+  identical(after, Line { ..before, budget: after.budget })
+}
+
 pub spec fn keeps_others(before: Line, after: Line, order: OrderId) -> Bool {
   every other: OrderId {
     other == order or after.commitments.get(other) == before.commitments.get(other)
