@@ -1,5 +1,7 @@
 // Orders, each of which may be split among several budget lines. This replaces the old module's
 // encumbrances. A request is either carried out on all of its lines, or refused with none changed.
+part proofs/ledger
+
 import ./line { Line, is_carried_over, is_same_but_for_budget, is_unused, keeps_others }
 import ./terms { LineCode, OrderId, Request, Usd }
 
@@ -20,6 +22,14 @@ pub type Ledger {
   claim every code, line in @lines {
     every order, _ in line.commitments { @open_orders.has(order) and @open_orders[order].has(code) }
   }
+
+  // An order's lines all exist, so a bill always finds them.
+  claim every _, codes in @open_orders {
+    every code in codes { @lines.has(code) }
+  }
+
+  // No order is both open and closed.
+  claim every order in @closed_orders { not @open_orders.has(order) }
 
   // An order's number is never forgotten, so it can't be used twice.
   claim every method {
@@ -51,9 +61,8 @@ pub fn Ledger.set_budget(edit self, code: LineCode, budget: Usd) {
 // Returns the reason if the request is refused.
 pub fn Ledger.apply(edit self, order: OrderId, request: Request) -> Refusal? {
   claim if result is not none { identical(self, old self) }
-  claim if request is :place(shares) {
-    (result is none) == old (not @has_order(order) and can_change(@lines, order, shares))
-  }
+  claim (result is none) == (old self).can_apply(order, request)
+  claim if result is some(refusal) { @is_reason(refusal, order, request) }
 
   claim if result is none {
     match request {
@@ -134,8 +143,9 @@ pub fn Ledger.amend(edit self, order: OrderId, changes: Map<LineCode, Usd>) {
 // Pays a bill from the order's lines, in proportion to what's left of it on each.
 pub fn Ledger.pay(edit self, order: OrderId, amount: Usd) {
   require amount >= 0
-  claim succeeds == old (@open_orders.has(order) and amount <= @open_shares(order).sum())
+  claim succeeds == old (@open_orders.has(order) and amount <= total_held(@lines, order))
   claim if fails { identical(self, old self) }
+  claim if fails Refusal(refusal) { @is_reason(refusal, order, :partial_bill(amount)) }
   claim identical(@open_orders, old @open_orders)
   claim if succeeds { total_spent(@lines) == total_spent(old @lines) + amount }
   claim every code, line in old @lines { @lines.has(code) and is_paid(line, @lines[code], order) }
@@ -161,8 +171,9 @@ pub fn Ledger.pay(edit self, order: OrderId, amount: Usd) {
 // Pays the final bill, which may be zero, and releases the remainder.
 pub fn Ledger.settle(edit self, order: OrderId, amount: Usd) {
   require amount >= 0
-  claim succeeds == old (@open_orders.has(order) and amount <= @open_shares(order).sum())
+  claim succeeds == old (@open_orders.has(order) and amount <= total_held(@lines, order))
   claim if fails { identical(self, old self) }
+  claim if fails Refusal(refusal) { @is_reason(refusal, order, :final_bill(amount)) }
   claim if succeeds { total_spent(@lines) == total_spent(old @lines) + amount }
   claim if succeeds { not @open_orders.has(order) and @closed_orders.has(order) }
 
@@ -218,6 +229,10 @@ pub fn Ledger.has_order(self, order: OrderId) -> Bool {
 
 // What's left of an open order on each of its lines.
 pub fn Ledger.open_shares(self, order: OrderId) -> List<Usd> {
+  require @open_orders.has(order)
+  claim result.sum() == total_held(@lines, order)
+
+  proof held_only_on(@lines, order, @open_orders[order].keys())
   @open_orders[order].keys().map(code => @lines[code].commitment(order).open())
 }
 
@@ -229,6 +244,7 @@ fn Ledger.check_open(self, order: OrderId) {
 fn check_changes(lines: Map<LineCode, Line>, order: OrderId, changes: Map<LineCode, Usd>) {
   require every code, _ in changes { lines.has(code) }
   claim succeeds == can_change(lines, order, changes)
+  claim if fails Refusal(refusal) { prevents_change(refusal, lines, order, changes) }
 
   for code, change in changes {
     line = lines[code]
@@ -265,6 +281,32 @@ fn make_changes(
   }
 }
 
+// When a request is accepted.
+pub spec fn Ledger.can_apply(self, order: OrderId, request: Request) -> Bool {
+  match request {
+    :place(shares) => not @open_orders.has(order)
+      and not @closed_orders.has(order)
+      and can_change(@lines, order, shares)
+    :amend(changes) => @open_orders.has(order) and can_change(@lines, order, changes)
+    :partial_bill(amount) | :final_bill(amount) =>
+      @open_orders.has(order) and amount <= total_held(@lines, order)
+  }
+}
+
+// Whether what the refusal says about the request is true.
+pub spec fn Ledger.is_reason(self, refusal: Refusal, order: OrderId, request: Request) -> Bool {
+  match (refusal, request) {
+    (:number_in_use, :place(_)) => @open_orders.has(order) or @closed_orders.has(order)
+    (:no_such_order | :already_closed, :place(_)) => false
+    (:no_such_order, _) => not @open_orders.has(order) and not @closed_orders.has(order)
+    (:already_closed, _) => @closed_orders.has(order)
+    (_, :place(changes) | :amend(changes)) => prevents_change(refusal, @lines, order, changes)
+    (:bill_too_large(left), :partial_bill(amount) | :final_bill(amount)) =>
+      left == total_held(@lines, order) and amount > left
+    else => false
+  }
+}
+
 pub spec fn can_change(
   lines: Map<LineCode, Line>,
   order: OrderId,
@@ -277,6 +319,22 @@ pub spec fn can_change(
       } else {
         line.commitment(order).open() + change >= 0
       }
+  }
+}
+
+// The line that the refusal names really can't take its change.
+pub spec fn prevents_change(
+  refusal: Refusal,
+  lines: Map<LineCode, Line>,
+  order: OrderId,
+  changes: Map<LineCode, Usd>,
+) -> Bool {
+  match refusal {
+    :would_overdraw(code) =>
+      lines.has(code) and changes.has(code) and changes[code] > max(lines[code].balance(), 0)
+    :decrease_too_large(code) =>
+      lines.has(code) and changes.has(code) and held_on(lines[code], order) + changes[code] < 0
+    else => false
   }
 }
 
@@ -311,6 +369,15 @@ pub spec fn is_changed(before: Line, after: Line, order: OrderId, change: Usd) -
 
 pub spec fn total_spent(lines: Map<LineCode, Line>) -> Usd {
   lines.values().sum(line => line.spent)
+}
+
+// What's left of the order, looking at every line and not just those that it lists.
+pub spec fn total_held(lines: Map<LineCode, Line>, order: OrderId) -> Usd {
+  lines.values().sum(line => held_on(line, order))
+}
+
+pub spec fn held_on(line: Line, order: OrderId) -> Usd {
+  line.commitment(order).carried + line.commitment(order).current
 }
 
 // Whatever was spent came out of this order's commitment, so what's available hasn't moved.
