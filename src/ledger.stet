@@ -67,12 +67,22 @@ pub fn Ledger.apply(edit self, order: OrderId, request: Request) -> Refusal? {
   claim if result is none {
     match request {
       :place(changes) | :amend(changes) => are_changed(old @lines, @lines, order, changes)
-      :partial_bill(amount) | :final_bill(amount) =>
-        total_spent(@lines) == total_spent(old @lines) + amount
+      :partial_bill(amount) => total_spent(@lines) == total_spent(old @lines) + amount
+        and every code, line in old @lines { is_paid(line, @lines[code], order) }
+      :final_bill(amount) => total_spent(@lines) == total_spent(old @lines) + amount
+        and every code, line in old @lines { is_settled(line, @lines[code], order) }
     }
   }
 
+  // A final bill closes the order, and any other request leaves it open.
+  claim if result is none {
+    if request is :final_bill(_) { @closed_orders.has(order) } else { @open_orders.has(order) }
+  }
+
+  // No request touches another order, or adds a line.
   claim every code, line in old @lines { keeps_others(line, @lines[code], order) }
+  claim keeps_other_orders(old self, self, order)
+  claim every code, _ in @lines { (old @lines).has(code) }
 
   // No request changes a budget, or frees more than the order took from this year's.
   claim every code, line in old @lines {
@@ -146,7 +156,7 @@ pub fn Ledger.pay(edit self, order: OrderId, amount: Usd) {
   claim succeeds == old (@open_orders.has(order) and amount <= total_held(@lines, order))
   claim if fails { identical(self, old self) }
   claim if fails Refusal(refusal) { @is_reason(refusal, order, :partial_bill(amount)) }
-  claim identical(@open_orders, old @open_orders)
+  claim identical(self, Ledger { ..old self, lines: @lines })
   claim if succeeds { total_spent(@lines) == total_spent(old @lines) + amount }
   claim every code, line in old @lines { @lines.has(code) and is_paid(line, @lines[code], order) }
 
@@ -176,6 +186,11 @@ pub fn Ledger.settle(edit self, order: OrderId, amount: Usd) {
   claim if fails Refusal(refusal) { @is_reason(refusal, order, :final_bill(amount)) }
   claim if succeeds { total_spent(@lines) == total_spent(old @lines) + amount }
   claim if succeeds { not @open_orders.has(order) and @closed_orders.has(order) }
+  claim keeps_other_orders(old self, self, order)
+
+  claim if succeeds {
+    every code, line in old @lines { is_settled(line, @lines[code], order) }
+  }
 
   // No line gains more than the order took from this year's budget.
   claim every code, line in old @lines {
@@ -191,6 +206,7 @@ pub fn Ledger.settle(edit self, order: OrderId, amount: Usd) {
 fn Ledger.close(edit self, order: OrderId) {
   require @open_orders.has(order)
   claim not @open_orders.has(order) and @closed_orders.has(order)
+  claim keeps_other_orders(old self, self, order)
   claim total_spent(@lines) == total_spent(old @lines)
   claim every code, line in old @lines {
     @lines.has(code) and is_released(line, @lines[code], order)
@@ -217,7 +233,8 @@ fn Ledger.close(edit self, order: OrderId) {
 
 // Carries every open order forward. Each line starts with no budget of its own.
 pub fn Ledger.start_next_year(edit self) {
-  claim identical(@open_orders, old @open_orders)
+  claim identical(self, Ledger { ..old self, lines: @lines })
+  claim every code, _ in @lines { (old @lines).has(code) }
   claim every code, line in old @lines { @lines.has(code) and is_carried_over(line, @lines[code]) }
 
   for _, edit line in @lines { line.start_next_year() }
@@ -357,13 +374,14 @@ pub spec fn are_changed(
 pub spec fn is_changed(before: Line, after: Line, order: OrderId, change: Usd) -> Bool {
   held = before.commitment(order)
 
-  // A decrease makes available only what the order took from this year's budget.
+  // A decrease makes available only what the order took from this year's budget. The rest lapses.
   cost = max(change, -held.current)
   after.commitment(order).open() == held.open() + change
     and after.commitment(order).current == held.current + cost
     and after.balance() == before.balance() - cost
     and after.budget == before.budget
     and after.spent == before.spent
+    and after.lapsed == before.lapsed + (cost - change)
     and keeps_others(before, after, order)
 }
 
@@ -380,13 +398,31 @@ pub spec fn held_on(line: Line, order: OrderId) -> Usd {
   line.commitment(order).carried + line.commitment(order).current
 }
 
-// Whatever was spent came out of this order's commitment, so what's available hasn't moved.
+// Whatever was spent came out of this order's commitment, its carried money first, so what's
+// available hasn't moved.
 pub spec fn is_paid(before: Line, after: Line, order: OrderId) -> Bool {
   after.spent >= before.spent
     and after.spent + after.commitment(order).open()
       == before.spent + before.commitment(order).open()
-    and after.commitment(order).current <= before.commitment(order).current
+    and after.commitment(order).current
+      == min(before.commitment(order).current, held_on(after, order))
+    and after.lapsed == before.lapsed
     and after.balance() == before.balance()
+    and after.budget == before.budget
+    and keeps_others(before, after, order)
+}
+
+// Whatever was spent came out of this order's commitment, its carried money first, and the order
+// holds nothing more. Of the remainder, this year's money is available again, and the rest lapses.
+pub spec fn is_settled(before: Line, after: Line, order: OrderId) -> Bool {
+  paid = after.spent - before.spent
+  remainder = held_on(before, order) - paid
+  returned = min(remainder, before.commitment(order).current)
+  paid >= 0
+    and remainder >= 0
+    and not after.commitments.has(order)
+    and after.balance() == before.balance() + returned
+    and after.lapsed == before.lapsed + (remainder - returned)
     and after.budget == before.budget
     and keeps_others(before, after, order)
 }
@@ -395,6 +431,16 @@ pub spec fn is_paid(before: Line, after: Line, order: OrderId) -> Bool {
 spec fn is_released(before: Line, after: Line, order: OrderId) -> Bool {
   not after.commitments.has(order)
     and after.balance() == before.balance() + before.commitment(order).current
+    and after.lapsed == before.lapsed + before.commitment(order).carried
+    and after.spent == before.spent
     and after.budget == before.budget
     and keeps_others(before, after, order)
+}
+
+pub spec fn keeps_other_orders(before: Ledger, after: Ledger, order: OrderId) -> Bool {
+  every other: OrderId {
+    other == order
+      or (identical(after.open_orders.get(other), before.open_orders.get(other))
+        and after.closed_orders.has(other) == before.closed_orders.has(other))
+  }
 }
