@@ -74,6 +74,10 @@ pub fn Ledger.apply(edit self, order: OrderId, request: Request) -> Refusal? {
     }
   }
 
+  claim if result is none and request is :partial_bill(amount) | :final_bill(amount) {
+    is_in_proportion(old @lines, @lines, order, amount)
+  }
+
   // A final bill closes the order, and any other request leaves it open.
   claim if result is none {
     if request is :final_bill(_) { @closed_orders.has(order) } else { @open_orders.has(order) }
@@ -158,6 +162,7 @@ pub fn Ledger.pay(edit self, order: OrderId, amount: Usd) {
   claim if fails Refusal(refusal) { @is_reason(refusal, order, :partial_bill(amount)) }
   claim identical(self, Ledger { ..old self, lines: @lines })
   claim if succeeds { total_spent(@lines) == total_spent(old @lines) + amount }
+  claim if succeeds { is_in_proportion(old @lines, @lines, order, amount) }
   claim every code, line in old @lines { @lines.has(code) and is_paid(line, @lines[code], order) }
 
   @check_open(order)
@@ -168,7 +173,17 @@ pub fn Ledger.pay(edit self, order: OrderId, amount: Usd) {
 
   payments = amount.split_by_weights(open_shares.map(share => share.units))
     else panic("something is left of the order")
+  spec codes = @open_orders[order].keys()
+  prove open_shares.map(share => share.units).sum() == left.units
+  prove every i in 0..codes.size {
+    is_fair_share(payments[i], amount, held_on(@lines[codes[i]], order), left)
+  }
+
   for at, code in @open_orders[order].keys() {
+    invariant every i in 0..codes.size {
+      @lines[codes[i]].spent == (old @lines)[codes[i]].spent + if i < at { payments[i] } else { 0 }
+    }
+
     invariant total_spent(@lines) == total_spent(old @lines) + payments[..at].sum()
     invariant every each, line in old @lines {
       @lines.has(each) and is_paid(line, @lines[each], order)
@@ -185,6 +200,7 @@ pub fn Ledger.settle(edit self, order: OrderId, amount: Usd) {
   claim if fails { identical(self, old self) }
   claim if fails Refusal(refusal) { @is_reason(refusal, order, :final_bill(amount)) }
   claim if succeeds { total_spent(@lines) == total_spent(old @lines) + amount }
+  claim if succeeds { is_in_proportion(old @lines, @lines, order, amount) }
   claim if succeeds { not @open_orders.has(order) and @closed_orders.has(order) }
   claim keeps_other_orders(old self, self, order)
 
@@ -396,6 +412,30 @@ pub spec fn total_held(lines: Map<LineCode, Line>, order: OrderId) -> Usd {
 
 pub spec fn held_on(line: Line, order: OrderId) -> Usd {
   line.commitment(order).carried + line.commitment(order).current
+}
+
+// Each line has paid for as much of the bill as it held of the order.
+pub spec fn is_in_proportion(
+  before: Map<LineCode, Line>,
+  after: Map<LineCode, Line>,
+  order: OrderId,
+  bill: Usd,
+) -> Bool {
+  every code, line in before {
+    after.has(code)
+      and is_fair_share(
+        after[code].spent - line.spent,
+        bill,
+        held_on(line, order),
+        total_held(before, order),
+      )
+  }
+}
+
+// Whether `paid` is less than a cent away from `bill * held / whole`.
+pub spec fn is_fair_share(paid: Usd, bill: Usd, held: Usd, whole: Usd) -> Bool {
+  if bill == 0 { return paid == 0 }
+  -whole.units < paid.units * whole.units - bill.units * held.units < whole.units
 }
 
 // Whatever was spent came out of this order's commitment, its carried money first, so what's
