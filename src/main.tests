@@ -1,5 +1,7 @@
 // These tests run the real main, with the real C module, on a simulated machine.
 import server/scenarios { CommandResult, run_command }
+import ./expected as reports
+import ./steps { Step, busy_journal, entries_for, journal_text }
 
 const city_journal: [u8] = embed "../examples/city.journal"
 const city_balances: [u8] = embed "../examples/city.balances"
@@ -83,5 +85,14 @@ test "a journal has to exist, and start with a year" with scenarios {
     expect run_command("balances -", input: "") == stops_with("the journal is empty")
     expect run_command("balances -", input: "cancel 1")
       == stops_with("row 1: a row such as year 2026 has to come first")
+  })
+}
+
+test "balances prints what the model has" (steps: List<Step>, seed: u32) with scenarios {
+  entries = each(entries_for(steps), busy_journal(seed))
+  with_tool(() => {
+    outcome = run_command("balances -", input: journal_text(entries))
+    expect (outcome.exit_code, outcome.stderr) == (0, "")
+    expect reports.rows_of(outcome.stdout) == reports.balances(entries)
   })
 }

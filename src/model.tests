@@ -1,24 +1,26 @@
 // Compares the ledger with a slow model that follows each cent by itself, and keeps no totals.
-import ./ledger { Ledger }
+import ./journal { Entry }
+import ./ledger { Ledger, Refusal }
 import ./steps { Code, Step, opening_cents }
 import ./terms { LineCode, OrderId, Request, Usd }
 
 // One cent that an order has set aside or spent, with the year whose budget it came from.
-data Cent { order: OrderId, line: LineCode, year: Int, is_spent: Bool = false }
+pub data Cent { order: OrderId, line: LineCode, year: Int, is_spent: Bool = false }
 
-type Model {
+pub data Model {
   year: Int = 0,
   budgets: Map<LineCode, Int> = Map(),
-  cents: List<Cent> = [],  // oldest first
+  cents: List<Cent> = [],   // oldest first
+  lapsed: List<Cent> = [],  // in this year
   lines_of: Map<OrderId, List<LineCode>> = Map(),
   closed: List<OrderId> = [],
 }
 
-fn Model.available(self, line: LineCode) -> Int {
+pub fn Model.available(self, line: LineCode) -> Int {
   (@budgets.get(line) else 0) - @cents.count(cent => cent.line == line and cent.year == @year)
 }
 
-fn Cent.is_held(self, order: OrderId, line: LineCode) -> Bool {
+pub fn Cent.is_held(self, order: OrderId, line: LineCode) -> Bool {
   @order == order and @line == line and not @is_spent
 }
 
@@ -26,29 +28,33 @@ fn Model.held(self, order: OrderId, line: LineCode) -> Int {
   @cents.count(cent => cent.is_held(order, line))
 }
 
-fn Model.change(edit self, order: OrderId, changes: Map<LineCode, Usd>) -> Bool {
+fn Model.change(edit self, order: OrderId, changes: Map<LineCode, Usd>) {
   for line, change in changes {
     for _ in 0..change.units {
-      if @available(line) <= 0 { return false }
+      if @available(line) <= 0 { fail Refusal.would_overdraw(line) }
       @cents.push(Cent { order, line, year: @year })
     }
 
     for _ in change.units..0 {
-      newest = @cents.find_last_where(cent => cent.is_held(order, line)) else return false
-      _ = @cents.remove(newest)
+      newest = @cents.find_last_where(cent => cent.is_held(order, line))
+        else fail Refusal.decrease_too_large(line)
+      @release(newest)
     }
 
     @lines_of.get_or_insert(order, []).push_unique(line)
   }
-
-  true
 }
 
-fn Model.pay(edit self, order: OrderId, bill: Int) -> Bool {
+fn Model.release(edit self, at: Int) {
+  cent = @cents.remove(at)
+  if cent.year < @year { @lapsed.push(cent) }
+}
+
+fn Model.pay(edit self, order: OrderId, bill: Int) {
   lines = @lines_of[order]
   held = lines.map(line => @held(order, line))
   whole = held.sum()
-  if bill > whole { return false }
+  if bill > whole { fail Refusal.bill_too_large(Usd.units(whole)) }
 
   // Each cent goes to the line that's furthest below its exact share.
   var paid = List.filled(lines.size, 0)
@@ -64,25 +70,55 @@ fn Model.pay(edit self, order: OrderId, bill: Int) -> Bool {
     oldest = @cents.find_where(cent => cent.is_held(order, lines[chosen])) else panic("overpaid")
     @cents[oldest].is_spent = true
   }
-
-  true
 }
 
-// Returns the model after the request, or none if it's refused.
-fn Model.after(self, order: OrderId, request: Request) -> Model? {
-  if @closed.has(order) or @lines_of.has(order) == (request is :place(_)) { return none }
-  var next = copy self
-  is_done = match request {
-    :place(changes) | :amend(changes) => next.change(order, changes)
-    :partial_bill(amount) | :final_bill(amount) => next.pay(order, amount.units)
+// May be left half done if it fails.
+fn Model.carry_out(edit self, order: OrderId, request: Request) {
+  if request is :place(_) {
+    if @lines_of.has(order) { fail Refusal.number_in_use }
+  } else {
+    if not @lines_of.has(order) { fail Refusal.no_such_order }
+    if @closed.has(order) { fail Refusal.already_closed }
+  }
+
+  match request {
+    :place(changes) | :amend(changes) => @change(order, changes)
+    :partial_bill(amount) | :final_bill(amount) => @pay(order, amount.units)
   }
 
   if request is :final_bill(_) {
-    next.cents.retain(cent => cent.order != order or cent.is_spent)
-    next.closed.push(order)
+    while @cents.find_where(cent => cent.order == order and not cent.is_spent) is some(at) {
+      @release(at)
+    }
+
+    @closed.push(order)
+  }
+}
+
+fn Model.apply(edit self, order: OrderId, request: Request) -> Refusal? {
+  var next = copy self
+  next.carry_out(order, request) catch refusal { return refusal }
+  self = next
+  none
+}
+
+fn Model.start_next_year(edit self) {
+  @year += 1
+  @budgets.clear()
+  @lapsed.clear()
+  @cents.retain(cent => not cent.is_spent)
+}
+
+// Returns the reason if the entry is a request that's refused.
+pub fn Model.add(edit self, entry: Entry) -> Refusal? {
+  match entry {
+    :year(_) => @start_next_year()
+    :line(_, _, _) => {}
+    :budget(line, change) => @budgets.get_or_insert(line, 0) += change.units
+    :request(order, request) => return @apply(order, request)
   }
 
-  if is_done { next } else { none }
+  none
 }
 
 fn set_budget(edit ledger: Ledger, edit model: Model, code: Code, cents: Int) {
@@ -99,15 +135,11 @@ test "the ledger agrees with a model that follows every cent" (steps: List<Step>
       :cut(code, cents) => set_budget(edit ledger, edit model, code, cents)
       :next_year => {
         ledger.start_next_year()
-        model.year += 1
-        model.budgets.clear()
-        model.cents.retain(cent => not cent.is_spent)
+        model.start_next_year()
       }
       else => {
         (order, request) = step.request() else panic("the other steps are requests")
-        next = model.after(order, request)
-        expect (ledger.apply(order, request) is none) == (next is not none)
-        if next is some(accepted) { model = copy accepted }
+        expect ledger.apply(order, request) == model.apply(order, request)
       }
     }
 
@@ -117,6 +149,7 @@ test "the ledger agrees with a model that follows every cent" (steps: List<Step>
       expect line.spent.units == cents.count(cent => cent.is_spent)
       expect line.committed.units == cents.count(cent => not cent.is_spent)
       expect line.carried.units == cents.count(cent => cent.year < model.year)
+      expect line.lapsed.units == model.lapsed.count(cent => cent.line == code)
     }
   }
 }

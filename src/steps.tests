@@ -1,8 +1,16 @@
 // Generated histories for tests. Names are few and amounts are a few cents, so that steps often
 // meet the same order, use up a line exactly or tie for an odd cent.
+import random
+import ./journal { Entry }
 import ./terms { LineCode, OrderId, Request, Usd }
 
-pub type Code = roads | water | parks
+// One department has two lines, with another's between them.
+pub table Code | fund: Str | department: Str {
+  roads        | "General" | "Public Works"
+  water        | "Water"   | "Utilities"
+  parks        | "Parks"   | "Public Works"
+}
+
 pub type Number = a | b | c | d
 pub type Share = Int where 1 <= it <= 20
 pub type Change = Int where -10 <= it <= 10
@@ -31,6 +39,102 @@ pub fn Step.request(self) -> (OrderId, Request)? {
     :partial_bill(number, cents) => (OrderId(number.name), :partial_bill(Usd.units(cents)))
     :final_bill(number, cents) => (OrderId(number.name), :final_bill(Usd.units(cents else 0)))
   }
+}
+
+// A journal that opens the three lines and then takes the steps. An entry's row is its index + 1.
+pub fn entries_for(steps: [Step]) -> List<Entry> {
+  var year = 2026, budgets = List.filled(Code.all.size, opening_cents)
+  var entries: List<Entry> = [:year(year)]
+  for code in Code.all {
+    entries.push(:line(code.code(), code.fund, code.department))
+    entries.push(:budget(code.code(), Usd.units(opening_cents)))
+  }
+
+  for step in steps {
+    match step {
+      :budget(code, cents) => {
+        budgets[Int(code)] += cents
+        entries.push(:budget(code.code(), Usd.units(cents)))
+      }
+      :cut(code, cents) => {
+        cut = min(cents, budgets[Int(code)])  // A larger one would end the replay.
+        budgets[Int(code)] -= cut
+        entries.push(:budget(code.code(), Usd.units(-cut)))
+      }
+      :next_year => {
+        year += 1
+        budgets = List.filled(Code.all.size, 0)
+        entries.push(:year(year))
+      }
+      else => {
+        (order, request) = step.request() else panic("the other steps are requests")
+        entries.push(:request(order, request))
+      }
+    }
+  }
+
+  entries
+}
+
+// Three years in which most requests are for a recent order. Drawn steps seldom go as far as this
+// does, with an order that's billed several times, carried over, increased and then released.
+pub fn busy_journal(seed: u32) -> List<Entry> {
+  var rng = random.new(seed), entries: List<Entry> = [:year(2026)], newest = 0
+  for code in Code.all { entries.push(:line(code.code(), code.fund, code.department)) }
+  for year in 2026..=2028 {
+    if year > 2026 { entries.push(:year(year)) }
+    for code in Code.all {
+      entries.push(:budget(code.code(), Usd.units(10 + rng.below(70))))
+    }
+
+    for at in 0..30 {
+      if at == 15 {
+        entries.push(:budget(Code.all[rng.below(3)].code(), Usd.units(-10)))
+      }
+
+      request = some_request(edit rng)
+      is_new = request is :place(_) and rng.below(4) > 0
+      if is_new { newest += 1 }
+      number = if is_new { newest } else { newest - rng.below(4) }
+      entries.push(:request(OrderId("PO{number}"), request))
+    }
+  }
+
+  entries
+}
+
+fn some_request(edit rng: random.Rng) -> Request {
+  match rng.below(10) {
+    0..=1 => :place(some_split(edit rng, 1, 20))
+    2..=4 => :amend(some_split(edit rng, -6, 10))
+    5..=8 => :partial_bill(Usd.units(1 + rng.below(8)))
+    else => :final_bill(Usd.units(rng.below(8)))
+  }
+}
+
+fn some_split(edit rng: random.Rng, least: Int, most: Int) -> Map<LineCode, Usd> {
+  var amounts = List<Int?>()
+  for _ in 0..=rng.below(3) { amounts.push(least + rng.below(most - least + 1)) }
+  spread(Code.all[rng.below(3)], amounts)
+}
+
+pub fn journal_text(entries: [Entry]) -> Text { entries.map(row_text).join("\n") }
+
+fn row_text(entry: Entry) -> Text {
+  match entry {
+    :year(number) => "year {number}"
+    :line(code, fund, department) => "line {code} {fund} {department}"
+    :budget(code, change) => "budget {code} {change}"
+    :request(order, :place(shares)) => "order {order} {split_text(shares)}"
+    :request(order, :amend(changes)) => "amend {order} {split_text(changes)}"
+    :request(order, :partial_bill(amount)) => "bill {order} {amount}"
+    :request(order, :final_bill(amount)) if amount == 0 => "cancel {order}"
+    :request(order, :final_bill(amount)) => "final {order} {amount}"
+  }
+}
+
+fn split_text(amounts: Map<LineCode, Usd>) -> Text {
+  amounts.map((code, amount) => "{code} {amount}").join(" ")
 }
 
 // Gives the amounts to consecutive lines, starting with `first`.
