@@ -1,4 +1,7 @@
 // These tests call the real C module.
+import ./journal { Entry }
+import ./old_model { OldModel }
+import ./steps { Step, busy_journal, entries_for }
 
 // Two lines, with budgets of 1,000 and 500.
 fn city() -> OldBudget {
@@ -99,4 +102,41 @@ test "habit 5: the new year keeps what last year's order releases" {
 
   _ = budget.post("A", :final_bill(150))
   expect budget.both() == [100, 50]
+}
+
+// The entry with each of its amounts multiplied.
+fn scaled(entry: Entry, factor: Int) -> Entry {
+  match entry {
+    :year(_) | :line(_, _, _) => entry
+    :budget(code, change) => :budget(code, change * factor)
+    :request(order, :place(shares)) => :request(order, :place(scaled_split(shares, factor)))
+    :request(order, :amend(changes)) => :request(order, :amend(scaled_split(changes, factor)))
+    :request(order, :partial_bill(amount)) => :request(order, :partial_bill(amount * factor))
+    :request(order, :final_bill(amount)) => :request(order, :final_bill(amount * factor))
+  }
+}
+
+fn scaled_split(amounts: Map<LineCode, Usd>, factor: Int) -> Map<LineCode, Usd> {
+  Map.of_pairs(amounts.map((code, amount) => (code, amount * factor)))
+}
+
+// With the larger factor, a bill times a share doesn't fit in 64 bits.
+test "the C agrees with a model of its habits" (steps: List<Step>, seed: u32) {
+  entries = each(entries_for(steps), busy_journal(seed))
+  factor = each(1, 1_000_000_000_039)
+  var budget = OldBudget.open(), model = OldModel {}
+  for entry in entries.map(small => scaled(small, factor)) {
+    posting = model.add(entry)
+    match entry {
+      :year(_) => budget.close_year()
+      :line(code, fund, department) => budget.add_line(code, fund, department)
+      :budget(code, change) => _ = budget.appropriate(code, change)
+      :request(order, request) => expect budget.post(order, request) == posting
+    }
+
+    codes = model.unspent.keys()
+    available = codes.map(code => Usd.units(model.available(code)))
+    expect budget.available(codes) == available
+    expect budget.lines().map(line => line.available) == available
+  }
 }
