@@ -37,5 +37,7 @@
 - A journal's amounts, without their signs, may add up to 10,000,000,000,000,000 dollars, so that
   cents fit in 64 bits on both sides.
 - A difference is reported in the year that it arose, even if it had canceled out by year end.
+- When carried money lapses on an order that the two sides have disagreed about, it's traced as a
+  lapse only up to what the old module gained on the ledger there. The rest goes to the disagreement.
 - Only available money is compared. If the two sides split the rest differently between spent and
   committed, that shows when the order releases money.

@@ -1,6 +1,7 @@
+import ./both_models { Event, events_of }
 import ./journal { Parser }
 import ./old_budget { OldModule }
-import ./steps { Code, Step, opening_cents }
+import ./steps { Step, busy_journal, entries_for }
 import ./terms { Usd }
 import ./trace { Cause }
 
@@ -76,6 +77,18 @@ test "a lapse is told apart from rounding" {
   ]
 }
 
+// A crowds B out of ROADS in the old module, which then holds only the later 10 for it there.
+test "the old module isn't said to keep carried money that it never held" {
+  expect traces_of([
+    "order A ROADS 600 WATER 501",
+    "order B ROADS 500 WATER 100",
+    "year 2027",
+    "budget ROADS 100",
+    "amend B ROADS 10",
+    "final B 55",
+  ]) == [("ROADS", 11, "B", :earlier_disagreement(7), -5), ("WATER", 11, "B", :lapse, 50)]
+}
+
 test "a difference that no order explains is a failure" {
   replay = city()
   stray = OldLine { code: "ROADS", fund: "General", department: "Public Works", available: 1000.01 }
@@ -83,41 +96,62 @@ test "a difference that no order explains is a failure" {
   expect replay.finish() fails Untraced { year: 2026, code: "ROADS" }
 }
 
-test "every difference in any history is traced to a request for an order" (steps: List<Step>) {
-  var replay = Replay.new(), year = 2026
-  replay.add(0, :year(year))
-  for code in Code.all {
-    replay.add(0, :line(code.code(), "General", "City"))
-    replay.add(0, :budget(code.code(), Usd.units(opening_cents)))
-  }
+test "every difference is traced to its request, with a true cause" (steps: List<Step>, seed: u32) {
+  entries = each(entries_for(steps), busy_journal(seed))
+  events = events_of(entries)
+  var replay = Replay.new()
+  for at, entry in entries { replay.add(at + 1, entry) }
 
-  for row, step in steps {
-    if step is :next_year { year += 1 }
-    entry: Entry = match step {
-      :budget(code, cents) => :budget(code.code(), Usd.units(cents))
-      :cut(code, cents) =>
-        :budget(code.code(), -min(Usd.units(cents), replay.ledger.lines[code.code()].budget))
-      :next_year => :year(year)
-      else => {
-        (order, request) = step.request() else panic("the other steps are requests")
-        :request(order, request)
+  for year in replay.finish() {
+    for each in year.lines {
+      (code, traces) = (each.old_line.code, each.comparison.traces)
+      expect traces.sum(trace => trace.amount) == each.old_line.available - each.line.available()
+
+      // The models say how much of the difference each request made.
+      this_year = events.filter(event => event.year == year.number)
+      for event in this_year {
+        traced = traces.filter(trace => trace.row == event.row).sum(trace => trace.amount)
+        expect traced.units == event.effects[code].old_gain - event.effects[code].new_gain
+      }
+
+      for trace in traces {
+        expect this_year.any(event => event.row == trace.row and event.order == trace.order)
+        history = events.filter(event => event.order == trace.order and event.row <= trace.row)
+        expect_true_cause(trace, code, history)
       }
     }
-
-    replay.add(row, entry)
   }
+}
 
-  for each in replay.finish().flat_map(past => past.lines) {
-    traces = each.comparison.traces
-    expect traces.sum(trace => trace.amount) == each.old_line.available - each.line.available()
-    for trace in traces {
-      expect steps[trace.row].request() is some((order, _)) and order == trace.order
+// `history` has the requests for the trace's own order, and ends with the one that's traced.
+fn expect_true_cause(trace: Trace, code: LineCode, history: [Event]) {
+  event = history[history.size - 1]
+  first_disagreement = history.first_where(each => not each.is_agreed())
+  accepted = history.filter(each => each.refusal is none)
 
-      // One bill moves a line's share by less than a cent for each of the three lines.
-      if trace.cause is :rounding {
-        bills = steps.count(step => step is :partial_bill(_, _) | :final_bill(_, _))
-        expect trace.amount.abs() <= Usd.units(3 * bills)
-      }
+  // How far apart the two sides' shares of this order's bills have been, on this line.
+  drift = accepted.sum(each => (each.effects[code].old_paid - each.effects[code].new_paid).abs())
+
+  match trace.cause {
+    :disagreement(refusal, posting) =>
+      expect not event.is_agreed() and (refusal, posting) == (event.refusal, event.posting)
+    :earlier_disagreement(row) =>
+      expect event.is_agreed() and row < event.row and first_disagreement?.row == row
+    :lapse => {
+      effect = event.effects[code]
+      expect accepted[0].year < event.year and 0 < trace.amount.units <= effect.lapsed
+
+      // The old module really did add that much to this year, apart from any odd cents.
+      odd_cents = if first_disagreement is none { drift } else { 0 }
+      expect trace.amount.units <= effect.old_gain - effect.new_gain + odd_cents
+    }
+    :rounding => {
+      expect first_disagreement is none and trace.amount.units.abs() <= drift
+
+      // One bill moves a line's share by at most a cent for each of the order's other lines.
+      lines = Set.of(accepted.flat_map(each => each.request.lines()))
+      bills = accepted.count(each => each.request is :partial_bill(_) | :final_bill(_))
+      expect trace.amount.units.abs() <= bills * (lines.size - 1)
     }
   }
 }

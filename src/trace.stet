@@ -37,8 +37,11 @@ pub fn Outcome.explain(self, difference: Usd, lapsed: Usd) -> List<Trace> {
     return [@trace(:disagreement(@refusal, @posting), difference)]
   }
 
+  // After a disagreement, the old module may never have held what lapsed. It can only have kept as
+  // much as it has gained on the ledger.
+  kept = if @first_disagreement is none { lapsed } else { min(lapsed, max(difference, 0)) }
   var traces = List<Trace>()
-  if lapsed != 0 { traces.push(@trace(:lapse, lapsed)) }
+  if kept != 0 { traces.push(@trace(:lapse, kept)) }
 
   // If both sides have taken every request for the order, they hold the same amounts for it but for
   // the way that they round.
@@ -48,7 +51,7 @@ pub fn Outcome.explain(self, difference: Usd, lapsed: Usd) -> List<Trace> {
     :rounding
   }
 
-  if difference != lapsed { traces.push(@trace(cause, difference - lapsed)) }
+  if difference != kept { traces.push(@trace(cause, difference - kept)) }
   traces
 }
 
