@@ -1,8 +1,11 @@
 // What the command should print for a generated journal, worked out from the models alone. Rows
 // have one space between their words, since the examples test how the columns line up.
+import ./both_models { Event, events_of }
 import ./journal { Entry }
 import ./ledger { Refusal }
 import ./model { Model }
+import ./old_budget { Posting }
+import ./old_model { OldModel }
 import ./steps { Code }
 
 pub fn rows_of(printed: Str) -> List<Text> {
@@ -17,7 +20,7 @@ pub fn balances(entries: [Entry]) -> List<Text> {
       refused.push("row {at + 1}, {order}: {reason(refusal)}")
     }
 
-    if entries.get(at + 1) is none | some(:year(_)) {
+    if is_year_end(entries, at) {
       if not rows.is_empty() { rows.push("") }
       rows.extend(["Balances for {year}", ""])
       rows.push("Department and line Fund Budget Carried Spent Committed Available Lapsed")
@@ -29,6 +32,8 @@ pub fn balances(entries: [Entry]) -> List<Text> {
 
   rows
 }
+
+fn is_year_end(entries: [Entry], at: Int) -> Bool { entries.get(at + 1) is none | some(:year(_)) }
 
 fn figures(model: Model, code: Code) -> List<Int> {
   line = code.code()
@@ -55,6 +60,92 @@ fn still_committed(model: Model) -> List<Text> {
   }
 
   rows
+}
+
+pub fn comparison(entries: [Entry]) -> List<Text> {
+  events = events_of(entries)
+  var rows = List<Text>(), model = Model {}, old_model = OldModel {}, year = 0
+  for at, entry in entries {
+    if entry is :year(number) { year = number }
+    _ = model.add(entry)
+    _ = old_model.add(entry)
+    if not is_year_end(entries, at) { continue }
+
+    if not rows.is_empty() { rows.push("") }
+    rows.extend([
+      "Available money in {year}",
+      "",
+      "Department and line Fund Old module New Difference",
+    ])
+    rows += by_department(code => {
+      (old_cents, new_cents) = (old_model.available(code.code()), model.available(code.code()))
+      [old_cents, new_cents, old_cents - new_cents]
+    })
+
+    var traces = List<Text>()
+    for code in Code.all {
+      difference = old_model.available(code.code()) - model.available(code.code())
+      traced = events
+        .filter(event => event.year == year)
+        .flat_map(event => trace_rows(event, code, events))
+      traces += section("{code.name} differs by {dollars(difference)}", traced)
+    }
+
+    rows += if traces.is_empty() { ["", "The two sides never differed."] } else { traces }
+  }
+
+  rows
+}
+
+pub fn has_differences(entries: [Entry]) -> Bool {
+  events_of(entries)
+    .any(event => event.effects.any((_, effect) => effect.old_gain != effect.new_gain))
+}
+
+// This follows NOTES.md. Whether a cause is true is tested in replay.tests.
+fn trace_rows(event: Event, code: Code, events: [Event]) -> List<Text> {
+  effect = event.effects[code.code()]
+  difference = effect.old_gain - effect.new_gain
+  if difference == 0 { return [] }
+
+  lapse = "released from a previous year's order, and the old module added it to this year"
+  earlier = events.first_where(
+    each => each.order == event.order and each.row < event.row and not each.is_agreed()
+  )
+  parts: List<(Int, Text)> = if not event.is_agreed() {
+    verdict = if event.refusal is some(refusal) {
+      "refused, as {reason(refusal)}"
+    } else {
+      "accepted"
+    }
+
+    [(difference, "{verdict}, but the old module {old_action(event.posting)}")]
+  } else if earlier is some(first) {
+    kept = difference.clamp(0, effect.lapsed)
+    [
+      (kept, lapse),
+      (difference - kept, "the two sides have disagreed about this order since row {first.row}"),
+    ]
+  } else {
+    [
+      (effect.lapsed, lapse),
+      (difference - effect.lapsed, "the old module rounds the shares of a bill differently"),
+    ]
+  }
+
+  parts
+    .filter(((cents, _)) => cents != 0)
+    .map(((cents, cause)) => "row {event.row} {event.order} {dollars(cents)} {cause}")
+}
+
+table old_action(posting: Posting) -> Str {
+  :posted             => "posted it"
+  :posted_in_part     => "posted part of it"
+  :no_funds           => "had no money for it"
+  :number_in_use      => "already had an order with that number"
+  :no_such_order      => "had no such order"
+  :already_closed     => "had closed the order"
+  :decrease_too_large => "had too little left of the order"
 }
 
 fn by_department(cents_of: fn(Code) -> List<Int>) -> List<Text> {

@@ -96,3 +96,13 @@ test "balances prints what the model has" (steps: List<Step>, seed: u32) with sc
     expect reports.rows_of(outcome.stdout) == reports.balances(entries)
   })
 }
+
+test "compare prints what the two models have" (steps: List<Step>, seed: u32) with scenarios {
+  entries = each(entries_for(steps), busy_journal(seed))
+  exit_code = if reports.has_differences(entries) { 1 } else { 0 }
+  with_tool(() => {
+    outcome = run_command("compare -", input: journal_text(entries))
+    expect (outcome.exit_code, outcome.stderr) == (exit_code, "")
+    expect reports.rows_of(outcome.stdout) == reports.comparison(entries)
+  })
+}
