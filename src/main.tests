@@ -1,6 +1,7 @@
 // These tests run the real main, with the real C module, on a simulated machine.
-import server/scenarios { CommandResult, run_command }
+import server/scenarios { CommandResult, run_command, start_command }
 import ./expected as reports
+import ./old_budget { OldLine, OldModule }
 import ./steps { Step, busy_journal, entries_for, journal_text }
 
 const city_journal: [u8] = embed "../examples/city.journal"
@@ -71,6 +72,13 @@ test "a mistake in the journal is reported by its row, with no figures" with sce
     ("amend 1 B 5", "there's no budget line B"),
     ("budget A -0.01", "the budget of A would be below zero"),
     ("bill 1", "expected bill ORDER AMOUNT"),
+    ("cancel 1\0", "this isn't UTF-8 text, or it has a control character"),
+    ("pay 1 5", "pay isn't one of year, line, budget, order, amend, bill, final, cancel"),
+    ("year 27", "27 isn't a four-digit year"),
+    ("budget A 12,50", "12,50 isn't an amount such as 1250 or 1,250.75"),
+    ("order 1 A 0", "the amount has to be above zero, and 0 isn't"),
+    ("final 1 -5", "the amount can't be below zero, as -5 is"),
+    ("amend 1 A 5 A 6", "line A is named twice"),
   )
 
   with_tool(() => {
@@ -85,6 +93,39 @@ test "a journal has to exist, and start with a year" with scenarios {
     expect run_command("balances -", input: "") == stops_with("the journal is empty")
     expect run_command("balances -", input: "cancel 1")
       == stops_with("row 1: a row such as year 2026 has to come first")
+  })
+}
+
+test "a mistake in the command line exits with 2" with scenarios {
+  with_tool(() => {
+    outcome = run_command(each("audit city", "compare", "balances city city"))
+    expect (outcome.exit_code, outcome.stdout) == (2, "") and not outcome.stderr.is_empty()
+  })
+}
+
+// The example has differences, so compare would otherwise exit with 1.
+test "lost output exits with 3" with scenarios {
+  with_tool(() => {
+    tool = start_command(each("balances -", "compare -"))
+    tool.close_output()
+    tool.type_bytes(city_journal)
+    tool.close_input()
+    expect tool.wait_for_exit(10s) == 3
+    expect tool.stderr()
+      == "spoken-for: the output is incomplete: \"standard output\": it's closed\n"
+  })
+}
+
+test "a difference that can't be traced exits with 3, with no figures" with scenarios {
+  command = each("balances -", "compare -")
+  later_rows = each("", "year 2027")
+  stray = OldLine { code: "A", fund: "General", department: "Fire", available: each(39.99, 40.01) }
+  OldModule.lines.answer_next([stray])
+  with_tool(() => {
+    expect run_command(command, input: small_year + later_rows) == CommandResult {
+      exit_code: 3,
+      stderr: "spoken-for: no order explains the old module's figure for A in 2026\n",
+    }
   })
 }
 

@@ -10,3 +10,13 @@ code=0
 "$PROGRAM" compare - < "$examples/city.journal" > out || code=$?
 diff "$examples/city.comparison" out
 [ "$code" = 1 ]
+
+# A full disk loses the report, which outranks compare's 1.
+if [ -w /dev/full ]; then
+  for command in balances compare; do
+    code=0
+    "$PROGRAM" $command "$examples/city.journal" > /dev/full 2> error || code=$?
+    [ "$code" = 3 ]
+    grep -q '^spoken-for: the output is incomplete: ' error
+  done
+fi
