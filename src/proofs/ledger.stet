@@ -12,11 +12,6 @@ proof fn held_only_on(lines: Map<LineCode, Line>, order: OrderId, codes: [LineCo
   claim codes.sum(code => held_on(lines[code], order)) == total_held(lines, order)
 
   sum_of_listed_lines(lines, order, codes)
-  sum_same(
-    lines.entry_list(),
-    entry => held_if_listed(entry, order, codes).units,
-    entry => held_on(entry.value, order).units,
-  )
 }
 
 spec fn held_if_listed(entry: MapEntry<LineCode, Line>, order: OrderId, codes: [LineCode]) -> Usd {
@@ -39,11 +34,5 @@ proof fn sum_of_listed_lines(lines: Map<LineCode, Line>, order: OrderId, codes: 
     prove not earlier.has(last)
     at = lines.entry_list().find_where(entry => entry.key == last) else 0
     prove lines.entry_list()[at].key == last
-    sum_differs_at(
-      lines.entry_list(),
-      at,
-      entry => held_if_listed(entry, order, codes).units,
-      entry => held_if_listed(entry, order, earlier).units,
-    )
   }
 }
