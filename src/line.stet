@@ -41,6 +41,12 @@ pub fn Line.available(self) -> Usd {
 }
 
 pub fn Line.commitment(self, order: OrderId) -> Commitment {
+  claim if @commitments.has(order) {
+    result == @commitments[order]
+  } else {
+    result.carried == 0 and result.current == 0
+  }
+
   @commitments.get(order) else Commitment {}
 }
 
