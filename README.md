@@ -42,22 +42,44 @@ and rows that start with `#` are skipped. Amounts are in dollars, as in `1250` o
 | `cancel PO-1` | The same as a final bill of 0. |
 
 ## What's proved
-These hold for the new ledger, in src/line.stet and src/ledger.stet.
+These hold for the new ledger, in src/line.stet and src/ledger.stet, as the command calls it.
 - A line's available money equals its budget, with what was carried, less its spending and each
   order's open commitment, to the cent.
 - A new order is accepted exactly when its number is unused and every line has its share available.
-  No order, amendment or bill overdraws a line, and one that's refused changes nothing.
+  An amendment is accepted exactly when its order is open, each increase is available and no decrease
+  is more than the order has left on that line. Either then changes the order by just its amounts.
+- A bill is accepted exactly when its order is open and has that much left. It adds exactly its amount
+  to spending, all out of its own order's commitment, and on each line carried money goes first. Each
+  line's share is less than a cent from its exact proportion.
+- A partial bill leaves its order open, and changes nothing that's available. A final bill closes it.
+  Of the remainder, this year's money is available again, and carried money lapses.
+- No order, amendment or bill overdraws a line or touches another order. One that's refused changes
+  nothing, and the reason that the ledger gives is true.
 - No order, amendment or bill changes this year's budget, or makes more available than that order
   took from it. A line never has more available than this year's budget.
-- A bill that's accepted adds exactly its amount to spending, all out of its own order's commitment.
+- Setting a line's budget changes no other line, no order, and nothing that's spent, carried or lapsed.
 - At year end, every open order keeps all that it held, and none of that counts as the new year's
   money. A closed order holds nothing.
 
+The proofs stop at the ledger: they don't cover what it's given, or what's printed from it. Nor do
+they rule out a crash. The ledger stops the program if a sum overflows, or if it's given an unknown
+line, a share that isn't positive or a negative bill. That the journal's checks keep those out is
+only tested.
+
 ## What's checked on every run
 Each line's traces add up to its difference from the old module. If they don't, nothing is reported.
+Traces are worked out from the old module's own figures, so this only catches a figure that moved
+outside its order's requests. It doesn't show that the C is right, or that a trace's cause is true.
 
 ## What's only tested
-The C module and the calls to it, reading the journal, passing budgets and years to the ledger,
-choosing the order and the cause for each trace, and printing. So is dividing a bill in proportion:
-the ledger is compared with a model that follows each cent. test/large.sh replays 100,000 orders on
-2,000 lines. By hand, a million orders took about 45 seconds and 900 MB.
+Generated journals, of three lines and small amounts, are compared with two plain models. One follows
+each cent by the ledger's rules, and the other has the old module's five habits.
+- The C module and the calls to it agree with their model after every row, with large amounts too.
+- From a journal's text, both commands print what the models have: each line's figures, the totals,
+  the open orders, the refusals and the traces. That covers passing budgets and years to the ledger,
+  which line gets a bill's odd cent, and which reason is given if several are true.
+- Each trace names the request that made the difference, and its cause is true of the models. One
+  for rounding is at most a cent, times its own order's bills, times that order's other lines.
+
+Examples test malformed journals, how the columns line up, and exit codes 2 and 3. test/large.sh
+replays 100,000 orders on 2,000 lines. By hand, a million orders took about 45 seconds and 900 MB.
