@@ -32,7 +32,5 @@ proof fn sum_of_listed_lines(lines: Map<LineCode, Line>, order: OrderId, codes: 
     earlier = codes[..codes.size - 1]
     sum_of_listed_lines(lines, order, earlier)
     prove not earlier.has(last)
-    at = lines.entry_list().find_where(entry => entry.key == last) else 0
-    prove lines.entry_list()[at].key == last
   }
 }
