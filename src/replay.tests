@@ -89,6 +89,39 @@ test "the old module isn't said to keep carried money that it never held" {
   ]) == [("ROADS", 11, "B", :earlier_disagreement(7), -5), ("WATER", 11, "B", :lapse, 50)]
 }
 
+// The old module pays all of A's carried 400 on a bill that the ledger refuses. What it releases at
+// the end is the 300 that it added this year.
+test "the old module isn't said to keep carried money that it had spent" {
+  expect traces_of([
+    "order A WATER 400",
+    "year 2027",
+    "bill A 410",
+    "amend A WATER 300",
+    "cancel A",
+  ])
+    == [
+      ("WATER", 8, "A", :disagreement(:bill_too_large(400), :posted), -10),
+      ("WATER", 9, "A", :disagreement(:would_overdraw("WATER"), :posted), -300),
+      ("WATER", 10, "A", :earlier_disagreement(8), 300),
+    ]
+}
+
+// A crowds B out of the old module, which first hears of B in 2027.
+test "the old module isn't said to keep carried money from an order that it took this year" {
+  expect traces_of([
+    "order A ROADS 600 WATER 501",
+    "order B ROADS 500",
+    "year 2027",
+    "budget ROADS 800",
+    "order B ROADS 300",
+    "cancel B",
+  ])
+    == [
+      ("ROADS", 10, "B", :disagreement(:number_in_use, :posted), -300),
+      ("ROADS", 11, "B", :earlier_disagreement(7), 300),
+    ]
+}
+
 test "a difference that no order explains is a failure" {
   replay = city()
   stray = OldLine { code: "ROADS", fund: "General", department: "Public Works", available: 1000.01 }
