@@ -18,7 +18,14 @@ pub data Event {
 }
 
 // What a request did to one line, in cents. A gain is a rise in available money.
-pub data Effect { old_gain: Int, new_gain: Int, old_paid: Int, new_paid: Int, lapsed: Int }
+pub data Effect {
+  old_gain: Int,
+  new_gain: Int,
+  old_paid: Int,
+  new_paid: Int,
+  old_kept: Int,  // carried money that the old module released
+  lapsed: Int,    // carried money that the ledger released
+}
 
 pub fn Event.is_agreed(self) -> Bool {
   if @refusal is none { @posting is :posted } else { @posting is not :posted | :posted_in_part }
@@ -39,6 +46,7 @@ pub fn events_of(entries: [Entry]) -> List<Event> {
         new_gain: model.available(line) - before.available(line),
         old_paid: old_before.unspent[line] - old_model.unspent[line],
         new_paid: spent(model, line) - spent(before, line),
+        old_kept: old_model.kept[line] - old_before.kept[line],
         lapsed: model.lapsed[before.lapsed.size..].count(cent => cent.line == line),
       }
     }

@@ -2,7 +2,7 @@
 import server/scenarios { CommandResult, run_command, start_command }
 import ./expected as reports
 import ./old_budget { OldLine, OldModule }
-import ./steps { Step, busy_journal, entries_for, journal_text }
+import ./steps { Step, busy_journal, entries_for, journal_text, lean_journal }
 
 const city_journal: [u8] = embed "../examples/city.journal"
 const city_balances: [u8] = embed "../examples/city.balances"
@@ -139,7 +139,7 @@ test "balances prints what the model has" (steps: List<Step>, seed: u32) with sc
 }
 
 test "compare prints what the two models have" (steps: List<Step>, seed: u32) with scenarios {
-  entries = each(entries_for(steps), busy_journal(seed))
+  entries = each(entries_for(steps), busy_journal(seed), lean_journal(seed))
   exit_code = if reports.has_differences(entries) { 1 } else { 0 }
   with_tool(() => {
     outcome = run_command("compare -", input: journal_text(entries))

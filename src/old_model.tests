@@ -1,5 +1,5 @@
 // A plain model of the old module, with the five habits that legacy/budget.h lists. Unlike the C,
-// it keeps no running total of what's encumbered.
+// it keeps no running total of what's encumbered, and it knows which money is from earlier years.
 import ./journal { Entry }
 import ./old_budget { Posting }
 import ./terms { LineCode, OrderId, Request, Usd }
@@ -8,6 +8,8 @@ pub data OldModel {
   unspent: Map<LineCode, Int> = Map(),  // in cents, including what's encumbered
   held: Map<OrderId, Map<LineCode, Int>> = Map(),
   closed: List<OrderId> = [],
+  carried: Map<OrderId, Map<LineCode, Int>> = Map(),  // the part of `held` from earlier years
+  kept: Map<LineCode, Int> = Map(),                   // all the carried money that it has released
 }
 
 fn OldModel.encumbered(self, line: LineCode) -> Int {
@@ -19,8 +21,11 @@ pub fn OldModel.available(self, line: LineCode) -> Int { @unspent[line] - @encum
 // Returns none unless the entry is a request.
 pub fn OldModel.add(edit self, entry: Entry) -> Posting? {
   match entry {
-    :year(_) => for line in @unspent.keys() { @unspent[line] = @encumbered(line) }  // habit 5
-    :line(line, _, _) => @unspent[line] = 0
+    :year(_) => {
+      for line in @unspent.keys() { @unspent[line] = @encumbered(line) }  // habit 5
+      @carried = @held
+    }
+    :line(line, _, _) => (@unspent[line], @kept[line]) = (0, 0)
     :budget(line, change) => @unspent[line] += change.units
     :request(order, request) => return @post(order, request)
   }
@@ -41,6 +46,7 @@ fn OldModel.post(edit self, order: OrderId, request: Request) -> Posting {
     :final_bill(amount) => {
       @pay(order, amount.units)
       @held[order].clear()
+      @release_carried(order)
       @closed.push(order)
     }
   }
@@ -61,7 +67,18 @@ fn OldModel.amend(edit self, order: OrderId, changes: Map<LineCode, Usd>) -> Pos
   for line, change in changes { shares.get_or_insert(line, 0) += change.units }  // habit 2
   if shares.any((_, cents) => cents < 0) { return :decrease_too_large }
   @held[order] = shares
+  @release_carried(order)
   :posted
+}
+
+// This year's money is given up first, so carried money only goes if the order can't cover it.
+fn OldModel.release_carried(edit self, order: OrderId) {
+  edit carried = @carried.get(order) else return
+  for line, edit cents in carried {
+    left = min(cents, @held[order].get(line) else 0)
+    @kept[line] += cents - left
+    cents = left
+  }
 }
 
 fn OldModel.pay(edit self, order: OrderId, bill: Int) {
@@ -76,5 +93,8 @@ fn OldModel.pay(edit self, order: OrderId, bill: Int) {
   for line, part in parts {
     @unspent[line] -= part  // habit 3
     @held[order][line] = max(shares[line] - part, 0)
+    if edit @carried.get(order) is some(carried) and edit carried.get(line) is some(cents) {
+      cents = max(cents - part, 0)  // The oldest money is spent first.
+    }
   }
 }

@@ -1,7 +1,7 @@
 import ./both_models { Event, events_of }
 import ./journal { Parser }
 import ./old_budget { OldModule }
-import ./steps { Step, busy_journal, entries_for }
+import ./steps { Step, busy_journal, entries_for, lean_journal }
 import ./terms { Usd }
 import ./trace { Cause }
 
@@ -130,7 +130,7 @@ test "a difference that no order explains is a failure" {
 }
 
 test "every difference is traced to its request, with a true cause" (steps: List<Step>, seed: u32) {
-  entries = each(entries_for(steps), busy_journal(seed))
+  entries = each(entries_for(steps), busy_journal(seed), lean_journal(seed))
   events = events_of(entries)
   var replay = Replay.new()
   for at, entry in entries { replay.add(at + 1, entry) }
@@ -174,8 +174,10 @@ fn expect_true_cause(trace: Trace, code: LineCode, history: [Event]) {
       effect = event.effects[code]
       expect accepted[0].year < event.year and 0 < trace.amount.units <= effect.lapsed
 
-      // The old module really did add that much to this year, apart from any odd cents.
+      // The old module really did release that much of an earlier year's money, and gain it on the
+      // ledger, apart from any odd cents.
       odd_cents = if first_disagreement is none { drift } else { 0 }
+      expect trace.amount.units <= effect.old_kept + odd_cents
       expect trace.amount.units <= effect.old_gain - effect.new_gain + odd_cents
     }
     :rounding => {

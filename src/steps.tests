@@ -103,6 +103,24 @@ pub fn busy_journal(seed: u32) -> List<Entry> {
   entries
 }
 
+// Twenty short years with little money, in which the two sides often disagree about an order that's
+// carried over, and so hold different years' money for it.
+pub fn lean_journal(seed: u32) -> List<Entry> {
+  var rng = random.new(seed), entries: List<Entry> = [:year(2026)]
+  for code in Code.all { entries.push(:line(code.code(), code.fund, code.department)) }
+  for year in 2026..2046 {
+    for code in Code.all { entries.push(:budget(code.code(), Usd.units(rng.below(12)))) }
+    for _ in 0..6 {
+      entries.push(:request(OrderId("PO{year - 1}"), some_request(edit rng)))
+    }
+
+    entries.push(:request(OrderId("PO{year}"), :place(some_split(edit rng, 1, 5))))
+    entries.push(:year(year + 1))
+  }
+
+  entries
+}
+
 fn some_request(edit rng: random.Rng) -> Request {
   match rng.below(10) {
     0..=1 => :place(some_split(edit rng, 1, 20))
