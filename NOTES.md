@@ -38,6 +38,8 @@
   cents fit in 64 bits on both sides.
 - A difference is reported in the year that it arose, even if it had canceled out by year end.
 - When carried money lapses on an order that the two sides have disagreed about, it's traced as a
-  lapse only up to what the old module gained on the ledger there. The rest goes to the disagreement.
+  lapse only up to the carried money that the old module released there too, and up to what it gained
+  on the ledger. The rest goes to the disagreement. The old module's money is dated by the ledger's
+  rules, since it keeps no record of that.
 - Only available money is compared. If the two sides split the rest differently between spent and
   committed, that shows when the order releases money.

@@ -82,4 +82,4 @@ each cent by the ledger's rules, and the other has the old module's five habits.
   for rounding is at most a cent, times its own order's bills, times that order's other lines.
 
 Examples test malformed journals, how the columns line up, and exit codes 2 and 3. test/large.sh
-replays 100,000 orders on 2,000 lines. By hand, a million orders took about 45 seconds and 900 MB.
+replays 100,000 orders on 2,000 lines. By hand, a million orders took under a minute, and about 1 GB.

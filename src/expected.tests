@@ -121,7 +121,7 @@ fn trace_rows(event: Event, code: Code, events: [Event]) -> List<Text> {
 
     [(difference, "{verdict}, but the old module {old_action(event.posting)}")]
   } else if earlier is some(first) {
-    kept = difference.clamp(0, effect.lapsed)
+    kept = difference.clamp(0, min(effect.lapsed, effect.old_kept))
     [
       (kept, lapse),
       (difference - kept, "the two sides have disagreed about this order since row {first.row}"),

@@ -84,12 +84,17 @@ static Posting old_budget_OldBudget_post(OldBudget *self, Text order, Request re
   }
 }
 
-static UsdList old_budget_OldBudget_available(OldBudget *self, TextList codes) {
-  UsdList amounts = {0};
+static OldFiguresList old_budget_OldBudget_figures(OldBudget *self, TextList codes) {
+  OldFiguresList figures = {0};
   for (size_t i = 0; i < codes.size; i++) {
-    stet_push(&amounts, (Usd){bud_available(known_line(self, codes.data[i]))});
+    const struct bud_line *line = known_line(self, codes.data[i]);
+    stet_push(&figures, (OldFigures){
+      .available = {bud_available(line)},
+      .spent = {line->expended},
+      .committed = {line->encumbered},
+    });
   }
-  return amounts;
+  return figures;
 }
 
 static OldLineList old_budget_OldBudget_lines(OldBudget *self) {

@@ -4,6 +4,7 @@ import ./terms { LineCode, OrderId, Request, Usd }
 pub foreign type OldBudget
 
 pub data OldLine { code: LineCode, fund: Text, department: Text, available: Usd }
+pub data OldFigures { available: Usd, spent: Usd, committed: Usd }
 
 pub type LineProblem = no_such_line | line_exists | negative_budget
 
@@ -27,7 +28,7 @@ pub port OldModule {
 
   // The lines that these two name have to exist.
   OldBudget.post(edit self, order: OrderId, request: Request) -> Posting
-  OldBudget.available(self, codes: [LineCode]) readonly -> List<Usd>
+  OldBudget.figures(self, codes: [LineCode]) readonly -> List<OldFigures>
 
   // Every line, in the order that they were added.
   OldBudget.lines(self) readonly -> List<OldLine>

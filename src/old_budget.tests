@@ -41,7 +41,7 @@ fn split(roads: Usd, water: Usd) -> Map<LineCode, Usd> {
   Map<LineCode, Usd>.of_pairs([("ROADS", roads), ("WATER", water)])
 }
 
-fn OldBudget.both(self) -> List<Usd> { @available(["ROADS", "WATER"]) }
+fn OldBudget.both(self) -> List<Usd> { @figures(["ROADS", "WATER"]).map(line => line.available) }
 
 test "an order is encumbered, amended, billed and released" {
   var budget = city()
@@ -49,6 +49,7 @@ test "an order is encumbered, amended, billed and released" {
   expect budget.post("A", :amend(split(0, -200))) == :posted
   expect budget.post("A", :partial_bill(300)) == :posted
   expect budget.both() == [400, 200]
+  expect budget.figures(["WATER"]) == [OldFigures { available: 200, spent: 100, committed: 200 }]
 
   expect budget.post("A", :final_bill(300)) == :posted
   expect budget.both() == [600, 300]
@@ -136,7 +137,7 @@ test "the C agrees with a model of its habits" (steps: List<Step>, seed: u32) {
 
     codes = model.unspent.keys()
     available = codes.map(code => Usd.units(model.available(code)))
-    expect budget.available(codes) == available
+    expect budget.figures(codes).map(line => line.available) == available
     expect budget.lines().map(line => line.available) == available
   }
 }

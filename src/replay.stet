@@ -4,6 +4,7 @@ import ./journal { Entry }
 import ./ledger { Ledger, Refusal }
 import ./line { Line }
 import ./old_budget { LineProblem, OldBudget, OldLine }
+import ./old_share { OldShare }
 import ./terms { LineCode, OrderId, Request }
 import ./trace { Comparison, Outcome, Trace }
 
@@ -35,7 +36,8 @@ pub data EmptyJournal {}
 pub data Untraced { year: Int, code: LineCode }
 
 type OrderHistory {
-  lines: Set<LineCode> = Set(),  // all that were named, since either side may have used any of them
+  // Every line that was named is here, since either side may have used any of them.
+  old_shares: Map<LineCode, OldShare> = Map(),
   first_disagreement: Int? = none,
 }
 
@@ -79,9 +81,9 @@ fn Replay.post(edit self, row: Int, order: OrderId, request: Request) {
   }
 
   edit history = @histories.get_or_insert(order, OrderHistory {})
-  history.lines.extend(request.lines())
-  codes = history.lines.keys()
-  old_before = @old_budget.available(codes)
+  for code in request.lines() { _ = history.old_shares.get_or_insert(code, OldShare.new()) }
+  codes = history.old_shares.keys()
+  old_before = @old_budget.figures(codes)
   new_before = codes.map(code => (@ledger.lines[code].available(), @ledger.lines[code].lapsed))
 
   outcome = Outcome {
@@ -97,12 +99,18 @@ fn Replay.post(edit self, row: Int, order: OrderId, request: Request) {
     history.first_disagreement = history.first_disagreement else row
   }
 
-  old_after = @old_budget.available(codes)
+  old_after = @old_budget.figures(codes)
   for at, code in codes {
     line = @ledger.lines[code]
     (available_before, lapsed_before) = new_before[at]
-    difference = (old_after[at] - old_before[at]) - (line.available() - available_before)
-    @traces.get_or_insert(code, []).append(outcome.explain(difference, line.lapsed - lapsed_before))
+    old_gain = old_after[at].available - old_before[at].available
+    traces = outcome.explain(
+      difference: old_gain - (line.available() - available_before),
+      lapsed: line.lapsed - lapsed_before,
+      old_released: history.old_shares[code].follow(old_before[at], old_after[at]),
+    )
+
+    @traces.get_or_insert(code, []).append(traces)
   }
 }
 
@@ -112,6 +120,9 @@ fn Replay.start_year(edit self, number: Int) {
     @record_year(ending)
     @old_budget.close_year()
     @ledger.start_next_year()
+    for _, edit history in @histories {
+      for _, edit share in history.old_shares { share.start_next_year() }
+    }
   }
 
   @year = number

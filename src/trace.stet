@@ -25,8 +25,9 @@ pub fn Outcome.is_disagreement(self) -> Bool {
   @posting is :posted_in_part or (@refusal is none) != (@posting is :posted)
 }
 
-// Accounts for what the request added to one line's difference. `lapsed` is how much lapsed there.
-pub fn Outcome.explain(self, difference: Usd, lapsed: Usd) -> List<Trace> {
+// Accounts for what the request added to one line's difference. `lapsed` and `old_released` are how
+// much carried money the ledger and the old module released there.
+pub fn Outcome.explain(self, difference: Usd, lapsed: Usd, old_released: Usd) -> List<Trace> {
   claim result.sum(trace => trace.amount) == difference
   claim every trace in result {
     trace.row == @row and trace.order == @order and trace.amount != 0
@@ -37,9 +38,14 @@ pub fn Outcome.explain(self, difference: Usd, lapsed: Usd) -> List<Trace> {
     return [@trace(:disagreement(@refusal, @posting), difference)]
   }
 
-  // After a disagreement, the old module may never have held what lapsed. It can only have kept as
-  // much as it has gained on the ledger.
-  kept = if @first_disagreement is none { lapsed } else { min(lapsed, max(difference, 0)) }
+  // After a disagreement, the old module may have spent what lapsed, or never held it. It can only
+  // have kept carried money that it released itself, and gained on the ledger.
+  kept = if @first_disagreement is none {
+    lapsed
+  } else {
+    min(lapsed, difference.clamp(0, old_released))
+  }
+
   var traces = List<Trace>()
   if kept != 0 { traces.push(@trace(:lapse, kept)) }
 
