@@ -25,7 +25,7 @@
 - Each year starts with no budget. Money that's neither spent nor committed at year end expires.
 - An order may be carried for any number of years.
 - Carried money stays on its line. Moving a carried order to another line needs this year's money there.
-- A bill uses an order's carried money first. A decrease gives up this year's money first.
+- On each line, a bill uses the order's carried money first, and a decrease gives up this year's first.
 - A bill's odd cents go to the lines that rounding down cost most, and on a tie to the one that the
   order named first.
 - An order stays open until its final bill, even if it has nothing left.
@@ -33,6 +33,7 @@
 - A request for an unknown or closed order is refused, and the replay goes on.
 - A malformed row, an unknown or repeated line, a budget below zero or a year out of sequence ends the
   replay, with no report.
+- A comment takes a whole row. A `#` later in a row is ordinary text, as in `Fire Station #2`.
 - Names are compared exactly, including their case.
 - A journal's amounts, without their signs, may add up to 10,000,000,000,000,000 dollars, so that
   cents fit in 64 bits on both sides.

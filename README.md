@@ -28,7 +28,8 @@ and 3 if output was lost or a difference couldn't be traced. Otherwise it's 0, e
 
 ## The journal
 A journal is a text file with one entry on each row, in the order that things happened. Blank rows
-and rows that start with `#` are skipped. Amounts are in dollars, as in `1250` or `1,250.75`.
+and rows that start with `#` are skipped. Amounts are in dollars, as in `1250` or `1,250.75`. Every
+row, even a comment, has to be UTF-8 with no control character but the tab.
 
 | Row | Meaning |
 |-|-|

@@ -38,6 +38,15 @@ test "control characters are refused" {
   expect parse(each("cancel 1\0x", "cancel \x1b[2J")) fails :not_text
 }
 
+// An editor may show a carriage return as the end of the row, and what follows it as an entry.
+test "a comment can't hide a row behind a control character" {
+  expect parse("# paid\rbill 1 5") fails :not_text
+}
+
+test "a # only starts a comment at the start of a row" {
+  expect parse("line A General Fire Station #2") == :line("A", "General", "Fire Station #2")
+}
+
 test "an amount is never rounded or guessed at" {
   word = each("1.005", "12,50", "1234,567", "1e3", "$5", ".5", "5.", "-", "-+5", ",500", "1.2.3")
   expect parse("budget A {word}") fails :bad_amount(_)
