@@ -12,6 +12,18 @@
    council's decision. The line then shows less than nothing available, and takes no more orders.
 5. **May a bill exceed what's left of its order?** Here it's refused, even by a cent, until the
    order has been amended.
+6. **Should an overdraft outlast its year?** Here it's forgotten. Order 1,000, cut that line's budget
+   to 0, and the year ends at -1,000. The next starts at 0, with the whole 1,000 carried and payable,
+   though no year's budget covers it. The shortfall could instead be charged to the new year.
+7. **Should a bill use up carried money on all its lines before any of this year's?** Here each line
+   pays its share. With 100 carried on one line and 100 of this year's on another, a final bill of 100
+   takes 50 from this year and lets 50 lapse. The alternative shifts the cost from one fund to another.
+8. **Should `compare` list a disagreement that moves no available money?** Here it doesn't. If the old
+   module pays in 2027 for an order that the ledger refused in 2026, the report on 2027 can say "The
+   two sides never differed". It could list such rows, or compare spending as well.
+9. **Should the journal guard against being cut short, or having a row twice?** Here it doesn't. Bills
+   have no numbers, so a repeated one is paid twice, and a last row cut from `final PO-1 850` to
+   `final PO-1 8` is believed. Invoice numbers and a closing row would catch those.
 
 ## Rules that must always hold
 1. Available money equals the budget less spending and open commitments, to the cent.
