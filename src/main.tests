@@ -62,6 +62,141 @@ test "differences that cancel out are still reported" with scenarios {
   })
 }
 
+test "a payment on an order that the ledger refused last year is listed" with scenarios {
+  input = """
+    year 2026
+    line PAVING General Streets
+    line MAINS Water Utilities
+    budget PAVING 1,000
+    order PO-1 PAVING 600 MAINS 50
+    year 2027
+    final PO-1 600
+
+    """
+
+  stdout = """
+    Available money in 2026
+
+    Department and line  Fund     Old module       New  Difference
+    Streets                           400.00  1,000.00     -600.00
+      PAVING             General      400.00  1,000.00     -600.00
+    Utilities                           0.00      0.00        0.00
+      MAINS              Water          0.00      0.00        0.00
+    All departments                   400.00  1,000.00     -600.00
+
+    PAVING differs by -600.00
+      row 5  PO-1  -600.00  refused, as it would overdraw MAINS, but the old module posted part of it
+
+    Available money in 2027
+
+    Department and line  Fund     Old module   New  Difference
+    Streets                             0.00  0.00        0.00
+      PAVING             General        0.00  0.00        0.00
+    Utilities                           0.00  0.00        0.00
+      MAINS              Water          0.00  0.00        0.00
+    All departments                     0.00  0.00        0.00
+
+    Bills that only one side paid
+      row 7  PO-1  600.00  refused, as there's no such order, but the old module posted it
+
+    """
+
+  with_tool(() => {
+    expect run_command("compare -", input: input) == CommandResult { exit_code: 1, stdout }
+  })
+}
+
+test "either side's bills are listed, even with a trace, unless they're for 0" with scenarios {
+  input = """
+    year 2026
+    line PAVING General Streets
+    line MAINS Water Utilities
+    budget PAVING 5,000
+    order PO-1 PAVING 4,000 MAINS 50
+    order PO-22 PAVING 3,000
+    order PO-3 PAVING 100
+    bill PO-3 40
+    bill PO-22 1,250.50
+    final PO-3 75
+    cancel PO-1
+    final PO-22 0
+
+    """
+
+  stdout = """
+    Available money in 2026
+
+    Department and line  Fund     Old module       New  Difference
+    Streets                         4,885.00  3,649.50    1,235.50
+      PAVING             General    4,885.00  3,649.50    1,235.50
+    Utilities                           0.00      0.00        0.00
+      MAINS              Water          0.00      0.00        0.00
+    All departments                 4,885.00  3,649.50    1,235.50
+
+    PAVING differs by 1,235.50
+      row 5   PO-1   -4,000.00  refused, as it would overdraw MAINS, but the old module posted part of it
+      row 6   PO-22   3,000.00  accepted, but the old module had no money for it
+      row 10  PO-3      -15.00  refused, as the bill is more than the 60.00 that the order has left, but the old module posted it
+      row 11  PO-1    4,000.00  refused, as there's no such order, but the old module posted it
+      row 12  PO-22  -1,749.50  accepted, but the old module had no such order
+
+    Bills that only one side paid
+      row 9   PO-22  1,250.50  accepted, but the old module had no such order
+      row 10  PO-3      75.00  refused, as the bill is more than the 60.00 that the order has left, but the old module posted it
+
+    """
+
+  with_tool(() => {
+    expect run_command("compare -", input: input) == CommandResult { exit_code: 1, stdout }
+  })
+}
+
+test "a listed bill is a difference, even if no year has a trace" with scenarios {
+  input = """
+    year 2026
+    line PAVING General Streets
+    line MAINS Water Utilities
+    budget PAVING 1,000
+    budget MAINS 2,000
+    order PO-1 PAVING 1,000 MAINS 2,000
+    bill PO-1 500
+    year 2027
+    amend PO-1 MAINS -1,666.67
+    bill PO-1 2,000
+
+    """
+
+  stdout = """
+    Available money in 2026
+
+    Department and line  Fund     Old module   New  Difference
+    Streets                             0.00  0.00        0.00
+      PAVING             General        0.00  0.00        0.00
+    Utilities                           0.00  0.00        0.00
+      MAINS              Water          0.00  0.00        0.00
+    All departments                     0.00  0.00        0.00
+
+    The two sides never differed in available money or bills paid.
+
+    Available money in 2027
+
+    Department and line  Fund     Old module   New  Difference
+    Streets                             0.00  0.00        0.00
+      PAVING             General        0.00  0.00        0.00
+    Utilities                           0.00  0.00        0.00
+      MAINS              Water          0.00  0.00        0.00
+    All departments                     0.00  0.00        0.00
+
+    Bills that only one side paid
+      row 10  PO-1  2,000.00  refused, as the bill is more than the 833.33 that the order has left, but the old module posted it
+
+    """
+
+  with_tool(() => {
+    expect run_command("compare -", input: input) == CommandResult { exit_code: 1, stdout }
+  })
+}
+
 test "a mistake in the journal is reported by its row, with no figures" with scenarios {
   (rows, message) = each(
     ("year 2028", "the next year is 2027"),
