@@ -31,6 +31,11 @@ pub fn Event.is_agreed(self) -> Bool {
   if @refusal is none { @posting is :posted } else { @posting is not :posted | :posted_in_part }
 }
 
+// How many more cents the old module spent on this request than the ledger did, over all lines.
+pub fn Event.extra_spending(self) -> Int {
+  @effects.values().sum(effect => effect.old_paid - effect.new_paid)
+}
+
 pub fn events_of(entries: [Entry]) -> List<Event> {
   var events = List<Event>(), old_model = OldModel {}, model = Model {}, year = 0
   for at, entry in entries {

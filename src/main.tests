@@ -1,5 +1,6 @@
 // These tests run the real main, with the real C module, on a simulated machine.
 import server/scenarios { CommandResult, run_command, start_command }
+import ./both_models { events_of }
 import ./expected as reports
 import ./old_budget { OldLine, OldModule }
 import ./steps { Step, busy_journal, entries_for, journal_text, lean_journal }
@@ -280,5 +281,34 @@ test "compare prints what the two models have" (steps: List<Step>, seed: u32) wi
     outcome = run_command("compare -", input: journal_text(entries))
     expect (outcome.exit_code, outcome.stderr) == (exit_code, "")
     expect reports.rows_of(outcome.stdout) == reports.comparison(entries)
+  })
+}
+
+// This goes by the money that the models spent, and not by which requests they accepted.
+test "the listed bills are all that differs in spending" (steps: List<Step>, seed: u32)
+    with scenarios {
+  entries = each(entries_for(steps), busy_journal(seed), lean_journal(seed))
+  uneven = events_of(entries).filter(event => event.extra_spending() != 0)
+  with_tool(() => {
+    outcome = run_command("compare -", input: journal_text(entries))
+    expect outcome.stderr == ""
+    if not uneven.is_empty() { expect outcome.exit_code == 1 }
+
+    for page in outcome.stdout.split_text("Available money in ").list()[1..] {
+      this_year = uneven.filter(event => page.starts_with("{event.year}"))
+      expect listed_bills(page) == this_year.map(event => (event.row, event.extra_spending()))
+      if not this_year.is_empty() { expect not page.contains("never differed") }
+    }
+  })
+}
+
+// The row and the cents of each bill that a year's comparison lists. The ledger's are negative.
+fn listed_bills(page: Str) -> List<(Int, Int)> {
+  section = page.cut_text("Bills that only one side paid\n").1 else return []
+  section.trim().lines().map(text => {
+    ["row", number, _, amount, verdict, ..] = text.words().list() else panic("expected a bill")
+    row = number.to_int() else panic("expected a row number")
+    cents = amount.replace(".", "").to_int() else panic("expected an amount")
+    (row, if verdict == "refused," { cents } else { -cents })
   })
 }
