@@ -3,7 +3,7 @@
 `spoken-for` tracks the money that a city has set aside for its orders, through amendments, partial
 bills and year end. It takes that job over from the budget office's older C module, which is in
 legacy/ and still holds the budget lines. It replays a journal through both, and traces each
-difference in available money to an order.
+difference in available money or spending to an order.
 
     stet release -o out/spoken-for    # needs a C compiler; keep the folder out/ together
     out/spoken-for balances examples/city.journal
@@ -13,7 +13,8 @@ difference in available money to an order.
   and the requests that were refused. Available is Budget + Carried - Spent - Committed. Carried is
   earlier years' money for their own orders. What they release moves from there to Lapsed.
 - `compare` shows the available money on both sides, and the journal rows behind each difference. A
-  positive difference is money that only the old module would let a department spend.
+  positive difference is money that only the old module would let a department spend. Each year ends
+  with any bills that only one side paid, which count as differences too.
 
 ```
 ENGINES differs by -30,000.00
@@ -68,17 +69,21 @@ line, a share that isn't positive or a negative bill. That the journal's checks 
 only tested.
 
 ## What's checked on every run
-Each line's traces add up to its difference from the old module. If they don't, nothing is reported.
-Traces are worked out from the old module's own figures, so this only catches a figure that moved
-outside its order's requests. It doesn't show that the C is right, or that a trace's cause is true.
+If either of these fails, nothing is reported.
+- Each line's traces add up to its difference from the old module. Traces are worked out from the old
+  module's own figures, so this only catches a figure that moved outside its order's requests. It
+  doesn't show that the C is right, or that a trace's cause is true.
+- In each year, the old module's total spending less the ledger's equals the bills that only the old
+  module paid, less those that only the ledger paid. The bills' amounts come from the journal.
 
 ## What's only tested
 Generated journals, of three lines and small amounts, are compared with two plain models. One follows
 each cent by the ledger's rules, and the other has the old module's five habits.
 - The C module and the calls to it agree with their model after every row, with large amounts too.
 - From a journal's text, both commands print what the models have: each line's figures, the totals,
-  the open orders, the refusals and the traces. That covers passing budgets and years to the ledger,
-  which line gets a bill's odd cent, and which reason is given if several are true.
+  the open orders, the refusals, the traces and the bills that only one side paid. That covers passing
+  budgets and years to the ledger, which line gets a bill's odd cent, and which reason is given if
+  several are true.
 - Each trace names the request that made the difference, and its cause is true of the models. One
   for rounding is at most a cent, times its own order's bills, times that order's other lines.
 

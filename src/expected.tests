@@ -82,24 +82,46 @@ pub fn comparison(entries: [Entry]) -> List<Text> {
       [old_cents, new_cents, old_cents - new_cents]
     })
 
-    var traces = List<Text>()
+    this_year = events.filter(event => event.year == year)
+    var differences = List<Text>()
     for code in Code.all {
       difference = old_model.available(code.code()) - model.available(code.code())
-      traced = events
-        .filter(event => event.year == year)
-        .flat_map(event => trace_rows(event, code, events))
-      traces += section("{code.name} differs by {dollars(difference)}", traced)
+      traced = this_year.flat_map(event => trace_rows(event, code, events))
+      differences += section("{code.name} differs by {dollars(difference)}", traced)
     }
 
-    rows += if traces.is_empty() { ["", "The two sides never differed."] } else { traces }
+    differences += section("Bills that only one side paid", this_year.filter_map(bill_row))
+    if differences.is_empty() {
+      rows.extend(["", "The two sides never differed in available money or bills paid."])
+    }
+
+    rows += differences
   }
 
   rows
 }
 
 pub fn has_differences(entries: [Entry]) -> Bool {
-  events_of(entries)
-    .any(event => event.effects.any((_, effect) => effect.old_gain != effect.new_gain))
+  events_of(entries).any(event => {
+    event.extra_spending() != 0
+      or event.effects.any((_, effect) => effect.old_gain != effect.new_gain)
+  })
+}
+
+fn bill_row(event: Event) -> Text? {
+  :partial_bill(amount) | :final_bill(amount) = event.request else return none
+  if event.is_agreed() or amount == 0 { return none }
+  "row {event.row} {event.order} {dollars(amount.units)} {disagreement(event)}"
+}
+
+fn disagreement(event: Event) -> Text {
+  verdict = if event.refusal is some(refusal) {
+    "refused, as {reason(refusal)}"
+  } else {
+    "accepted"
+  }
+
+  "{verdict}, but the old module {old_action(event.posting)}"
 }
 
 // This follows NOTES.md. Whether a cause is true is tested in replay.tests.
@@ -113,13 +135,7 @@ fn trace_rows(event: Event, code: Code, events: [Event]) -> List<Text> {
     each => each.order == event.order and each.row < event.row and not each.is_agreed()
   )
   parts: List<(Int, Text)> = if not event.is_agreed() {
-    verdict = if event.refusal is some(refusal) {
-      "refused, as {reason(refusal)}"
-    } else {
-      "accepted"
-    }
-
-    [(difference, "{verdict}, but the old module {old_action(event.posting)}")]
+    [(difference, disagreement(event))]
   } else if earlier is some(first) {
     kept = difference.clamp(0, min(effect.lapsed, effect.old_kept))
     [

@@ -5,7 +5,7 @@ import cli
 import io
 import system
 import ./journal { BadRow, Parser }
-import ./replay { EmptyJournal, Mistake, Replay, Untraced, Year }
+import ./replay { EmptyJournal, Mistake, Replay, Untraced, UntracedSpending, Year }
 import ./report
 
 // Tracks the money that a city has set aside for its orders. A JOURNAL of - is standard input.
@@ -35,6 +35,10 @@ fn replay_journal(file: cli.FileOrDash) -> List<Year> {
       Untraced(line) => Failure {
         exit_code: 3,
         message: "no order explains the old module's figure for {line.code} in {line.year}",
+      }
+      UntracedSpending(spending) => Failure {
+        exit_code: 3,
+        message: "no bill explains the old module's spending in {spending.year}",
       }
     }
   }

@@ -2,7 +2,7 @@
 import server/scenarios { CommandResult, run_command, start_command }
 import ./both_models { events_of }
 import ./expected as reports
-import ./old_budget { OldLine, OldModule }
+import ./old_budget { OldFigures, OldLine, OldModule }
 import ./steps { Step, busy_journal, entries_for, journal_text, lean_journal }
 
 const city_journal: [u8] = embed "../examples/city.journal"
@@ -41,7 +41,7 @@ test "a comparison that finds nothing exits with 0" with scenarios {
       A                  General       55.00  55.00        0.00
     All departments                    55.00  55.00        0.00
 
-    The two sides never differed.
+    The two sides never differed in available money or bills paid.
 
     """
 
@@ -198,6 +198,35 @@ test "a listed bill is a difference, even if no year has a trace" with scenarios
   })
 }
 
+test "a bill that both sides paid, or that both refused, isn't listed" with scenarios {
+  input = """
+    year 2026
+    line PAVING General Streets
+    budget PAVING 1,000
+    order PO-1 PAVING 600
+    final PO-1 550
+    bill PO-1 20
+    bill PO-9 30
+
+    """
+
+  stdout = """
+    Available money in 2026
+
+    Department and line  Fund     Old module     New  Difference
+    Streets                           450.00  450.00        0.00
+      PAVING             General      450.00  450.00        0.00
+    All departments                   450.00  450.00        0.00
+
+    The two sides never differed in available money or bills paid.
+
+    """
+
+  with_tool(() => {
+    expect run_command("compare -", input: input) == CommandResult { stdout }
+  })
+}
+
 test "a mistake in the journal is reported by its row, with no figures" with scenarios {
   (rows, message) = each(
     ("year 2028", "the next year is 2027"),
@@ -262,6 +291,20 @@ test "a difference that can't be traced exits with 3, with no figures" with scen
       exit_code: 3,
       stderr: "spoken-for: no order explains the old module's figure for A in 2026\n",
     }
+  })
+}
+
+test "spending that no bill explains exits with 3, with no figures" with scenarios {
+  command = each("balances -", "compare -")
+  later_rows = each("", "year 2027")
+  stray = OldFigures { available: 0, spent: each(-0.01, 0.01), committed: 0 }
+  OldModule.figures.answer_next([stray])
+  with_tool(() => {
+    expect run_command(command, input: "year 2026\nline A General Fire\n{later_rows}")
+      == CommandResult {
+        exit_code: 3,
+        stderr: "spoken-for: no bill explains the old module's spending in 2026\n",
+      }
   })
 }
 

@@ -8,13 +8,19 @@ import ./old_share { OldShare }
 import ./terms { LineCode, OrderId, Request }
 import ./trace { Comparison, Outcome, Trace }
 
-pub data Year { number: Int, lines: List<YearLine>, refused: List<Refused> }
+pub data Year {
+  number: Int,
+  lines: List<YearLine>,
+  spending: Comparison,  // its traces are the bills that only one side paid
+  refused: List<Refused>,
+}
+
 pub data YearLine { old_line: OldLine, line: Line, comparison: Comparison }
 pub data Refused { row: Int, order: OrderId, refusal: Refusal }
 
 // This is true even if the differences had canceled out by the end of the year.
 pub fn Year.has_differences(self) -> Bool {
-  @lines.any(each => not each.comparison.traces.is_empty())
+  @lines.any(each => not each.comparison.traces.is_empty()) or not @spending.traces.is_empty()
 }
 
 // An error in the journal itself. Unlike a refused request, it ends the replay.
@@ -35,6 +41,9 @@ pub data EmptyJournal {}
 // The old module's figure for a line has moved in a way that no order accounts for.
 pub data Untraced { year: Int, code: LineCode }
 
+// The two sides' total spending differs by something other than the bills that only one side paid.
+pub data UntracedSpending { year: Int }
+
 type OrderHistory {
   // Every line that was named is here, since either side may have used any of them.
   old_shares: Map<LineCode, OldShare> = Map(),
@@ -47,6 +56,7 @@ pub type Replay {
   year: Int? = none,
   refused: List<Refused> = [],                 // in this year
   traces: Map<LineCode, List<Trace>> = Map(),  // in this year
+  one_sided_bills: List<Trace> = [],           // in this year
   histories: Map<OrderId, OrderHistory> = Map(),
   past_years: List<Year> = [],
 }
@@ -95,6 +105,7 @@ fn Replay.post(edit self, row: Int, order: OrderId, request: Request) {
   }
 
   if outcome.refusal is some(refusal) { @refused.push(Refused { row, order, refusal }) }
+  if outcome.one_sided_bill(request) is some(bill) { @one_sided_bills.push(bill) }
   if outcome.is_disagreement() {
     history.first_disagreement = history.first_disagreement else row
   }
@@ -139,5 +150,11 @@ fn Replay.record_year(edit self, number: Int) {
     lines.push(YearLine { old_line, line, comparison })
   }
 
-  @past_years.push(Year { number, lines, refused: replace(edit @refused, []) })
+  spending = Comparison.checked(
+    old_figure: @old_budget.figures(@ledger.lines.keys()).sum(figures => figures.spent),
+    new_figure: lines.sum(each => each.line.spent),
+    traces: replace(edit @one_sided_bills, []),
+  ) else fail UntracedSpending { year: number }
+
+  @past_years.push(Year { number, lines, spending, refused: replace(edit @refused, []) })
 }

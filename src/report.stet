@@ -4,7 +4,7 @@ import ./ledger { Refusal }
 import ./old_budget { OldLine, Posting }
 import ./replay { Year, YearLine }
 import ./terms { Usd }
-import ./trace { Cause }
+import ./trace { Cause, Trace }
 
 pub fn balances(year: Year) -> Text {
   var text = "Balances for {year.number}\n\n"
@@ -50,24 +50,37 @@ pub fn comparison(year: Year) -> Text {
   var text = "Available money in {year.number}\n\n"
   text += by_department(year.lines, ["Old module", "New", "Difference"], each => {
     sides = each.comparison
-    [sides.old_available, sides.new_available, sides.difference()]
+    [sides.old_figure, sides.new_figure, sides.difference()]
   })
 
-  if not year.has_differences() { return text + "\nThe two sides never differed.\n" }
+  if not year.has_differences() {
+    return text + "\nThe two sides never differed in available money or bills paid.\n"
+  }
+
   for each in year.lines {
     if each.comparison.traces.is_empty() { continue }
     text += "\n{each.old_line.code} differs by {dollars(each.comparison.difference())}\n"
-    rows: List<List<Text>> = each.comparison.traces.map(trace => [
-      "  row {trace.row}",
-      Text(trace.order),
-      dollars(trace.amount),
-      explanation(trace.cause),
-    ])
+    text += trace_table(each.comparison.traces)
+  }
 
-    text += unicode.format_table(rows, [:left, :left, :right])
+  // A bill's wording says which side paid it, so its amount has no sign.
+  bills = year.spending.traces.map(bill => Trace { ..bill, amount: bill.amount.abs() })
+  if not bills.is_empty() {
+    text += "\nBills that only one side paid\n" + trace_table(bills)
   }
 
   text
+}
+
+fn trace_table(traces: [Trace]) -> Text {
+  rows: List<List<Text>> = traces.map(trace => [
+    "  row {trace.row}",
+    Text(trace.order),
+    dollars(trace.amount),
+    explanation(trace.cause),
+  ])
+
+  unicode.format_table(rows, [:left, :left, :right])
 }
 
 // A table with each department's totals above its lines, and the city's at the end.

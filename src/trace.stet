@@ -1,8 +1,8 @@
-// Explains differences in available money. A difference is the old module's figure less the
-// ledger's, so a positive one is money that only the old module would let a department spend.
+// Explains differences in available money and in spending. A difference is the old module's figure
+// less the ledger's.
 import ./ledger { Refusal }
 import ./old_budget { Posting }
-import ./terms { OrderId, Usd }
+import ./terms { OrderId, Request, Usd }
 
 pub type Cause =
   | disagreement(Refusal?, Posting)  // the two sides did different things with this request
@@ -61,25 +61,48 @@ pub fn Outcome.explain(self, difference: Usd, lapsed: Usd, old_released: Usd) ->
   traces
 }
 
+// Accounts for what the request added to the difference in total spending. A side that takes a bill
+// pays all of it, so this is none unless just one side did.
+pub fn Outcome.one_sided_bill(self, request: Request) -> Trace? {
+  claim (result?.amount else 0)
+    == paid(request, @posting is :posted) - paid(request, @refusal is none)
+  claim if result is some(trace) {
+    trace.row == @row and trace.order == @order and trace.amount != 0
+  }
+
+  :partial_bill(amount) | :final_bill(amount) = request else return none
+  if amount == 0 { return none }
+  cause: Cause = :disagreement(@refusal, @posting)
+  match (@posting is :posted, @refusal is none) {
+    (true, false) => @trace(cause, amount)
+    (false, true) => @trace(cause, -amount)
+    else => none
+  }
+}
+
+spec fn paid(request: Request, is_accepted: Bool) -> Usd {
+  if is_accepted and request is :partial_bill(amount) | :final_bill(amount) { amount } else { 0 }
+}
+
 fn Outcome.trace(self, cause: Cause, amount: Usd) -> Trace {
   Trace { row: @row, order: @order, cause, amount }
 }
 
-// One line's available money on both sides. Nothing is proved about the C module, so its figure is
-// checked against the traces when this is made.
+// A line's available money, or a year's total spending, on both sides. Nothing is proved about the
+// C module, so its figure is checked against the traces when this is made.
 pub type Comparison {
-  pub readonly old_available: Usd,
-  pub readonly new_available: Usd,
+  pub readonly old_figure: Usd,
+  pub readonly new_figure: Usd,
   pub readonly traces: List<Trace>,
 }
-  claim @old_available - @new_available == @traces.sum(trace => trace.amount)
+  claim @old_figure - @new_figure == @traces.sum(trace => trace.amount)
 
 // Returns none if any of the difference is left unexplained.
-pub fn Comparison.checked(old_available: Usd, new_available: Usd, traces: [Trace]) -> Comparison? {
-  claim (result is not none) == (old_available - new_available == traces.sum(trace => trace.amount))
+pub fn Comparison.checked(old_figure: Usd, new_figure: Usd, traces: [Trace]) -> Comparison? {
+  claim (result is not none) == (old_figure - new_figure == traces.sum(trace => trace.amount))
 
-  if old_available - new_available != traces.sum(trace => trace.amount) { return none }
-  Comparison { old_available, new_available, traces }
+  if old_figure - new_figure != traces.sum(trace => trace.amount) { return none }
+  Comparison { old_figure, new_figure, traces }
 }
 
-pub fn Comparison.difference(self) -> Usd { @old_available - @new_available }
+pub fn Comparison.difference(self) -> Usd { @old_figure - @new_figure }

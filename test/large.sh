@@ -54,11 +54,27 @@ awk "$cents"'
   /^Available money in/ { year = $4 }
   /^  L/ { lines++; left[year, $1] = cents($3) - cents($4) }
   / differs by / { line = $1 }
-  /^  row / { left[year, line] -= cents($4) }
+  /^Bills that/ { line = "" }
+  /^  row / && line != "" { left[year, line] -= cents($4) }
   END {
     for (key in left) if (left[key] != 0) { print "not traced: " key; exit 1 }
     if (lines != 4000) { print "expected 4000 lines, and got " lines; exit 1 }
   }' comparison
+
+# Each listed bill is a whole bill of the journal's, in order, and is called refused if balances says so.
+awk "$cents"'
+  FILENAME == "journal" { if (/^(bill|final) /) bills[FNR] = $2 " " cents($3); next }
+  FILENAME == "balances" { if (/^  row /) refused[$2 + 0] = 1; next }
+  /^$/ { is_bill = 0 }
+  is_bill {
+    if (bills[$2] != $3 " " cents($4) || $2 <= last || ($5 == "refused,") != ($2 in refused)) {
+      print "wrongly listed: " $0; exit 1
+    }
+    last = $2 + 0
+  }
+  /^Bills that/ { is_bill = 1; sections++ }
+  END { if (sections != 2) { print "expected bills in both years"; exit 1 } }
+  ' journal balances comparison
 
 cat > journal <<'END'
 year 2026
