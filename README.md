@@ -12,6 +12,8 @@ difference in available money or spending to an order.
 - `balances` shows what each department and line can still spend, the orders that are still open,
   and the requests that were refused. Available is Budget + Carried - Spent - Committed. Carried is
   earlier years' money for their own orders. What they release moves from there to Lapsed.
+  It ends with any lines that the year before left overdrawn, and how much of each overdraft was
+  carried in open orders. That isn't charged to the new year: covering it is the council's decision.
 - `compare` shows the available money on both sides, and the journal rows behind each difference. A
   positive difference is money that only the old module would let a department spend. Each year ends
   with any bills that only one side paid, which count as differences too.
@@ -81,9 +83,9 @@ Generated journals, of three lines and small amounts, are compared with two plai
 each cent by the ledger's rules, and the other has the old module's five habits.
 - The C module and the calls to it agree with their model after every row, with large amounts too.
 - From a journal's text, both commands print what the models have: each line's figures, the totals,
-  the open orders, the refusals, the traces and the bills that only one side paid. That covers passing
-  budgets and years to the ledger, which line gets a bill's odd cent, and which reason is given if
-  several are true.
+  the open orders, the refusals, last year's overdrafts, the traces and the bills that only one side
+  paid. That covers passing budgets and years to the ledger, which line gets a bill's odd cent, and
+  which reason is given if several are true.
 - Each trace names the request that made the difference, and its cause is true of the models. One
   for rounding is at most a cent, times its own order's bills, times that order's other lines.
 

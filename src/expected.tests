@@ -14,6 +14,7 @@ pub fn rows_of(printed: Str) -> List<Text> {
 
 pub fn balances(entries: [Entry]) -> List<Text> {
   var rows = List<Text>(), model = Model {}, year = 0, refused = List<Text>()
+  var last_year_overdrafts = List<Text>()
   for at, entry in entries {
     if entry is :year(number) { year = number }
     if model.add(entry) is some(refusal) and entry is :request(order, _) {
@@ -27,6 +28,9 @@ pub fn balances(entries: [Entry]) -> List<Text> {
       rows += by_department(code => figures(model, code))
       rows += section("Still committed Order Amount Of which carried", still_committed(model))
       rows += section("Refused", replace(edit refused, []))
+      rows += last_year_overdrafts
+      last_year_overdrafts =
+        section("Overdrawn in {year}, and not charged to this year", overdrafts(model))
     }
   }
 
@@ -57,6 +61,20 @@ fn still_committed(model: Model) -> List<Text> {
       if held.is_empty() { continue }
       rows.push("{code.name} {order} {dollars(held.size)} {dollars(carried)}")
     }
+  }
+
+  rows
+}
+
+fn overdrafts(model: Model) -> List<Text> {
+  var rows = List<Text>()
+  for line in Code.all.map(code => code.code()) {
+    short = -model.available(line)
+    if short <= 0 { continue }
+    held =
+      model.cents.count(cent => cent.line == line and cent.year == model.year and not cent.is_spent)
+    carried = dollars(min(short, held))
+    rows.push("{line}: {dollars(short)}, of which {carried} was carried in open orders")
   }
 
   rows

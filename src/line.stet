@@ -50,6 +50,30 @@ pub fn Line.commitment(self, order: OrderId) -> Commitment {
   @commitments.get(order) else Commitment {}
 }
 
+pub data Overdraft {
+  amount: Usd,
+  in_open_orders: Usd,  // the part of it that open orders hold, out of this year's money
+}
+
+// Returns none unless the line has less than nothing available.
+pub fn Line.overdraft(self) -> Overdraft? {
+  claim (result is not none) == (@balance() < 0)
+  claim if result is some(overdraft) {
+    overdraft.amount == -@balance()
+      and overdraft.in_open_orders
+        == min(overdraft.amount, @commitments.values().sum(each => each.current))
+  }
+
+  // Whatever isn't put down to open orders really has been spent.
+  claim if result is some(overdraft) {
+    0 <= overdraft.amount - overdraft.in_open_orders <= max(@spent - @budget, 0)
+  }
+
+  amount = -@available()
+  if amount <= 0 { return none }
+  Overdraft { amount, in_open_orders: min(amount, @commitments.values().sum(each => each.current)) }
+}
+
 pub fn Line.set_budget(edit self, budget: Usd) {
   claim identical(self, Line { ..old self, budget })
 

@@ -2,7 +2,7 @@
 // each year. The old module holds the budget lines, and the ledger gets each line's budget from it.
 import ./journal { Entry }
 import ./ledger { Ledger, Refusal }
-import ./line { Line }
+import ./line { Line, Overdraft }
 import ./old_budget { LineProblem, OldBudget, OldLine }
 import ./old_share { OldShare }
 import ./terms { LineCode, OrderId, Request }
@@ -13,14 +13,49 @@ pub data Year {
   lines: List<YearLine>,
   spending: Comparison,  // its traces are the bills that only one side paid
   refused: List<Refused>,
+  overdrawn_last_year: List<Overdrawn>,
 }
 
 pub data YearLine { old_line: OldLine, line: Line, comparison: Comparison }
 pub data Refused { row: Int, order: OrderId, refusal: Refusal }
+pub data Overdrawn { code: LineCode, overdraft: Overdraft }
 
 // This is true even if the differences had canceled out by the end of the year.
 pub fn Year.has_differences(self) -> Bool {
   @lines.any(each => not each.comparison.traces.is_empty()) or not @spending.traces.is_empty()
+}
+
+fn Year.overdrawn(self) -> List<Overdrawn> {
+  claim are_overdrafts_of(result, self)
+
+  @lines.filter_map(each => Overdrawn {
+    code: each.old_line.code,
+    overdraft: try each.line.overdraft(),
+  })
+}
+
+// Every line that ended the year overdrawn is named with its exact overdraft, and no other is.
+spec fn are_overdrafts_of(named: [Overdrawn], year: Year) -> Bool {
+  (every each in year.lines {
+    each.line.balance() >= 0 or any overdrawn in named { is_overdraft_of(overdrawn, each) }
+  })
+    and every overdrawn in named {
+      any each in year.lines { is_overdraft_of(overdrawn, each) }
+    }
+}
+
+spec fn is_overdraft_of(overdrawn: Overdrawn, each: YearLine) -> Bool {
+  each.line.balance() < 0
+    and overdrawn.code == each.old_line.code
+    and overdrawn.overdraft.amount == -each.line.balance()
+}
+
+// Each year is told of the overdrafts of just the one before.
+spec fn passes_overdrafts_on(years: [Year]) -> Bool {
+  every at in 0..years.size {
+    named = years[at].overdrawn_last_year
+    if at == 0 { named.is_empty() } else { are_overdrafts_of(named, years[at - 1]) }
+  }
 }
 
 // An error in the journal itself. Unlike a refused request, it ends the replay.
@@ -60,6 +95,7 @@ pub type Replay {
   histories: Map<OrderId, OrderHistory> = Map(),
   past_years: List<Year> = [],
 }
+  claim passes_overdrafts_on(@past_years)
 
 pub fn Replay.new() -> Replay { Replay { old_budget: OldBudget.open() } }
 
@@ -81,6 +117,8 @@ pub fn Replay.add(edit self, row: Int, entry: Entry) {
 
 // The last year is left open, as the journal has it.
 pub fn Replay.finish(take self) -> List<Year> {
+  claim if succeeds { passes_overdrafts_on(result) }
+
   @record_year(@year else fail EmptyJournal {})
   take @past_years
 }
@@ -156,5 +194,7 @@ fn Replay.record_year(edit self, number: Int) {
     traces: replace(edit @one_sided_bills, []),
   ) else fail UntracedSpending { year: number }
 
-  @past_years.push(Year { number, lines, spending, refused: replace(edit @refused, []) })
+  refused = replace(edit @refused, [])
+  overdrawn_last_year = @past_years.last()?.overdrawn() else []
+  @past_years.push(Year { number, lines, spending, refused, overdrawn_last_year })
 }

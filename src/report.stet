@@ -23,6 +23,15 @@ pub fn balances(year: Year) -> Text {
     text += "  row {refused.row}, {refused.order}: {reason(refused.refusal)}\n"
   }
 
+  if not year.overdrawn_last_year.is_empty() {
+    text += "\nOverdrawn in {year.number - 1}, and not charged to this year\n"
+  }
+
+  for each in year.overdrawn_last_year {
+    (amount, carried) = (dollars(each.overdraft.amount), dollars(each.overdraft.in_open_orders))
+    text += "  {each.code}: {amount}, of which {carried} was carried in open orders\n"
+  }
+
   text
 }
 

@@ -103,6 +103,26 @@ pub fn busy_journal(seed: u32) -> List<Entry> {
   entries
 }
 
+// A busy journal in which each year ends by cutting any part of every budget, so that lines are
+// often overdrawn while their orders hold several years' money.
+pub fn cut_journal(seed: u32) -> List<Entry> {
+  var rng = random.new(seed), entries = List<Entry>(), budgets = Map<LineCode, Int>()
+  for entry in busy_journal(seed) + [:year(2029), :year(2030)] {
+    if entry is :budget(code, change) { budgets.get_or_insert(code, 0) += change.units }
+    if entry is :year(_) {
+      for code, cents in budgets {
+        entries.push(:budget(code, Usd.units(-rng.below(cents + 1))))
+      }
+
+      budgets.clear()
+    }
+
+    entries.push(entry)
+  }
+
+  entries
+}
+
 // Twenty short years with little money, in which the two sides often disagree about an order that's
 // carried over, and so hold different years' money for it.
 pub fn lean_journal(seed: u32) -> List<Entry> {

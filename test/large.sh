@@ -76,6 +76,15 @@ awk "$cents"'
   END { if (sections != 2) { print "expected bills in both years"; exit 1 } }
   ' journal balances comparison
 
+# Every other line loses all of its budget for 2027, and 2028 names just those, with their overdrafts.
+awk '/^year 2027/ { is_last = 1 } is_last && /^budget/ && ++lines % 2 { print $1, $2, "-" $3 }
+  END { print "year 2028" }' journal > cuts
+cat journal cuts | "$PROGRAM" balances - > balances
+awk '/^  L/ && NF == 8 && $7 ~ /^-/ { print $1 ":", substr($7, 2) "," }' balances |
+  sort -k1.2n > overdrawn  # from the table's order, by department, to the order they were added
+[ "$(wc -l < overdrawn)" -eq 1000 ]
+awk 'is_named { print $1, $2 } /^Overdrawn in 2027/ { is_named = 1 }' balances | diff overdrawn -
+
 cat > journal <<'END'
 year 2026
 line A General Fire
