@@ -45,6 +45,10 @@ row, even a comment, has to be UTF-8 with no control character but the tab.
 | `final PO-1 150` | Pays the last bill, releases the remainder and closes the order. |
 | `cancel PO-1` | The same as a final bill of 0. |
 
+**Check that a journal is whole, and has no bill twice.** Bills have no numbers, so a repeated `bill`
+row is paid twice, if its order has that much left. A last row that's cut short is believed if it still
+makes sense, as when `final PO-1 850` becomes `final PO-1 8`.
+
 ## What's proved
 These hold for the new ledger, in src/line.stet and src/ledger.stet, as the command calls it.
 - A line's available money equals its budget, with what was carried, less its spending and each
