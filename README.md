@@ -68,8 +68,14 @@ These hold for the new ledger, in src/line.stet and src/ledger.stet, as the comm
 - Setting a line's budget changes no other line, no order, and nothing that's spent, carried or lapsed.
 - At year end, every open order keeps all that it held, and none of that counts as the new year's
   money. A closed order holds nothing.
+- A line has an overdraft exactly when it has less than nothing available, and of just that much. The
+  part that's put down to open orders is the smaller of that and this year's money that they hold.
+  The rest has been spent.
 
-The proofs stop at the ledger: they don't cover what it's given, or what's printed from it. Nor do
+In src/replay.stet, every line that's recorded as ending a year overdrawn, and no other, is passed to
+the next year with its exact overdraft. Recording the lines, and printing them in order, is only tested.
+
+The proofs stop there: they don't cover what the ledger is given, or what's printed from it. Nor do
 they rule out a crash. The ledger stops the program if a sum overflows, or if it's given an unknown
 line, a share that isn't positive or a negative bill. That the journal's checks keep those out is
 only tested.
