@@ -8,13 +8,18 @@ These bind the command, and not the old module, which keeps the habits that lega
 1. Available money equals the budget less spending and open commitments, to the cent.
 2. An order or an amendment that would overdraw any of its lines is refused whole.
 3. Money released from a previous year's order never enlarges this year's budget.
-4. A bill is charged exactly once, to the cent, and only to money that its order set aside.
+4. A bill is charged exactly once, to the cent. It takes only its order's money, and an excess within
+   the tolerance that overdraws no line.
 5. An open order keeps its money across year end, and a closed order holds none.
 6. Every cent of difference between the old module and the command is traced to an order.
 7. In every year, the old module's total spending less the ledger's equals the listed bills that only
-   the old module paid, less those that only the ledger paid, to the cent.
+   the old module paid, less those that only the ledger paid, to the cent. A listed credit counts as
+   paid by the old module alone.
 8. Every line that ends a year overdrawn, and no other, is named in the next year's balances with its
    exact overdraft.
+9. No order pays an invoice number twice, unless it was credited in full between.
+10. No line gets back more of an invoice than it paid.
+11. A credit never turns an earlier year's money into this year's.
 
 ## Other rules
 - Both sides get each line's budget from the old module, so only an order can make them differ.
@@ -29,21 +34,23 @@ These bind the command, and not the old module, which keeps the habits that lega
 - A previous year's order may be increased, out of this year's budget. That much is this year's money,
   and goes back to this year if it isn't spent. Only what was carried lapses.
 - Carried money stays on its line. Moving a carried order to another line needs this year's money there.
-- A bill for more than is left of its order is refused, even by a cent, until the order is amended.
+- A partial bill for more than is left of its order is refused, even by a cent, until the order is
+  amended. So is a final bill that's over by more than the tolerance.
 - On each line, a bill uses the order's carried money first, and a decrease gives up this year's first.
 - Each line pays its own share of a bill, so this year's money may be spent on one line while carried
   money lapses on another.
-- A bill's odd cents go to the lines that rounding down cost most, and on a tie to the one that the
-  order named first.
+- The odd cents of a bill, an excess or a credit go to the lines that rounding down cost most, and on
+  a tie to the one that the order named first.
 - An order stays open until its final bill, even if it has nothing left.
 - An accepted order's number can never be used again. A refused order's can.
-- A request for an unknown or closed order is refused, and the replay goes on.
+- A request for an unknown order is refused, and the replay goes on. So is any but a credit for a
+  closed order.
 - A malformed row, an unknown or repeated line, a budget below zero or a year out of sequence ends the
   replay, with no report.
 - A comment takes a whole row. A `#` later in a row is ordinary text, as in `Fire Station #2`.
 - Names are compared exactly, including their case.
 - A journal's amounts, without their signs, may add up to 10,000,000,000,000,000 dollars, so that
-  cents fit in 64 bits on both sides.
+  cents fit in 64 bits on both sides. Credits and tolerance caps count toward that.
 - A difference is reported in the year that it arose, even if it had canceled out by year end.
 - When carried money lapses on an order that the two sides have disagreed about, it's traced as a
   lapse only up to the carried money that the old module released there too, and up to what it gained
@@ -53,3 +60,34 @@ These bind the command, and not the old module, which keeps the habits that lega
   whole, even if it also has a trace. A cancellation or a final bill of 0 pays nothing, and isn't listed.
 - If both sides pay a bill but share it differently among its lines, that only shows once it moves
   available money, as when the order releases its remainder.
+
+### Invoice numbers
+- A bill, even a final one of 0, is refused if its order has paid that number in any year. Only an
+  unknown or closed order is reported first. Other orders may use the number.
+- An invoice that's refused, for 0, or credited in full counts as unpaid.
+
+### Tolerance
+- A final bill goes by the latest `tolerance` row, whenever its order was placed, and in whichever
+  year. Before the first, there's no tolerance.
+- The percentage is of the order's whole amount as amended, rounded down to the cent. Bills and credits
+  don't change that amount.
+- With an excess, each line pays all that the order has left there. The excess is shared in proportion
+  to the order's amount as amended on each line, out of this year's available money, even for a carried
+  order.
+- If a line can't cover its part, the bill is refused whole, giving the first such line that the order
+  named. An overdrawn line whose part is 0 doesn't stop it.
+- When both sides pay a final bill with an excess, and haven't disagreed about the order, all of that
+  row's difference is traced to how the old module shares it, even odd cents from earlier bills.
+
+### Credits
+- A credit is refused if there's no such order, if the order has no such paid invoice, or if it's more
+  than is left of that invoice. It never reopens an order.
+- It's shared in proportion to what each line paid of the invoice, less earlier credits. On each line,
+  this year's money comes back before carried money.
+- For an invoice paid this year, Spent falls. An open order holds the money again, carried money as
+  carried. If the order is closed, this year's money becomes available, and carried money lapses.
+- For an invoice paid in an earlier year, it's all added to this year's Lapsed, and no other figure
+  changes.
+- The old module gets each bill without its number, and no tolerance or credit. An accepted credit for
+  this year's invoice is a disagreement about its order. It's traced where it moves available money,
+  and always listed with the bills that only one side paid. Any other credit is neither.
