@@ -41,12 +41,14 @@ row, even a comment, has to be UTF-8 with no control character but the tab.
 | `budget PAVING 500,000` | Adds to the line's budget for this year. A negative amount is a cut. |
 | `order PO-1 PAVING 200 MAINS 100` | Sets money aside on one or more lines. |
 | `amend PO-1 PAVING -50 MAINS +80` | Raises or lowers an open order, on any lines. |
-| `bill PO-1 120` | Pays a partial bill, in proportion to what the order has left on each line. |
-| `final PO-1 150` | Pays the last bill, releases the remainder and closes the order. |
+| `bill PO-1 120 INV-7` | Pays a partial bill, in proportion to what the order has left on each line. |
+| `final PO-1 150 INV-8` | Pays the last bill, releases the remainder and closes the order. |
 | `cancel PO-1` | The same as a final bill of 0. |
 
-**Check that a journal is whole, and has no bill twice.** Bills have no numbers, so a repeated `bill`
-row is paid twice, if its order has that much left. A last row that's cut short is believed if it still
+A bill's invoice number is one word, and may be left out. An order refuses a number that it has paid.
+
+**Check that a journal is whole, and has no row twice.** A repeated `bill` row with no invoice number is
+paid twice, if its order has that much left. A last row that's cut short is believed if it still
 makes sense, as when `final PO-1 850` becomes `final PO-1 8`.
 
 ## What's proved

@@ -127,7 +127,7 @@ pub fn has_differences(entries: [Entry]) -> Bool {
 }
 
 fn bill_row(event: Event) -> Text? {
-  :partial_bill(amount) | :final_bill(amount) = event.request else return none
+  :partial_bill(amount, _) | :final_bill(amount, _) = event.request else return none
   if event.is_agreed() or amount == 0 { return none }
   "row {event.row} {event.order} {dollars(amount.units)} {disagreement(event)}"
 }
@@ -215,6 +215,7 @@ fn reason(refusal: Refusal) -> Text {
     :decrease_too_large(line) => "the decrease is more than the order has left on {line}"
     :bill_too_large(left) =>
       "the bill is more than the {dollars(left.units)} that the order has left"
+    :already_paid(invoice) => "invoice {invoice} has already been paid"
   }
 }
 

@@ -1,5 +1,5 @@
 // Reads the rows of a journal, whose format README.md describes.
-import ./terms { LineCode, OrderId, Request, Usd }
+import ./terms { InvoiceId, LineCode, OrderId, Request, Usd }
 
 // Both sides count cents in 64 bits. If all of a journal's amounts add up to no more than this, so
 // does every balance, and there's room for the differences between them.
@@ -17,8 +17,8 @@ pub table Keyword | operands: Str {
   budget          | "LINE AMOUNT"
   order           | "ORDER LINE AMOUNT [LINE AMOUNT]..."
   amend           | "ORDER LINE CHANGE [LINE CHANGE]..."
-  bill            | "ORDER AMOUNT"
-  final           | "ORDER AMOUNT"
+  bill            | "ORDER AMOUNT [INVOICE]"
+  final           | "ORDER AMOUNT [INVOICE]"
   cancel          | "ORDER"
 }
 
@@ -67,16 +67,16 @@ pub fn Parser.parse(edit self, row: [u8]) -> Entry? {
     (:budget, [code, change]) => :budget(LineCode(code), @amount(change))
     (:order, [order, ..]) => :request(OrderId(order), :place(@split(keyword, words[2..])))
     (:amend, [order, ..]) => :request(OrderId(order), :amend(@split(keyword, words[2..])))
-    (:bill, [order, amount]) => :request(OrderId(order), :partial_bill(@positive_amount(amount)))
-    (:final, [order, word]) => {
-      amount = @amount(word)
-      if amount < 0 { fail BadRow.negative(word) }
-      :request(OrderId(order), :final_bill(amount))
-    }
-    (:cancel, [order]) => :request(OrderId(order), :final_bill(0))
+    (:bill, [order, amount] | [order, amount, _]) =>
+      :request(OrderId(order), :partial_bill(@positive_amount(amount), invoice_of(words)))
+    (:final, [order, amount] | [order, amount, _]) =>
+      :request(OrderId(order), :final_bill(@amount_or_zero(amount), invoice_of(words)))
+    (:cancel, [order]) => :request(OrderId(order), :final_bill(0, none))
     else => fail BadRow.wrong_operands(keyword)
   }
 }
+
+fn invoice_of(bill: [Str]) -> InvoiceId? { InvoiceId(try bill.get(3)) }
 
 fn parse_year(word: Str) -> Int {
   if word.size == 4 and word.parse_digits(10) is some(year) { return Int(year) }
@@ -99,6 +99,12 @@ fn Parser.split(edit self, keyword: Keyword, words: [Str]) -> Map<LineCode, Usd>
 fn Parser.positive_amount(edit self, word: Str) -> Usd {
   amount = @amount(word)
   if amount <= 0 { fail BadRow.not_positive(word) }
+  amount
+}
+
+fn Parser.amount_or_zero(edit self, word: Str) -> Usd {
+  amount = @amount(word)
+  if amount < 0 { fail BadRow.negative(word) }
   amount
 }
 

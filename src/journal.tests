@@ -11,22 +11,29 @@ test "each kind of row is read" {
   expect parse("budget A -1,000") == :budget("A", -1000)
   expect parse("  order PO#1 A 1,250.5 B 3") == :request("PO#1", :place(split))
   expect parse("amend 1 A -5 B +5.00") == :request("1", :amend(changes))
-  expect parse("bill 1 0.01") == :request("1", :partial_bill(0.01))
-  expect parse("final 1 0") == :request("1", :final_bill(0))
-  expect parse("cancel 1") == :request("1", :final_bill(0))
+  expect parse("bill 1 0.01") == :request("1", :partial_bill(0.01, none))
+  expect parse("final 1 0") == :request("1", :final_bill(0, none))
+  expect parse("cancel 1") == :request("1", :final_bill(0, none))
   expect parse(each("", " \t", "# order 1", " #")) is none
 }
 
 test "a row that's malformed is refused" {
   expect parse("pay 1 5") fails :unknown_keyword("pay")
   expect parse("line A General") fails :wrong_operands(:line)
-  expect parse("bill 1 5 6") fails :wrong_operands(:bill)
+  expect parse("bill 1 5 6 7") fails :wrong_operands(:bill)
   expect parse("year 26") fails :bad_year("26")
   expect parse("order 1 A 5 A 6") fails :repeated_line("A")
   expect parse("order 1 A 0") fails :not_positive("0")
   expect parse("bill 1 -5") fails :not_positive("-5")
   expect parse("final 1 -5") fails :negative("-5")
   expect parse([0xff]) fails :not_text
+}
+
+test "a bill may end with one word, which is its invoice number" {
+  expect parse("bill 1 5 INV-7") == :request("1", :partial_bill(5, "INV-7"))
+  expect parse("final 1 0 #6") == :request("1", :final_bill(0, "#6"))
+  expect parse("final 1 5 INV 7") fails :wrong_operands(:final)
+  expect parse("cancel 1 INV-7") fails :wrong_operands(:cancel)
 }
 
 test "an order needs an amount for each of its lines" {

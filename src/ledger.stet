@@ -3,7 +3,7 @@
 part proofs/ledger
 
 import ./line { Line, is_carried_over, is_same_but_for_budget, is_unused, keeps_others }
-import ./terms { LineCode, OrderId, Request, Usd }
+import ./terms { InvoiceId, LineCode, OrderId, Request, Usd }
 
 pub type Refusal =
   | number_in_use
@@ -12,11 +12,13 @@ pub type Refusal =
   | would_overdraw(LineCode)
   | decrease_too_large(LineCode)
   | bill_too_large(left: Usd)
+  | already_paid(InvoiceId)
 
 pub type Ledger {
   pub readonly lines: Map<LineCode, Line> = Map(),
   pub readonly open_orders: Map<OrderId, Set<LineCode>> = Map(),  // with the lines of each
   pub readonly closed_orders: Set<OrderId> = Set(),
+  pub readonly invoices: Set<(OrderId, InvoiceId)> = Set(),  // those paid, in any year
 }
   // Only an open order holds money, and it knows every line where it does.
   claim every code, line in @lines {
@@ -67,21 +69,29 @@ pub fn Ledger.apply(edit self, order: OrderId, request: Request) -> Refusal? {
   claim if result is none {
     match request {
       :place(changes) | :amend(changes) => are_changed(old @lines, @lines, order, changes)
-      :partial_bill(amount) => total_spent(@lines) == total_spent(old @lines) + amount
+      :partial_bill(amount, _) => total_spent(@lines) == total_spent(old @lines) + amount
         and every code, line in old @lines { is_paid(line, @lines[code], order) }
-      :final_bill(amount) => total_spent(@lines) == total_spent(old @lines) + amount
+      :final_bill(amount, _) => total_spent(@lines) == total_spent(old @lines) + amount
         and every code, line in old @lines { is_settled(line, @lines[code], order) }
     }
   }
 
-  claim if result is none and request is :partial_bill(amount) | :final_bill(amount) {
+  claim if result is none and request is :partial_bill(amount, _) | :final_bill(amount, _) {
     is_in_proportion(old @lines, @lines, order, amount)
   }
 
   // A final bill closes the order, and any other request leaves it open.
   claim if result is none {
-    if request is :final_bill(_) { @closed_orders.has(order) } else { @open_orders.has(order) }
+    if request is :final_bill(_, _) { @closed_orders.has(order) } else { @open_orders.has(order) }
   }
+
+  // An invoice is paid from when a bill for more than 0 is accepted with its number.
+  claim if result is none
+      and request is :partial_bill(amount, some(id)) | :final_bill(amount, some(id)) {
+    @has_paid(order, id) == (amount > 0)
+  }
+
+  claim keeps_other_invoices(old self, self, order, request.invoice())
 
   // No request touches another order, or adds a line.
   claim every code, line in old @lines { keeps_others(line, @lines[code], order) }
@@ -104,8 +114,8 @@ pub fn Ledger.apply(edit self, order: OrderId, request: Request) -> Refusal? {
       :place(shares) => @place(order, shares)
       // allow(slow-guard): the same.
       :amend(changes) => @amend(order, changes)
-      :partial_bill(amount) => @pay(order, amount)
-      :final_bill(amount) => @settle(order, amount)
+      :partial_bill(amount, invoice) => @pay(order, amount, invoice)
+      :final_bill(amount, invoice) => @settle(order, amount, invoice)
     }
   } catch refusal {
     return refusal
@@ -155,17 +165,18 @@ pub fn Ledger.amend(edit self, order: OrderId, changes: Map<LineCode, Usd>) {
 }
 
 // Pays a bill from the order's lines, in proportion to what's left of it on each.
-pub fn Ledger.pay(edit self, order: OrderId, amount: Usd) {
+pub fn Ledger.pay(edit self, order: OrderId, amount: Usd, invoice: InvoiceId? = none) {
   require amount >= 0
-  claim succeeds == old (@open_orders.has(order) and amount <= total_held(@lines, order))
+  claim succeeds == old (@can_bill(order, invoice) and amount <= total_held(@lines, order))
   claim if fails { identical(self, old self) }
-  claim if fails Refusal(refusal) { @is_reason(refusal, order, :partial_bill(amount)) }
-  claim identical(self, Ledger { ..old self, lines: @lines })
+  claim if fails Refusal(refusal) { @is_reason(refusal, order, :partial_bill(amount, invoice)) }
+  claim identical(self, Ledger { ..old self, lines: @lines, invoices: @invoices })
+  claim keeps_other_invoices(old self, self, order, invoice)
   claim if succeeds { total_spent(@lines) == total_spent(old @lines) + amount }
   claim if succeeds { is_in_proportion(old @lines, @lines, order, amount) }
   claim every code, line in old @lines { @lines.has(code) and is_paid(line, @lines[code], order) }
 
-  @check_open(order)
+  @check_billable(order, invoice)
   open_shares = @open_shares(order)
   left = open_shares.sum()
   if amount > left { fail Refusal.bill_too_large(left) }
@@ -191,14 +202,16 @@ pub fn Ledger.pay(edit self, order: OrderId, amount: Usd) {
 
     @lines[code].pay(order, payments[at])
   }
+
+  if invoice is some(id) { @invoices.add((order, id)) }
 }
 
 // Pays the final bill, which may be zero, and releases the remainder.
-pub fn Ledger.settle(edit self, order: OrderId, amount: Usd) {
+pub fn Ledger.settle(edit self, order: OrderId, amount: Usd, invoice: InvoiceId? = none) {
   require amount >= 0
-  claim succeeds == old (@open_orders.has(order) and amount <= total_held(@lines, order))
+  claim succeeds == old (@can_bill(order, invoice) and amount <= total_held(@lines, order))
   claim if fails { identical(self, old self) }
-  claim if fails Refusal(refusal) { @is_reason(refusal, order, :final_bill(amount)) }
+  claim if fails Refusal(refusal) { @is_reason(refusal, order, :final_bill(amount, invoice)) }
   claim if succeeds { total_spent(@lines) == total_spent(old @lines) + amount }
   claim if succeeds { is_in_proportion(old @lines, @lines, order, amount) }
   claim if succeeds { not @open_orders.has(order) and @closed_orders.has(order) }
@@ -215,7 +228,7 @@ pub fn Ledger.settle(edit self, order: OrderId, amount: Usd) {
       and 0 <= @lines[code].balance() - line.balance() <= line.commitment(order).current
   }
 
-  @pay(order, amount)
+  @pay(order, amount, invoice)
   @close(order)
 }
 
@@ -260,6 +273,10 @@ pub fn Ledger.has_order(self, order: OrderId) -> Bool {
   @open_orders.has(order) or @closed_orders.has(order)
 }
 
+pub fn Ledger.has_paid(self, order: OrderId, invoice: InvoiceId) -> Bool {
+  @invoices.has((order, invoice))
+}
+
 // What's left of an open order on each of its lines.
 pub fn Ledger.open_shares(self, order: OrderId) -> List<Usd> {
   require @open_orders.has(order)
@@ -272,6 +289,11 @@ pub fn Ledger.open_shares(self, order: OrderId) -> List<Usd> {
 fn Ledger.check_open(self, order: OrderId) {
   if @open_orders.has(order) { return }
   fail if @closed_orders.has(order) { Refusal.already_closed } else { Refusal.no_such_order }
+}
+
+fn Ledger.check_billable(self, order: OrderId, invoice: InvoiceId?) {
+  @check_open(order)
+  if invoice is some(id) and @has_paid(order, id) { fail Refusal.already_paid(id) }
 }
 
 fn check_changes(lines: Map<LineCode, Line>, order: OrderId, changes: Map<LineCode, Usd>) {
@@ -321,9 +343,13 @@ pub spec fn Ledger.can_apply(self, order: OrderId, request: Request) -> Bool {
       and not @closed_orders.has(order)
       and can_change(@lines, order, shares)
     :amend(changes) => @open_orders.has(order) and can_change(@lines, order, changes)
-    :partial_bill(amount) | :final_bill(amount) =>
-      @open_orders.has(order) and amount <= total_held(@lines, order)
+    :partial_bill(amount, invoice) | :final_bill(amount, invoice) =>
+      @can_bill(order, invoice) and amount <= total_held(@lines, order)
   }
+}
+
+pub spec fn Ledger.can_bill(self, order: OrderId, invoice: InvoiceId?) -> Bool {
+  @open_orders.has(order) and not (invoice is some(id) and @has_paid(order, id))
 }
 
 // Whether what the refusal says about the request is true.
@@ -334,8 +360,10 @@ pub spec fn Ledger.is_reason(self, refusal: Refusal, order: OrderId, request: Re
     (:no_such_order, _) => not @open_orders.has(order) and not @closed_orders.has(order)
     (:already_closed, _) => @closed_orders.has(order)
     (_, :place(changes) | :amend(changes)) => prevents_change(refusal, @lines, order, changes)
-    (:bill_too_large(left), :partial_bill(amount) | :final_bill(amount)) =>
-      left == total_held(@lines, order) and amount > left
+    (:already_paid(id), :partial_bill(_, invoice) | :final_bill(_, invoice)) =>
+      @open_orders.has(order) and invoice == id and @has_paid(order, id)
+    (:bill_too_large(left), :partial_bill(amount, invoice) | :final_bill(amount, invoice)) =>
+      @can_bill(order, invoice) and left == total_held(@lines, order) and amount > left
     else => false
   }
 }
@@ -482,5 +510,17 @@ pub spec fn keeps_other_orders(before: Ledger, after: Ledger, order: OrderId) ->
     other == order
       or (identical(after.open_orders.get(other), before.open_orders.get(other))
         and after.closed_orders.has(other) == before.closed_orders.has(other))
+  }
+}
+
+pub spec fn keeps_other_invoices(
+  before: Ledger,
+  after: Ledger,
+  order: OrderId,
+  invoice: InvoiceId?,
+) -> Bool {
+  every other: (OrderId, InvoiceId) {
+    (other.0 == order and invoice == other.1)
+      or after.invoices.has(other) == before.invoices.has(other)
   }
 }

@@ -112,3 +112,26 @@ test "carried money can't be moved to another line" {
   ledger.start_next_year()
   expect ledger.amend("A", split(-100, 100)) fails :would_overdraw("WATER")
 }
+
+test "an order pays an invoice number once, in any year, and another order may use it" {
+  var ledger = city()
+  ledger.place("A", split(600, 0))
+  ledger.place("B", split(100, 0))
+  ledger.pay("A", 100, "7")
+  expect ledger.pay("A", 5, "7") fails :already_paid("7")
+  ledger.pay("B", 100, "7")
+
+  ledger.start_next_year()
+  expect ledger.settle("A", each(0, 5, 900), "7") fails :already_paid("7")
+  ledger.settle("A", 5, "8")
+  expect ledger.pay("A", 5, "7") fails :already_closed
+}
+
+test "an invoice that's refused or for 0 is unpaid" {
+  var ledger = city()
+  ledger.place("A", split(600, 0))
+  expect ledger.pay("A", 600.01, "7") fails :bill_too_large(600)
+  ledger.pay("A", 600, "7")
+  ledger.settle("A", 0, "8")
+  expect ledger.has_paid("A", "7") and not ledger.has_paid("A", "8")
+}

@@ -3,7 +3,9 @@ import server/scenarios { CommandResult, run_command, start_command }
 import ./both_models { events_of }
 import ./expected as reports
 import ./old_budget { OldFigures, OldLine, OldModule }
-import ./steps { Step, busy_journal, cut_journal, entries_for, journal_text, lean_journal }
+import ./steps {
+  Step, busy_journal, cut_journal, entries_for, invoice_journal, journal_text, lean_journal,
+}
 
 const city_journal: [u8] = embed "../examples/city.journal"
 const city_balances: [u8] = embed "../examples/city.balances"
@@ -422,7 +424,7 @@ test "a mistake in the journal is reported by its row, with no figures" with sce
     ("order 1 A 5 B 5", "there's no budget line B"),
     ("amend 1 B 5", "there's no budget line B"),
     ("budget A -0.01", "the budget of A would be below zero"),
-    ("bill 1", "expected bill ORDER AMOUNT"),
+    ("bill 1", "expected bill ORDER AMOUNT [INVOICE]"),
     ("cancel 1\0", "this isn't UTF-8 text, or it has a control character"),
     ("pay 1 5", "pay isn't one of year, line, budget, order, amend, bill, final, cancel"),
     ("year 27", "27 isn't a four-digit year"),
@@ -495,7 +497,7 @@ test "spending that no bill explains exits with 3, with no figures" with scenari
 }
 
 test "balances prints what the model has" (steps: List<Step>, seed: u32) with scenarios {
-  entries = each(entries_for(steps), busy_journal(seed), cut_journal(seed))
+  entries = each(entries_for(steps), busy_journal(seed), cut_journal(seed), invoice_journal(seed))
   with_tool(() => {
     outcome = run_command("balances -", input: journal_text(entries))
     expect (outcome.exit_code, outcome.stderr) == (0, "")
@@ -504,7 +506,7 @@ test "balances prints what the model has" (steps: List<Step>, seed: u32) with sc
 }
 
 test "compare prints what the two models have" (steps: List<Step>, seed: u32) with scenarios {
-  entries = each(entries_for(steps), busy_journal(seed), lean_journal(seed))
+  entries = each(entries_for(steps), busy_journal(seed), lean_journal(seed), invoice_journal(seed))
   exit_code = if reports.has_differences(entries) { 1 } else { 0 }
   with_tool(() => {
     outcome = run_command("compare -", input: journal_text(entries))
@@ -516,7 +518,7 @@ test "compare prints what the two models have" (steps: List<Step>, seed: u32) wi
 // This goes by the money that the models spent, and not by which requests they accepted.
 test "the listed bills are all that differs in spending" (steps: List<Step>, seed: u32)
     with scenarios {
-  entries = each(entries_for(steps), busy_journal(seed), lean_journal(seed))
+  entries = each(entries_for(steps), busy_journal(seed), lean_journal(seed), invoice_journal(seed))
   uneven = events_of(entries).filter(event => event.extra_spending() != 0)
   with_tool(() => {
     outcome = run_command("compare -", input: journal_text(entries))

@@ -2,16 +2,23 @@
 import ./journal { Entry }
 import ./ledger { Ledger, Refusal }
 import ./steps { Code, Step, opening_cents }
-import ./terms { LineCode, OrderId, Request, Usd }
+import ./terms { InvoiceId, LineCode, OrderId, Request, Usd }
 
 // One cent that an order has set aside or spent, with the year whose budget it came from.
-pub data Cent { order: OrderId, line: LineCode, year: Int, is_spent: Bool = false }
+pub data Cent {
+  order: OrderId,
+  line: LineCode,
+  year: Int,
+  is_spent: Bool = false,
+  invoice: InvoiceId? = none,  // that it was spent on
+}
 
 pub data Model {
   year: Int = 0,
   budgets: Map<LineCode, Int> = Map(),
-  cents: List<Cent> = [],   // oldest first
-  lapsed: List<Cent> = [],  // in this year
+  cents: List<Cent> = [],          // oldest first
+  lapsed: List<Cent> = [],         // in this year
+  spent_earlier: List<Cent> = [],  // in earlier years
   lines_of: Map<OrderId, List<LineCode>> = Map(),
   closed: List<OrderId> = [],
 }
@@ -22,6 +29,10 @@ pub fn Model.available(self, line: LineCode) -> Int {
 
 pub fn Cent.is_held(self, order: OrderId, line: LineCode) -> Bool {
   @order == order and @line == line and not @is_spent
+}
+
+fn Cent.is_spent_on(self, order: OrderId, invoice: InvoiceId) -> Bool {
+  @order == order and @invoice == invoice
 }
 
 fn Model.held(self, order: OrderId, line: LineCode) -> Int {
@@ -50,7 +61,11 @@ fn Model.release(edit self, at: Int) {
   if cent.year < @year { @lapsed.push(cent) }
 }
 
-fn Model.pay(edit self, order: OrderId, bill: Int) {
+fn Model.pay(edit self, order: OrderId, bill: Int, invoice: InvoiceId?) {
+  if invoice is some(id) and (@spent_earlier + @cents).any(cent => cent.is_spent_on(order, id)) {
+    fail Refusal.already_paid(id)
+  }
+
   lines = @lines_of[order]
   held = lines.map(line => @held(order, line))
   whole = held.sum()
@@ -69,6 +84,7 @@ fn Model.pay(edit self, order: OrderId, bill: Int) {
     paid[chosen] += 1
     oldest = @cents.find_where(cent => cent.is_held(order, lines[chosen])) else panic("overpaid")
     @cents[oldest].is_spent = true
+    @cents[oldest].invoice = invoice
   }
 }
 
@@ -83,10 +99,11 @@ fn Model.carry_out(edit self, order: OrderId, request: Request) {
 
   match request {
     :place(changes) | :amend(changes) => @change(order, changes)
-    :partial_bill(amount) | :final_bill(amount) => @pay(order, amount.units)
+    :partial_bill(amount, invoice) | :final_bill(amount, invoice) =>
+      @pay(order, amount.units, invoice)
   }
 
-  if request is :final_bill(_) {
+  if request is :final_bill(_, _) {
     while @cents.find_where(cent => cent.order == order and not cent.is_spent) is some(at) {
       @release(at)
     }
@@ -106,6 +123,7 @@ fn Model.start_next_year(edit self) {
   @year += 1
   @budgets.clear()
   @lapsed.clear()
+  @spent_earlier += @cents.filter(cent => cent.is_spent)
   @cents.retain(cent => not cent.is_spent)
 }
 

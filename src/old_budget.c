@@ -65,8 +65,9 @@ static enum bud_status post(OldBudget *self, const char *order, Request request)
       return bud_encumber(budget, order, items_of(self, request.place), request.place.size);
     case Request_amend:
       return bud_change_order(budget, order, items_of(self, request.amend), request.amend.size);
-    case Request_partial_bill: return bud_pay(budget, order, request.partial_bill.units, 0);
-    case Request_final_bill: return bud_pay(budget, order, request.final_bill.units, 1);
+    // The module takes a bill without its invoice number.
+    case Request_partial_bill: return bud_pay(budget, order, request.partial_bill.amount.units, 0);
+    case Request_final_bill: return bud_pay(budget, order, request.final_bill.amount.units, 1);
   }
   abort();
 }

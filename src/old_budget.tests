@@ -1,7 +1,7 @@
 // These tests call the real C module.
 import ./journal { Entry }
 import ./old_model { OldModel }
-import ./steps { Step, busy_journal, entries_for }
+import ./steps { Step, busy_journal, entries_for, invoice_journal }
 
 // Two lines, with budgets of 1,000 and 500.
 fn city() -> OldBudget {
@@ -47,24 +47,24 @@ test "an order is encumbered, amended, billed and released" {
   var budget = city()
   expect budget.post("A", :place(split(600, 500))) == :posted
   expect budget.post("A", :amend(split(0, -200))) == :posted
-  expect budget.post("A", :partial_bill(300)) == :posted
+  expect budget.post("A", :partial_bill(300, none)) == :posted
   expect budget.both() == [400, 200]
   expect budget.figures(["WATER"]) == [OldFigures { available: 200, spent: 100, committed: 200 }]
 
-  expect budget.post("A", :final_bill(300)) == :posted
+  expect budget.post("A", :final_bill(300, none)) == :posted
   expect budget.both() == [600, 300]
 }
 
 test "a request that's rejected changes nothing" {
   var budget = city()
   expect budget.post("A", :place(split(1000.01, 500.01))) == :no_funds
-  expect budget.post("A", :partial_bill(1)) == :no_such_order
+  expect budget.post("A", :partial_bill(1, none)) == :no_such_order
   expect budget.post("A", :place(split(10, 10))) == :posted
   expect budget.post("A", :place(split(10, 10))) == :number_in_use
   expect budget.post("A", :amend(split(5, -10.01))) == :decrease_too_large
   expect budget.both() == [990, 490]
 
-  expect budget.post("A", :final_bill(0)) == :posted
+  expect budget.post("A", :final_bill(0, none)) == :posted
   expect budget.post("A", :amend(split(1, 1))) == :already_closed
   expect budget.both() == [1000, 500]
 }
@@ -81,17 +81,17 @@ test "habits 2 and 3: a change order or a bill can overdraw a line" {
   expect budget.post("A", :amend(split(0, 500))) == :posted
   expect budget.both() == [500, -500]
 
-  expect budget.post("A", :partial_bill(1530)) == :posted
+  expect budget.post("A", :partial_bill(1530, none)) == :posted
   expect budget.both() == [490, -520]
 
-  expect budget.post("A", :partial_bill(5)) == :posted
+  expect budget.post("A", :partial_bill(5, none)) == :posted
   expect budget.both() == [485, -520]
 }
 
 test "habit 4: the last line pays the odd cent" {
   var budget = city()
   _ = budget.post("A", :place(split(200, 100)))
-  _ = budget.post("A", :final_bill(100))
+  _ = budget.post("A", :final_bill(100, none))
   expect budget.both() == [933.34, 466.66]
 }
 
@@ -101,7 +101,7 @@ test "habit 5: the new year keeps what last year's order releases" {
   budget.close_year()
   expect budget.both() == [0, 0]
 
-  _ = budget.post("A", :final_bill(150))
+  _ = budget.post("A", :final_bill(150, none))
   expect budget.both() == [100, 50]
 }
 
@@ -112,8 +112,10 @@ fn scaled(entry: Entry, factor: Int) -> Entry {
     :budget(code, change) => :budget(code, change * factor)
     :request(order, :place(shares)) => :request(order, :place(scaled_split(shares, factor)))
     :request(order, :amend(changes)) => :request(order, :amend(scaled_split(changes, factor)))
-    :request(order, :partial_bill(amount)) => :request(order, :partial_bill(amount * factor))
-    :request(order, :final_bill(amount)) => :request(order, :final_bill(amount * factor))
+    :request(order, :partial_bill(amount, invoice)) =>
+      :request(order, :partial_bill(amount * factor, invoice))
+    :request(order, :final_bill(amount, invoice)) =>
+      :request(order, :final_bill(amount * factor, invoice))
   }
 }
 
@@ -123,7 +125,7 @@ fn scaled_split(amounts: Map<LineCode, Usd>, factor: Int) -> Map<LineCode, Usd> 
 
 // With the larger factor, a bill times a share doesn't fit in 64 bits.
 test "the C agrees with a model of its habits" (steps: List<Step>, seed: u32) {
-  entries = each(entries_for(steps), busy_journal(seed))
+  entries = each(entries_for(steps), busy_journal(seed), invoice_journal(seed))
   factor = each(1, 1_000_000_000_039)
   var budget = OldBudget.open(), model = OldModel {}
   for entry in entries.map(small => scaled(small, factor)) {

@@ -42,8 +42,8 @@ fn OldModel.post(edit self, order: OrderId, request: Request) -> Posting {
   match request {
     :place(shares) => return @place(order, shares)
     :amend(changes) => return @amend(order, changes)
-    :partial_bill(amount) => @pay(order, amount.units)
-    :final_bill(amount) => {
+    :partial_bill(amount, _) => @pay(order, amount.units)
+    :final_bill(amount, _) => {
       @pay(order, amount.units)
       @held[order].clear()
       @release_carried(order)

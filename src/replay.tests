@@ -1,7 +1,7 @@
 import ./both_models { Event, events_of }
 import ./journal { Parser }
 import ./old_budget { OldModule }
-import ./steps { Step, busy_journal, entries_for, lean_journal }
+import ./steps { Step, busy_journal, entries_for, invoice_journal, lean_journal }
 import ./terms { Usd }
 import ./trace { Cause }
 
@@ -130,7 +130,7 @@ test "a difference that no order explains is a failure" {
 }
 
 test "every difference is traced to its request, with a true cause" (steps: List<Step>, seed: u32) {
-  entries = each(entries_for(steps), busy_journal(seed), lean_journal(seed))
+  entries = each(entries_for(steps), busy_journal(seed), lean_journal(seed), invoice_journal(seed))
   events = events_of(entries)
   var replay = Replay.new()
   for at, entry in entries { replay.add(at + 1, entry) }
@@ -185,7 +185,7 @@ fn expect_true_cause(trace: Trace, code: LineCode, history: [Event]) {
 
       // One bill moves a line's share by at most a cent for each of the order's other lines.
       lines = Set.of(accepted.flat_map(each => each.request.lines()))
-      bills = accepted.count(each => each.request is :partial_bill(_) | :final_bill(_))
+      bills = accepted.count(each => each.request is :partial_bill(_, _) | :final_bill(_, _))
       expect trace.amount.units.abs() <= bills * (lines.size - 1)
     }
   }

@@ -152,6 +152,7 @@ fn reason(refusal: Refusal) -> Text {
     :would_overdraw(code) => "it would overdraw {code}"
     :decrease_too_large(code) => "the decrease is more than the order has left on {code}"
     :bill_too_large(left) => "the bill is more than the {dollars(left)} that the order has left"
+    :already_paid(invoice) => "invoice {invoice} has already been paid"
   }
 }
 

@@ -2,7 +2,7 @@
 // meet the same order, use up a line exactly or tie for an odd cent.
 import random
 import ./journal { Entry }
-import ./terms { LineCode, OrderId, Request, Usd }
+import ./terms { InvoiceId, LineCode, OrderId, Request, Usd }
 
 // One department has two lines, with another's between them.
 pub table Code | fund: Str | department: Str {
@@ -12,6 +12,7 @@ pub table Code | fund: Str | department: Str {
 }
 
 pub type Number = a | b | c | d
+pub type InvoiceNumber = x | y
 pub type Share = Int where 1 <= it <= 20
 pub type Change = Int where -10 <= it <= 10
 
@@ -21,12 +22,14 @@ pub type Step =
   | next_year
   | place(Number, Code, Share, Share?, Share?)
   | amend(Number, Code, Change, Change?)
-  | partial_bill(Number, Share)
-  | final_bill(Number, Share?)
+  | partial_bill(Number, Share, InvoiceNumber?)
+  | final_bill(Number, Share?, InvoiceNumber?)
 
 pub const opening_cents = 40
 
 pub fn Code.code(self) -> LineCode { LineCode(@name) }
+
+fn InvoiceNumber.id(self) -> InvoiceId { InvoiceId(@name) }
 
 // Returns none for a step that isn't about an order.
 pub fn Step.request(self) -> (OrderId, Request)? {
@@ -36,8 +39,10 @@ pub fn Step.request(self) -> (OrderId, Request)? {
       (OrderId(number.name), :place(spread(first, [share, second, third])))
     :amend(number, first, change, second) =>
       (OrderId(number.name), :amend(spread(first, [change, second])))
-    :partial_bill(number, cents) => (OrderId(number.name), :partial_bill(Usd.units(cents)))
-    :final_bill(number, cents) => (OrderId(number.name), :final_bill(Usd.units(cents else 0)))
+    :partial_bill(number, cents, invoice) =>
+      (OrderId(number.name), :partial_bill(Usd.units(cents), invoice?.id()))
+    :final_bill(number, cents, invoice) =>
+      (OrderId(number.name), :final_bill(Usd.units(cents else 0), invoice?.id()))
   }
 }
 
@@ -141,12 +146,42 @@ pub fn lean_journal(seed: u32) -> List<Entry> {
   entries
 }
 
+// Eight years, each with two new orders, in which bills often repeat an invoice number.
+pub fn invoice_journal(seed: u32) -> List<Entry> {
+  var rng = random.new(seed), entries: List<Entry> = [:year(2026)], newest = 0
+  for code in Code.all { entries.push(:line(code.code(), code.fund, code.department)) }
+  for year in 2027..2035 {
+    for code in Code.all { entries.push(:budget(code.code(), Usd.units(rng.below(30)))) }
+    for _ in 0..2 {
+      newest += 1
+      entries.push(:request(OrderId("PO{newest}"), :place(some_split(edit rng, 1, 8))))
+      for _ in 0..6 {
+        entries.push(:request(OrderId("PO{newest - rng.below(3)}"), some_invoicing(edit rng)))
+      }
+    }
+
+    entries.push(:year(year))
+  }
+
+  entries
+}
+
+fn some_invoicing(edit rng: random.Rng) -> Request {
+  id = InvoiceNumber.all[rng.below(2)].id()
+  invoice = if rng.below(5) > 0 { some(id) } else { none }
+  match rng.below(6) {
+    0 => :amend(some_split(edit rng, -2, 5))
+    1..=3 => :partial_bill(Usd.units(1 + rng.below(6)), invoice)
+    else => :final_bill(Usd.units(rng.below(14)), invoice)
+  }
+}
+
 fn some_request(edit rng: random.Rng) -> Request {
   match rng.below(10) {
     0..=1 => :place(some_split(edit rng, 1, 20))
     2..=4 => :amend(some_split(edit rng, -6, 10))
-    5..=8 => :partial_bill(Usd.units(1 + rng.below(8)))
-    else => :final_bill(Usd.units(rng.below(8)))
+    5..=8 => :partial_bill(Usd.units(1 + rng.below(8)), none)
+    else => :final_bill(Usd.units(rng.below(8)), none)
   }
 }
 
@@ -165,9 +200,9 @@ fn row_text(entry: Entry) -> Text {
     :budget(code, change) => "budget {code} {change}"
     :request(order, :place(shares)) => "order {order} {split_text(shares)}"
     :request(order, :amend(changes)) => "amend {order} {split_text(changes)}"
-    :request(order, :partial_bill(amount)) => "bill {order} {amount}"
-    :request(order, :final_bill(amount)) if amount == 0 => "cancel {order}"
-    :request(order, :final_bill(amount)) => "final {order} {amount}"
+    :request(order, :partial_bill(amount, invoice)) => "bill {order} {amount} {invoice else ""}"
+    :request(order, :final_bill(amount, none)) if amount == 0 => "cancel {order}"
+    :request(order, :final_bill(amount, invoice)) => "final {order} {amount} {invoice else ""}"
   }
 }
 

@@ -70,7 +70,7 @@ pub fn Outcome.one_sided_bill(self, request: Request) -> Trace? {
     trace.row == @row and trace.order == @order and trace.amount != 0
   }
 
-  :partial_bill(amount) | :final_bill(amount) = request else return none
+  :partial_bill(amount, _) | :final_bill(amount, _) = request else return none
   if amount == 0 { return none }
   cause: Cause = :disagreement(@refusal, @posting)
   match (@posting is :posted, @refusal is none) {
@@ -81,7 +81,11 @@ pub fn Outcome.one_sided_bill(self, request: Request) -> Trace? {
 }
 
 spec fn paid(request: Request, is_accepted: Bool) -> Usd {
-  if is_accepted and request is :partial_bill(amount) | :final_bill(amount) { amount } else { 0 }
+  if is_accepted and request is :partial_bill(amount, _) | :final_bill(amount, _) {
+    amount
+  } else {
+    0
+  }
 }
 
 fn Outcome.trace(self, cause: Cause, amount: Usd) -> Trace {
