@@ -44,6 +44,7 @@ row, even a comment, has to be UTF-8 with no control character but the tab.
 | `bill PO-1 120 INV-7` | Pays a partial bill, in proportion to what the order has left on each line. |
 | `final PO-1 150 INV-8` | Pays the last bill, releases the remainder and closes the order. |
 | `cancel PO-1` | The same as a final bill of 0. |
+| `tolerance 2.5% 250` | From here on, a final bill may exceed what its order has left by the smaller of 250 and 2.5% of the order as amended. The percentage is 0% to 100%, unsigned, with two decimals at most, and the cap can't be negative. |
 
 A bill's invoice number is one word, and may be left out. An order refuses a number that it has paid.
 

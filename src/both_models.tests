@@ -31,6 +31,11 @@ pub fn Event.is_agreed(self) -> Bool {
   if @refusal is none { @posting is :posted } else { @posting is not :posted | :posted_in_part }
 }
 
+// Whether the ledger paid some of a bill out of money that had been available.
+pub fn Event.has_excess(self) -> Bool {
+  @request is :final_bill(_, _) and @effects.any((_, effect) => effect.new_gain < 0)
+}
+
 // How many more cents the old module spent on this request than the ledger did, over all lines.
 pub fn Event.extra_spending(self) -> Int {
   @effects.values().sum(effect => effect.old_paid - effect.new_paid)

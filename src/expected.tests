@@ -160,6 +160,8 @@ fn trace_rows(event: Event, code: Code, events: [Event]) -> List<Text> {
       (kept, lapse),
       (difference - kept, "the two sides have disagreed about this order since row {first.row}"),
     ]
+  } else if event.has_excess() {
+    [(difference, "the old module shares a bill above its order differently")]
   } else {
     [
       (effect.lapsed, lapse),

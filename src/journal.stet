@@ -1,5 +1,5 @@
 // Reads the rows of a journal, whose format README.md describes.
-import ./terms { InvoiceId, LineCode, OrderId, Request, Usd }
+import ./terms { Hundredths, InvoiceId, LineCode, OrderId, Percent, Request, Tolerance, Usd }
 
 // Both sides count cents in 64 bits. If all of a journal's amounts add up to no more than this, so
 // does every balance, and there's room for the differences between them.
@@ -10,6 +10,7 @@ pub type Entry =
   | line(code: LineCode, fund: Text, department: Text)
   | budget(code: LineCode, change: Usd)
   | request(order: OrderId, Request)
+  | tolerance(Tolerance)
 
 pub table Keyword | operands: Str {
   year            | "YEAR"
@@ -20,6 +21,7 @@ pub table Keyword | operands: Str {
   bill            | "ORDER AMOUNT [INVOICE]"
   final           | "ORDER AMOUNT [INVOICE]"
   cancel          | "ORDER"
+  tolerance       | "PERCENTAGE CAP"
 }
 
 pub type BadRow =
@@ -28,6 +30,7 @@ pub type BadRow =
   | wrong_operands(Keyword)
   | bad_year(Text)
   | bad_amount(Text)
+  | bad_percentage(Text)
   | not_positive(Text)
   | negative(Text)
   | repeated_line(LineCode)
@@ -40,6 +43,7 @@ pub fn BadRow.message(self) -> Text {
     :wrong_operands(keyword) => "expected {keyword.name} {keyword.operands}"
     :bad_year(word) => "{word} isn't a four-digit year"
     :bad_amount(word) => "{word} isn't an amount such as 1250 or 1,250.75"
+    :bad_percentage(word) => "{word} isn't a percentage from 0% to 100%, such as 5% or 2.25%"
     :not_positive(word) => "the amount has to be above zero, and {word} isn't"
     :negative(word) => "the amount can't be below zero, as {word} is"
     :repeated_line(code) => "line {code} is named twice"
@@ -72,6 +76,8 @@ pub fn Parser.parse(edit self, row: [u8]) -> Entry? {
     (:final, [order, amount] | [order, amount, _]) =>
       :request(OrderId(order), :final_bill(@amount_or_zero(amount), invoice_of(words)))
     (:cancel, [order]) => :request(OrderId(order), :final_bill(0, none))
+    (:tolerance, [percent, cap]) =>
+      :tolerance(Tolerance { percent: parse_percentage(percent), cap: @amount_or_zero(cap) })
     else => fail BadRow.wrong_operands(keyword)
   }
 }
@@ -81,6 +87,14 @@ fn invoice_of(bill: [Str]) -> InvoiceId? { InvoiceId(try bill.get(3)) }
 fn parse_year(word: Str) -> Int {
   if word.size == 4 and word.parse_digits(10) is some(year) { return Int(year) }
   fail BadRow.bad_year(word)
+}
+
+fn parse_percentage(word: Str) -> Percent {
+  number = word.strip_suffix("%") else fail BadRow.bad_percentage(word)
+  (whole, decimals) = number.cut('.')
+  if not is_digits(whole) or not are_decimals(decimals) { fail BadRow.bad_percentage(word) }
+  value = Hundredths.read(number) else fail BadRow.bad_percentage(word)
+  Percent.of(value) else fail BadRow.bad_percentage(word)
 }
 
 // Reads pairs of a line and its amount.
@@ -123,11 +137,17 @@ fn Parser.amount(edit self, word: Str) -> Usd {
 fn is_amount(word: Str) -> Bool {
   unsigned = word.strip_prefix("-") else word.trim_prefix("+")
   (dollars, cents) = unsigned.cut('.')
-  if cents is some(digits) and not (is_digits(digits) and digits.size <= 2) { return false }
+  if not are_decimals(cents) { return false }
 
   groups = dollars.split(',').list()
   groups.all(is_digits)
     and (groups.size == 1 or (groups[0].size <= 3 and groups[1..].all(group => group.size == 3)))
+}
+
+// Whether a number has no point, or one or two digits after it.
+fn are_decimals(after_point: Str?) -> Bool {
+  digits = after_point else return true
+  is_digits(digits) and digits.size <= 2
 }
 
 fn is_digits(text: Str) -> Bool {

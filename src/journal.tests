@@ -36,6 +36,34 @@ test "a bill may end with one word, which is its invoice number" {
   expect parse("cancel 1 INV-7") fails :wrong_operands(:cancel)
 }
 
+test "a tolerance is a percentage and a cap" {
+  (word, percent): (Str, Percent) =
+    each(("0%", 0), ("2.5%", 2.5), ("0.01%", 0.01), ("100.00%", 100))
+  expect parse("tolerance {word} 1,250.50") == :tolerance(Tolerance { percent, cap: 1250.5 })
+  expect parse("tolerance {word} 0") == :tolerance(Tolerance { percent, cap: 0 })
+  expect parse("tolerance {word} -0.01") fails :negative("-0.01")
+  expect parse("tolerance {word} 5%") fails :bad_amount("5%")
+  expect parse(each("tolerance 5%", "tolerance 5 % 250")) fails :wrong_operands(:tolerance)
+}
+
+test "a percentage is from 0% to 100%, unsigned, with two decimals at most" {
+  word = each(
+    "5",
+    "%",
+    "5%%",
+    "+5%",
+    "-0%",
+    "100.01%",
+    "2.500%",
+    ".5%",
+    "5.%",
+    "0,005%",
+    "1e1%",
+    "99999999999999999999%",
+  )
+  expect parse("tolerance {word} 250") fails :bad_percentage(_)
+}
+
 test "an order needs an amount for each of its lines" {
   expect parse(each("order", "order 1", "order 1 A", "order 1 A 5 B")) fails :wrong_operands(:order)
 }

@@ -3,7 +3,8 @@
 part proofs/ledger
 
 import ./line { Line, is_carried_over, is_same_but_for_budget, is_unused, keeps_others }
-import ./terms { InvoiceId, LineCode, OrderId, Request, Usd }
+import ./shares { are_shares_of, is_fair_share, share_out }
+import ./terms { InvoiceId, LineCode, OrderId, Request, Tolerance, Usd }
 
 pub type Refusal =
   | number_in_use
@@ -16,9 +17,12 @@ pub type Refusal =
 
 pub type Ledger {
   pub readonly lines: Map<LineCode, Line> = Map(),
-  pub readonly open_orders: Map<OrderId, Set<LineCode>> = Map(),  // with the lines of each
+
+  // Each order's amount as amended on each line, in the order that it named them.
+  pub readonly open_orders: Map<OrderId, Map<LineCode, Usd>> = Map(),
   pub readonly closed_orders: Set<OrderId> = Set(),
   pub readonly invoices: Set<(OrderId, InvoiceId)> = Set(),  // those paid, in any year
+  pub readonly tolerance: Tolerance = Tolerance {},
 }
   // Only an open order holds money, and it knows every line where it does.
   claim every code, line in @lines {
@@ -26,8 +30,8 @@ pub type Ledger {
   }
 
   // An order's lines all exist, so a bill always finds them.
-  claim every _, codes in @open_orders {
-    every code in codes { @lines.has(code) }
+  claim every _, amounts in @open_orders {
+    every code, _ in amounts { @lines.has(code) }
   }
 
   // No order is both open and closed.
@@ -60,6 +64,12 @@ pub fn Ledger.set_budget(edit self, code: LineCode, budget: Usd) {
   @lines.get_or_insert(code, Line.new()).set_budget(budget)
 }
 
+pub fn Ledger.set_tolerance(edit self, tolerance: Tolerance) {
+  claim identical(self, Ledger { ..old self, tolerance })
+
+  @tolerance = tolerance
+}
+
 // Returns the reason if the request is refused.
 pub fn Ledger.apply(edit self, order: OrderId, request: Request) -> Refusal? {
   claim if result is not none { identical(self, old self) }
@@ -72,11 +82,20 @@ pub fn Ledger.apply(edit self, order: OrderId, request: Request) -> Refusal? {
       :partial_bill(amount, _) => total_spent(@lines) == total_spent(old @lines) + amount
         and every code, line in old @lines { is_paid(line, @lines[code], order) }
       :final_bill(amount, _) => total_spent(@lines) == total_spent(old @lines) + amount
-        and every code, line in old @lines { is_settled(line, @lines[code], order) }
+        and are_settled(old self, @lines, order, amount)
     }
   }
 
-  claim if result is none and request is :partial_bill(amount, _) | :final_bill(amount, _) {
+  // Only an order or an amendment changes the amount that a tolerance goes by.
+  claim if result is none {
+    match request {
+      :place(changes) | :amend(changes) => is_amended(old self, self, order, changes)
+      :partial_bill(_, _) => identical(@open_orders, old @open_orders)
+      :final_bill(_, _) => true
+    }
+  }
+
+  claim if result is none and request is :partial_bill(amount, _) {
     is_in_proportion(old @lines, @lines, order, amount)
   }
 
@@ -97,6 +116,7 @@ pub fn Ledger.apply(edit self, order: OrderId, request: Request) -> Refusal? {
   claim every code, line in old @lines { keeps_others(line, @lines[code], order) }
   claim keeps_other_orders(old self, self, order)
   claim every code, _ in @lines { (old @lines).has(code) }
+  claim @tolerance == old @tolerance
 
   // No request changes a budget, or frees more than the order took from this year's.
   claim every code, line in old @lines {
@@ -143,7 +163,7 @@ pub fn Ledger.place(edit self, order: OrderId, shares: Map<LineCode, Usd>) {
 
   if @has_order(order) { fail Refusal.number_in_use }
   check_changes(@lines, order, shares)
-  @open_orders[order] = Set()
+  @open_orders[order] = Map()
   make_changes(edit @lines, edit @open_orders[order], order, shares)
 }
 
@@ -206,26 +226,37 @@ pub fn Ledger.pay(edit self, order: OrderId, amount: Usd, invoice: InvoiceId? = 
   if invoice is some(id) { @invoices.add((order, id)) }
 }
 
-// Pays the final bill, which may be zero, and releases the remainder.
+// Pays the final bill, which may be zero, and releases the remainder. An excess that's within the
+// tolerance is first added to the order, as an amendment would be.
 pub fn Ledger.settle(edit self, order: OrderId, amount: Usd, invoice: InvoiceId? = none) {
   require amount >= 0
-  claim succeeds == old (@can_bill(order, invoice) and amount <= total_held(@lines, order))
+  claim succeeds == old (@can_bill(order, invoice) and @can_settle(order, amount))
   claim if fails { identical(self, old self) }
   claim if fails Refusal(refusal) { @is_reason(refusal, order, :final_bill(amount, invoice)) }
   claim if succeeds { total_spent(@lines) == total_spent(old @lines) + amount }
-  claim if succeeds { is_in_proportion(old @lines, @lines, order, amount) }
+  claim if succeeds { are_settled(old self, @lines, order, amount) }
   claim if succeeds { not @open_orders.has(order) and @closed_orders.has(order) }
   claim keeps_other_orders(old self, self, order)
 
-  claim if succeeds {
-    every code, line in old @lines { is_settled(line, @lines[code], order) }
-  }
-
-  // No line gains more than the order took from this year's budget.
+  // No line gains more than the order took from this year's budget. Only an excess costs it any,
+  // and that never overdraws it.
   claim every code, line in old @lines {
     @lines.has(code)
       and @lines[code].budget == line.budget
-      and 0 <= @lines[code].balance() - line.balance() <= line.commitment(order).current
+      and @lines[code].balance() <= line.balance() + line.commitment(order).current
+      and @lines[code].balance()
+        >= if amount <= total_held(old @lines, order) {
+          line.balance()
+        } else {
+          min(line.balance(), 0)
+        }
+  }
+
+  @check_billable(order, invoice)
+  excess = amount - @open_shares(order).sum()
+  if 0 < excess <= @tolerance.allowance(@open_orders[order].values().sum()) {
+    // allow(slow-guard): it only visits the order's own lines.
+    @amend(order, share_out(excess, @open_orders[order]))
   }
 
   @pay(order, amount, invoice)
@@ -241,8 +272,8 @@ fn Ledger.close(edit self, order: OrderId) {
     @lines.has(code) and is_released(line, @lines[code], order)
   }
 
-  codes = @open_orders[order]
-  for code in codes {
+  amounts = @open_orders[order]
+  for code, _ in amounts {
     invariant every each, before in old @lines {
       @lines.has(each)
         and if _rest.has(each) {
@@ -312,14 +343,16 @@ fn check_changes(lines: Map<LineCode, Line>, order: OrderId, changes: Map<LineCo
 
 fn make_changes(
   edit lines: Map<LineCode, Line>,
-  edit order_lines: Set<LineCode>,
+  edit amounts: Map<LineCode, Usd>,
   order: OrderId,
   changes: Map<LineCode, Usd>,
 ) {
   proved require every code, _ in changes { lines.has(code) }
   claim are_changed(old lines, lines, order, changes)
   claim every code: LineCode {
-    order_lines.has(code) == ((old order_lines).has(code) or changes.has(code))
+    amounts.has(code) == ((old amounts).has(code) or changes.has(code))
+      and (amounts.get(code) else 0)
+        == ((old amounts).get(code) else 0) + (changes.get(code) else 0)
   }
 
   for code, change in changes {
@@ -331,7 +364,7 @@ fn make_changes(
       }
     }
 
-    order_lines.add(code)
+    amounts.get_or_insert(code, 0) += change
     if change > 0 { lines[code].commit(order, change) } else { lines[code].release(order, -change) }
   }
 }
@@ -343,13 +376,31 @@ pub spec fn Ledger.can_apply(self, order: OrderId, request: Request) -> Bool {
       and not @closed_orders.has(order)
       and can_change(@lines, order, shares)
     :amend(changes) => @open_orders.has(order) and can_change(@lines, order, changes)
-    :partial_bill(amount, invoice) | :final_bill(amount, invoice) =>
+    :partial_bill(amount, invoice) =>
       @can_bill(order, invoice) and amount <= total_held(@lines, order)
+    :final_bill(amount, invoice) => @can_bill(order, invoice) and @can_settle(order, amount)
   }
 }
 
 pub spec fn Ledger.can_bill(self, order: OrderId, invoice: InvoiceId?) -> Bool {
   @open_orders.has(order) and not (invoice is some(id) and @has_paid(order, id))
+}
+
+pub spec fn Ledger.can_settle(self, order: OrderId, bill: Usd) -> Bool {
+  bill <= total_held(@lines, order)
+    or (@tolerates(order, bill) and can_change(@lines, order, @excess_shares(order, bill)))
+}
+
+// Whether the bill is above what the order has left, and within the tolerance.
+pub spec fn Ledger.tolerates(self, order: OrderId, bill: Usd) -> Bool {
+  excess = bill - total_held(@lines, order)
+  excess > 0
+    and @open_orders.get(order) is some(amounts)
+    and @tolerance.allows(excess, amounts.values().sum())
+}
+
+pub spec fn Ledger.excess_shares(self, order: OrderId, bill: Usd) -> Map<LineCode, Usd> {
+  share_out(bill - total_held(@lines, order), @open_orders[order])
 }
 
 // Whether what the refusal says about the request is true.
@@ -363,7 +414,13 @@ pub spec fn Ledger.is_reason(self, refusal: Refusal, order: OrderId, request: Re
     (:already_paid(id), :partial_bill(_, invoice) | :final_bill(_, invoice)) =>
       @open_orders.has(order) and invoice == id and @has_paid(order, id)
     (:bill_too_large(left), :partial_bill(amount, invoice) | :final_bill(amount, invoice)) =>
-      @can_bill(order, invoice) and left == total_held(@lines, order) and amount > left
+      @can_bill(order, invoice)
+        and left == total_held(@lines, order)
+        and amount > left
+        and not (request is :final_bill(_, _) and @tolerates(order, amount))
+    (:would_overdraw(_), :final_bill(amount, invoice)) => @can_bill(order, invoice)
+      and @tolerates(order, amount)
+      and prevents_change(refusal, @lines, order, @excess_shares(order, amount))
     else => false
   }
 }
@@ -429,6 +486,23 @@ pub spec fn is_changed(before: Line, after: Line, order: OrderId, change: Usd) -
     and keeps_others(before, after, order)
 }
 
+pub spec fn is_amended(
+  before: Ledger,
+  after: Ledger,
+  order: OrderId,
+  changes: Map<LineCode, Usd>,
+) -> Bool {
+  every code: LineCode {
+    after.ordered(order, code) == before.ordered(order, code) + (changes.get(code) else 0)
+  }
+}
+
+// An open order's amount as amended on one line.
+pub spec fn Ledger.ordered(self, order: OrderId, code: LineCode) -> Usd {
+  amounts = @open_orders.get(order) else return 0
+  amounts.get(code) else 0
+}
+
 pub spec fn total_spent(lines: Map<LineCode, Line>) -> Usd {
   lines.values().sum(line => line.spent)
 }
@@ -460,12 +534,6 @@ pub spec fn is_in_proportion(
   }
 }
 
-// Whether `paid` is less than a cent away from `bill * held / whole`.
-pub spec fn is_fair_share(paid: Usd, bill: Usd, held: Usd, whole: Usd) -> Bool {
-  if bill == 0 { return paid == 0 }
-  -whole.units < paid.units * whole.units - bill.units * held.units < whole.units
-}
-
 // Whatever was spent came out of this order's commitment, its carried money first, so what's
 // available hasn't moved.
 pub spec fn is_paid(before: Line, after: Line, order: OrderId) -> Bool {
@@ -476,6 +544,43 @@ pub spec fn is_paid(before: Line, after: Line, order: OrderId) -> Bool {
       == min(before.commitment(order).current, held_on(after, order))
     and after.lapsed == before.lapsed
     and after.balance() == before.balance()
+    and after.budget == before.budget
+    and keeps_others(before, after, order)
+}
+
+// What a final bill does to each line.
+pub spec fn are_settled(
+  before: Ledger,
+  after: Map<LineCode, Line>,
+  order: OrderId,
+  bill: Usd,
+) -> Bool {
+  excess = bill - total_held(before.lines, order)
+  if excess <= 0 {
+    return is_in_proportion(before.lines, after, order, bill)
+      and every code, line in before.lines { is_settled(line, after[code], order) }
+  }
+
+  every code, line in before.lines {
+    after.has(code)
+      and is_exceeded(line, after[code], order)
+      and before.open_orders.get(order) is some(amounts)
+      and is_fair_share(
+        line.balance() - after[code].balance(),
+        excess,
+        before.ordered(order, code),
+        amounts.values().sum(),
+      )
+  }
+}
+
+// The line has paid all that the order held there, and the rest out of what was available.
+pub spec fn is_exceeded(before: Line, after: Line, order: OrderId) -> Bool {
+  part = after.spent - before.spent - held_on(before, order)
+  part >= 0
+    and not after.commitments.has(order)
+    and after.balance() == before.balance() - part
+    and after.lapsed == before.lapsed
     and after.budget == before.budget
     and keeps_others(before, after, order)
 }

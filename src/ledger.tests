@@ -135,3 +135,30 @@ test "an invoice that's refused or for 0 is unpaid" {
   ledger.settle("A", 0, "8")
   expect ledger.has_paid("A", "7") and not ledger.has_paid("A", "8")
 }
+
+test "an excess goes by the order as amended, whatever bills have left of it" {
+  var ledger = city()
+  ledger.set_tolerance(Tolerance { percent: 10, cap: 500 })
+  ledger.place("A", split(600, 100))
+  ledger.pay("A", 700)
+  ledger.amend("A", split(0, 200))
+  expect ledger.pay("A", 200.01) fails :bill_too_large(200)
+  expect ledger.settle("A", 290.01) fails :bill_too_large(200)
+
+  ledger.settle("A", 290)
+  expect ledger.spent() == (660, 330) and ledger.available() == (340, 170)
+}
+
+test "an excess names the first line that can't cover its part, and a part of 0 is always covered" {
+  var ledger = city()
+  ledger.set_tolerance(Tolerance { percent: 100, cap: 500 })
+  ledger.place("A", split(0, 100))
+  ledger.amend("A", split(100, 0))
+  ledger.set_budget("ROADS", 50)
+  ledger.set_budget("WATER", 100.01)
+  expect ledger.settle("A", 200.04) fails :would_overdraw("WATER")
+  expect ledger.settle("A", 200.02) fails :would_overdraw("ROADS")
+
+  ledger.settle("A", 200.01)
+  expect ledger.spent() == (100, 100.01) and ledger.available() == (-50, 0)
+}

@@ -415,6 +415,107 @@ test "an overdraft is named for one year, and earlier years' money isn't part of
   })
 }
 
+test "a final bill may be over by the smaller of the percentage and the cap" with scenarios {
+  input = """
+    year 2026
+    line PAVING General Streets
+    budget PAVING 30,000
+    order PO-1 PAVING 1,000
+    final PO-1 1,000.01
+    tolerance 2.5% 250
+    amend PO-1 PAVING +200.30
+    bill PO-1 1,100
+    bill PO-1 100.31
+    final PO-1 130.31
+    final PO-1 130.30
+    order PO-2 PAVING 20,000
+    final PO-2 20,250.01
+    final PO-2 20,250
+    order PO-3 PAVING 100
+    tolerance 0% 0
+    final PO-3 100.01
+
+    """
+
+  stdout = """
+    Balances for 2026
+
+    Department and line  Fund        Budget  Carried      Spent  Committed  Available  Lapsed
+    Streets                       30,000.00     0.00  21,480.30     100.00   8,419.70    0.00
+      PAVING             General  30,000.00     0.00  21,480.30     100.00   8,419.70    0.00
+    All departments               30,000.00     0.00  21,480.30     100.00   8,419.70    0.00
+
+    Still committed  Order  Amount  Of which carried
+      PAVING         PO-3   100.00              0.00
+
+    Refused
+      row 5, PO-1: the bill is more than the 1,000.00 that the order has left
+      row 9, PO-1: the bill is more than the 100.30 that the order has left
+      row 10, PO-1: the bill is more than the 100.30 that the order has left
+      row 13, PO-2: the bill is more than the 20,000.00 that the order has left
+      row 17, PO-3: the bill is more than the 100.00 that the order has left
+
+    """
+
+  with_tool(() => {
+    expect run_command("balances -", input: input) == CommandResult { stdout }
+  })
+}
+
+test "an excess is shared by the order's amounts, out of this year's money" with scenarios {
+  input = """
+    year 2026
+    line PAVING General Streets
+    line MAINS Water Utilities
+    tolerance 10% 500
+    budget PAVING 2,000
+    budget MAINS 2,000
+    order PO-1 PAVING 600 MAINS 300
+    order PO-2 MAINS 100 PAVING 100
+    bill PO-2 200
+    year 2027
+    budget PAVING 100
+    budget MAINS 19.99
+    final PO-1 960 INV-1
+    budget MAINS 5.02
+    final PO-1 960 INV-1
+    final PO-2 10.01
+
+    """
+
+  stdout = """
+    Balances for 2026
+
+    Department and line  Fund       Budget  Carried   Spent  Committed  Available  Lapsed
+    Streets                       2,000.00     0.00  100.00     600.00   1,300.00    0.00
+      PAVING             General  2,000.00     0.00  100.00     600.00   1,300.00    0.00
+    Utilities                     2,000.00     0.00  100.00     300.00   1,600.00    0.00
+      MAINS              Water    2,000.00     0.00  100.00     300.00   1,600.00    0.00
+    All departments               4,000.00     0.00  200.00     900.00   2,900.00    0.00
+
+    Still committed  Order  Amount  Of which carried
+      PAVING         PO-1   600.00              0.00
+      MAINS          PO-1   300.00              0.00
+
+    Balances for 2027
+
+    Department and line  Fund     Budget  Carried   Spent  Committed  Available  Lapsed
+    Streets                       100.00   600.00  645.00       0.00      55.00    0.00
+      PAVING             General  100.00   600.00  645.00       0.00      55.00    0.00
+    Utilities                      25.01   300.00  325.01       0.00       0.00    0.00
+      MAINS              Water     25.01   300.00  325.01       0.00       0.00    0.00
+    All departments               125.01   900.00  970.01       0.00      55.00    0.00
+
+    Refused
+      row 13, PO-1: it would overdraw MAINS
+
+    """
+
+  with_tool(() => {
+    expect run_command("balances -", input: input) == CommandResult { stdout }
+  })
+}
+
 test "a mistake in the journal is reported by its row, with no figures" with scenarios {
   (rows, message) = each(
     ("year 2028", "the next year is 2027"),
@@ -426,7 +527,11 @@ test "a mistake in the journal is reported by its row, with no figures" with sce
     ("budget A -0.01", "the budget of A would be below zero"),
     ("bill 1", "expected bill ORDER AMOUNT [INVOICE]"),
     ("cancel 1\0", "this isn't UTF-8 text, or it has a control character"),
-    ("pay 1 5", "pay isn't one of year, line, budget, order, amend, bill, final, cancel"),
+    (
+      "pay 1 5",
+      "pay isn't one of year, line, budget, order, amend, bill, final, cancel, tolerance",
+    ),
+    ("tolerance 5 250", "5 isn't a percentage from 0% to 100%, such as 5% or 2.25%"),
     ("year 27", "27 isn't a four-digit year"),
     ("budget A 12,50", "12,50 isn't an amount such as 1250 or 1,250.75"),
     ("order 1 A 0", "the amount has to be above zero, and 0 isn't"),

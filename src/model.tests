@@ -1,8 +1,8 @@
 // Compares the ledger with a slow model that follows each cent by itself, and keeps no totals.
 import ./journal { Entry }
 import ./ledger { Ledger, Refusal }
-import ./steps { Code, Step, opening_cents }
-import ./terms { InvoiceId, LineCode, OrderId, Request, Usd }
+import ./steps { Code, Step, opening_cents, tolerance_of }
+import ./terms { InvoiceId, LineCode, OrderId, Request, Tolerance, Usd }
 
 // One cent that an order has set aside or spent, with the year whose budget it came from.
 pub data Cent {
@@ -21,6 +21,8 @@ pub data Model {
   spent_earlier: List<Cent> = [],  // in earlier years
   lines_of: Map<OrderId, List<LineCode>> = Map(),
   closed: List<OrderId> = [],
+  ordered: List<(OrderId, LineCode, Int)> = [],  // every order's amounts and amendments
+  tolerance: Tolerance = Tolerance {},
 }
 
 pub fn Model.available(self, line: LineCode) -> Int {
@@ -53,6 +55,7 @@ fn Model.change(edit self, order: OrderId, changes: Map<LineCode, Usd>) {
     }
 
     @lines_of.get_or_insert(order, []).push_unique(line)
+    @ordered.push((order, line, change.units))
   }
 }
 
@@ -61,31 +64,59 @@ fn Model.release(edit self, at: Int) {
   if cent.year < @year { @lapsed.push(cent) }
 }
 
-fn Model.pay(edit self, order: OrderId, bill: Int, invoice: InvoiceId?) {
+fn Model.pay(edit self, order: OrderId, bill: Int, invoice: InvoiceId?, is_final: Bool) {
   if invoice is some(id) and (@spent_earlier + @cents).any(cent => cent.is_spent_on(order, id)) {
     fail Refusal.already_paid(id)
   }
 
   lines = @lines_of[order]
   held = lines.map(line => @held(order, line))
-  whole = held.sum()
-  if bill > whole { fail Refusal.bill_too_large(Usd.units(whole)) }
+  left = held.sum()
+  if bill > left and not is_final { fail Refusal.bill_too_large(Usd.units(left)) }
+  if bill > left { @pay_excess(order, bill - left, invoice) }
 
-  // Each cent goes to the line that's furthest below its exact share.
-  var paid = List.filled(lines.size, 0)
-  for _ in 0..bill {
+  for at, cents in shared(min(bill, left), held) {
+    for _ in 0..cents {
+      oldest = @cents.find_where(cent => cent.is_held(order, lines[at])) else panic("overpaid")
+      @cents[oldest].is_spent = true
+      @cents[oldest].invoice = invoice
+    }
+  }
+}
+
+fn Model.pay_excess(edit self, order: OrderId, excess: Int, invoice: InvoiceId?) {
+  lines = @lines_of[order]
+  amounts = lines.map(
+    line => @ordered.filter(each => each.0 == order and each.1 == line).sum(each => each.2)
+  )
+  if excess > min(@tolerance.cap.units, amounts.sum() * @tolerance.percent.units / 100 / 100) {
+    fail Refusal.bill_too_large(Usd.units(lines.sum(line => @held(order, line))))
+  }
+
+  for at, cents in shared(excess, amounts) {
+    for _ in 0..cents {
+      if @available(lines[at]) <= 0 { fail Refusal.would_overdraw(lines[at]) }
+      @cents.push(Cent { order, line: lines[at], year: @year, is_spent: true, invoice })
+    }
+  }
+}
+
+// Each cent goes to the line that's furthest below its exact share.
+fn shared(cents: Int, weights: [Int]) -> List<Int> {
+  whole = weights.sum()
+  var given = List.filled(weights.size, 0)
+  for _ in 0..cents {
     var chosen = 0
-    for at in 1..lines.size {
-      if bill * held[at] - paid[at] * whole > bill * held[chosen] - paid[chosen] * whole {
+    for at in 1..weights.size {
+      if cents * weights[at] - given[at] * whole > cents * weights[chosen] - given[chosen] * whole {
         chosen = at
       }
     }
 
-    paid[chosen] += 1
-    oldest = @cents.find_where(cent => cent.is_held(order, lines[chosen])) else panic("overpaid")
-    @cents[oldest].is_spent = true
-    @cents[oldest].invoice = invoice
+    given[chosen] += 1
   }
+
+  given
 }
 
 // May be left half done if it fails.
@@ -100,7 +131,7 @@ fn Model.carry_out(edit self, order: OrderId, request: Request) {
   match request {
     :place(changes) | :amend(changes) => @change(order, changes)
     :partial_bill(amount, invoice) | :final_bill(amount, invoice) =>
-      @pay(order, amount.units, invoice)
+      @pay(order, amount.units, invoice, is_final: request is :final_bill(_, _))
   }
 
   if request is :final_bill(_, _) {
@@ -134,6 +165,7 @@ pub fn Model.add(edit self, entry: Entry) -> Refusal? {
     :line(_, _, _) => {}
     :budget(line, change) => @budgets.get_or_insert(line, 0) += change.units
     :request(order, request) => return @apply(order, request)
+    :tolerance(tolerance) => @tolerance = tolerance
   }
 
   none
@@ -154,6 +186,10 @@ test "the ledger agrees with a model that follows every cent" (steps: List<Step>
       :next_year => {
         ledger.start_next_year()
         model.start_next_year()
+      }
+      :tolerance(percent, cap) => {
+        ledger.set_tolerance(tolerance_of(percent, cap))
+        model.tolerance = tolerance_of(percent, cap)
       }
       else => {
         (order, request) = step.request() else panic("the other steps are requests")

@@ -108,7 +108,7 @@ test "habit 5: the new year keeps what last year's order releases" {
 // The entry with each of its amounts multiplied.
 fn scaled(entry: Entry, factor: Int) -> Entry {
   match entry {
-    :year(_) | :line(_, _, _) => entry
+    :year(_) | :line(_, _, _) | :tolerance(_) => entry
     :budget(code, change) => :budget(code, change * factor)
     :request(order, :place(shares)) => :request(order, :place(scaled_split(shares, factor)))
     :request(order, :amend(changes)) => :request(order, :amend(scaled_split(changes, factor)))
@@ -135,6 +135,7 @@ test "the C agrees with a model of its habits" (steps: List<Step>, seed: u32) {
       :line(code, fund, department) => budget.add_line(code, fund, department)
       :budget(code, change) => _ = budget.appropriate(code, change)
       :request(order, request) => expect budget.post(order, request) == posting
+      :tolerance(_) => {}
     }
 
     codes = model.unspent.keys()

@@ -28,6 +28,7 @@ pub fn OldModel.add(edit self, entry: Entry) -> Posting? {
     :line(line, _, _) => (@unspent[line], @kept[line]) = (0, 0)
     :budget(line, change) => @unspent[line] += change.units
     :request(order, request) => return @post(order, request)
+    :tolerance(_) => {}
   }
 
   none

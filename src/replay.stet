@@ -112,6 +112,7 @@ pub fn Replay.add(edit self, row: Int, entry: Entry) {
       @ledger.set_budget(code, budget)
     }
     :request(order, request) => @post(row, order, request)
+    :tolerance(tolerance) => @ledger.set_tolerance(tolerance)
   }
 }
 
@@ -134,11 +135,14 @@ fn Replay.post(edit self, row: Int, order: OrderId, request: Request) {
   old_before = @old_budget.figures(codes)
   new_before = codes.map(code => (@ledger.lines[code].available(), @ledger.lines[code].lapsed))
 
+  has_excess = request is :final_bill(amount, _)
+    and amount > codes.sum(code => @ledger.lines[code].commitment(order).open())
   outcome = Outcome {
     row,
     order,
     refusal: @ledger.apply(order, request),
     posting: @old_budget.post(order, request),
+    has_excess,
     first_disagreement: history.first_disagreement,
   }
 

@@ -77,6 +77,16 @@ test "a lapse is told apart from rounding" {
   ]
 }
 
+test "an excess is traced to how it's shared, unless the two sides have disagreed" {
+  rows = ["tolerance 10% 100", "order A ROADS 300 WATER 100", "bill A 400 7"]
+  expect traces_of(rows[..] + ["final A 20"])
+    == [("ROADS", 9, "A", :excess, -5), ("WATER", 9, "A", :excess, 5)]
+  expect traces_of(rows[..] + ["bill A 1 7", "final A 20"])[1..] == [
+    ("ROADS", 10, "A", :earlier_disagreement(9), -5),
+    ("WATER", 10, "A", :earlier_disagreement(9), 5),
+  ]
+}
+
 // A crowds B out of ROADS in the old module, which then holds only the later 10 for it there.
 test "the old module isn't said to keep carried money that it never held" {
   expect traces_of([
@@ -180,7 +190,12 @@ fn expect_true_cause(trace: Trace, code: LineCode, history: [Event]) {
       expect trace.amount.units <= effect.old_kept + odd_cents
       expect trace.amount.units <= effect.old_gain - effect.new_gain + odd_cents
     }
+    :excess => {
+      expect first_disagreement is none and event.has_excess()
+      expect trace.amount.units.abs() <= drift
+    }
     :rounding => {
+      expect not event.has_excess()
       expect first_disagreement is none and trace.amount.units.abs() <= drift
 
       // One bill moves a line's share by at most a cent for each of the order's other lines.

@@ -131,6 +131,7 @@ fn explanation(cause: Cause) -> Text {
     :earlier_disagreement(row) => "the two sides have disagreed about this order since row {row}"
     :lapse => "released from a previous year's order, and the old module added it to this year"
     :rounding => "the old module rounds the shares of a bill differently"
+    :excess => "the old module shares a bill above its order differently"
   }
 }
 

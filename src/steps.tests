@@ -2,7 +2,7 @@
 // meet the same order, use up a line exactly or tie for an odd cent.
 import random
 import ./journal { Entry }
-import ./terms { InvoiceId, LineCode, OrderId, Request, Usd }
+import ./terms { InvoiceId, LineCode, OrderId, Percent, Request, Tolerance, Usd }
 
 // One department has two lines, with another's between them.
 pub table Code | fund: Str | department: Str {
@@ -20,6 +20,7 @@ pub type Step =
   | budget(Code, Share)
   | cut(Code, Share)
   | next_year
+  | tolerance(Percent, cap: Share)
   | place(Number, Code, Share, Share?, Share?)
   | amend(Number, Code, Change, Change?)
   | partial_bill(Number, Share, InvoiceNumber?)
@@ -31,10 +32,14 @@ pub fn Code.code(self) -> LineCode { LineCode(@name) }
 
 fn InvoiceNumber.id(self) -> InvoiceId { InvoiceId(@name) }
 
+pub fn tolerance_of(percent: Percent, cap_cents: Int) -> Tolerance {
+  Tolerance { percent, cap: Usd.units(cap_cents) }
+}
+
 // Returns none for a step that isn't about an order.
 pub fn Step.request(self) -> (OrderId, Request)? {
   match self {
-    :budget(_, _) | :cut(_, _) | :next_year => none
+    :budget(_, _) | :cut(_, _) | :next_year | :tolerance(_, _) => none
     :place(number, first, share, second, third) =>
       (OrderId(number.name), :place(spread(first, [share, second, third])))
     :amend(number, first, change, second) =>
@@ -71,6 +76,7 @@ pub fn entries_for(steps: [Step]) -> List<Entry> {
         budgets = List.filled(Code.all.size, 0)
         entries.push(:year(year))
       }
+      :tolerance(percent, cap) => entries.push(:tolerance(tolerance_of(percent, cap)))
       else => {
         (order, request) = step.request() else panic("the other steps are requests")
         entries.push(:request(order, request))
@@ -146,12 +152,17 @@ pub fn lean_journal(seed: u32) -> List<Entry> {
   entries
 }
 
-// Eight years, each with two new orders, in which bills often repeat an invoice number.
+// Eight years, each with two new orders, in which bills often repeat an invoice number or go above
+// their order.
 pub fn invoice_journal(seed: u32) -> List<Entry> {
   var rng = random.new(seed), entries: List<Entry> = [:year(2026)], newest = 0
   for code in Code.all { entries.push(:line(code.code(), code.fund, code.department)) }
   for year in 2027..2035 {
     for code in Code.all { entries.push(:budget(code.code(), Usd.units(rng.below(30)))) }
+    if rng.below(2) == 0 {
+      entries.push(:tolerance(tolerance_of(Percent.units(rng.below(10_001)), rng.below(12))))
+    }
+
     for _ in 0..2 {
       newest += 1
       entries.push(:request(OrderId("PO{newest}"), :place(some_split(edit rng, 1, 8))))
@@ -198,6 +209,7 @@ fn row_text(entry: Entry) -> Text {
     :year(number) => "year {number}"
     :line(code, fund, department) => "line {code} {fund} {department}"
     :budget(code, change) => "budget {code} {change}"
+    :tolerance(tolerance) => "tolerance {tolerance.percent}% {tolerance.cap}"
     :request(order, :place(shares)) => "order {order} {split_text(shares)}"
     :request(order, :amend(changes)) => "amend {order} {split_text(changes)}"
     :request(order, :partial_bill(amount, invoice)) => "bill {order} {amount} {invoice else ""}"

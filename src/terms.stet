@@ -5,6 +5,27 @@ pub type LineCode = distinct Text
 pub type OrderId = distinct Text
 pub type InvoiceId = distinct Text
 
+pub type Hundredths = Decimal(2)
+pub type Percent = Hundredths where 0 <= it <= 100
+
+// How far a final bill may go above what its order has left.
+pub data Tolerance { percent: Percent = 0, cap: Usd = 0 } where cap >= 0
+
+// The largest excess for an order whose whole amount is this.
+pub fn Tolerance.allowance(self, whole: Usd) -> Usd {
+  require whole >= 0
+  claim 0 <= result and @allows(result, whole)
+  claim not @allows(result + 0.01, whole)
+
+  share = whole.mul_div(@percent.units, 10_000, :down) else panic("it's no more than the whole")
+  min(share, @cap)
+}
+
+// A percentage's units are hundredths of a percent.
+pub spec fn Tolerance.allows(self, excess: Usd, whole: Usd) -> Bool {
+  excess <= @cap and excess.units * 10_000 <= whole.units * @percent.units
+}
+
 // What a department asks to have done to an order.
 pub type Request =
   | place(shares: Map<LineCode, Usd>)

@@ -6,9 +6,10 @@ import ./terms { OrderId, Request, Usd }
 
 pub type Cause =
   | disagreement(Refusal?, Posting)  // the two sides did different things with this request
-  | earlier_disagreement(row: Int)   // they did so with an earlier request for the same order
-  | lapse                            // carried money was released, which the old module keeps
-  | rounding                         // they've divided the order's bills differently
+  | earlier_disagreement(row: Int)  // they did so with an earlier request for the same order
+  | lapse  // carried money was released, which the old module keeps
+  | rounding  // they've divided the order's bills differently
+  | excess  // they've divided a final bill differently, which was above what its order had left
 
 pub data Trace { row: Int, order: OrderId, cause: Cause, amount: Usd }
 
@@ -18,6 +19,7 @@ pub data Outcome {
   order: OrderId,
   refusal: Refusal?,
   posting: Posting,
+  has_excess: Bool,          // it's a final bill for more than the ledger had left of the order
   first_disagreement: Int?,  // the first earlier row on which they disagreed about this order
 }
 
@@ -50,9 +52,11 @@ pub fn Outcome.explain(self, difference: Usd, lapsed: Usd, old_released: Usd) ->
   if kept != 0 { traces.push(@trace(:lapse, kept)) }
 
   // If both sides have taken every request for the order, they hold the same amounts for it but for
-  // the way that they round.
+  // the way that they round. They have different rules for an excess.
   cause: Cause = if @first_disagreement is some(row) {
     :earlier_disagreement(row)
+  } else if @has_excess {
+    :excess
   } else {
     :rounding
   }
