@@ -218,6 +218,9 @@ fn reason(refusal: Refusal) -> Text {
     :bill_too_large(left) =>
       "the bill is more than the {dollars(left.units)} that the order has left"
     :already_paid(invoice) => "invoice {invoice} has already been paid"
+    :not_paid(invoice) => "the order has no paid invoice {invoice}"
+    :credit_too_large(left, invoice) =>
+      "the credit is more than the {dollars(left.units)} left of invoice {invoice}"
   }
 }
 

@@ -2,7 +2,10 @@
 // encumbrances. A request is either carried out on all of its lines, or refused with none changed.
 part proofs/ledger
 
-import ./line { Line, is_carried_over, is_same_but_for_budget, is_unused, keeps_others }
+import ./invoice { Invoice, is_credited }
+import ./line {
+  Line, Payment, is_carried_over, is_lapsed, is_same_but_for_budget, is_unused, keeps_others,
+}
 import ./shares { are_shares_of, is_fair_share, share_out }
 import ./terms { InvoiceId, LineCode, OrderId, Request, Tolerance, Usd }
 
@@ -14,6 +17,8 @@ pub type Refusal =
   | decrease_too_large(LineCode)
   | bill_too_large(left: Usd)
   | already_paid(InvoiceId)
+  | not_paid(InvoiceId)
+  | credit_too_large(left: Usd, InvoiceId)
 
 pub type Ledger {
   pub readonly lines: Map<LineCode, Line> = Map(),
@@ -21,7 +26,7 @@ pub type Ledger {
   // Each order's amount as amended on each line, in the order that it named them.
   pub readonly open_orders: Map<OrderId, Map<LineCode, Usd>> = Map(),
   pub readonly closed_orders: Set<OrderId> = Set(),
-  pub readonly invoices: Set<(OrderId, InvoiceId)> = Set(),  // those paid, in any year
+  pub readonly invoices: Map<(OrderId, InvoiceId), Invoice> = Map(),  // of every year
   pub readonly tolerance: Tolerance = Tolerance {},
 }
   // Only an open order holds money, and it knows every line where it does.
@@ -32,6 +37,13 @@ pub type Ledger {
   // An order's lines all exist, so a bill always finds them.
   claim every _, amounts in @open_orders {
     every code, _ in amounts { @lines.has(code) }
+  }
+
+  // An invoice was paid by one of the orders, on that order's own lines.
+  claim every key, invoice in @invoices {
+    (@open_orders.has(key.0) or @closed_orders.has(key.0)) and every code, _ in invoice.payments {
+      @lines.has(code) and (not @open_orders.has(key.0) or @open_orders[key.0].has(code))
+    }
   }
 
   // No order is both open and closed.
@@ -104,10 +116,10 @@ pub fn Ledger.apply(edit self, order: OrderId, request: Request) -> Refusal? {
     if request is :final_bill(_, _) { @closed_orders.has(order) } else { @open_orders.has(order) }
   }
 
-  // An invoice is paid from when a bill for more than 0 is accepted with its number.
+  // A numbered bill is recorded with just what each line paid of it.
   claim if result is none
       and request is :partial_bill(amount, some(id)) | :final_bill(amount, some(id)) {
-    @has_paid(order, id) == (amount > 0)
+    is_recorded(old @lines, self, order, id, amount)
   }
 
   claim keeps_other_invoices(old self, self, order, request.invoice())
@@ -192,6 +204,7 @@ pub fn Ledger.pay(edit self, order: OrderId, amount: Usd, invoice: InvoiceId? = 
   claim if fails Refusal(refusal) { @is_reason(refusal, order, :partial_bill(amount, invoice)) }
   claim identical(self, Ledger { ..old self, lines: @lines, invoices: @invoices })
   claim keeps_other_invoices(old self, self, order, invoice)
+  claim if succeeds and invoice is some(id) { is_recorded(old @lines, self, order, id, amount) }
   claim if succeeds { total_spent(@lines) == total_spent(old @lines) + amount }
   claim if succeeds { is_in_proportion(old @lines, @lines, order, amount) }
   claim every code, line in old @lines { @lines.has(code) and is_paid(line, @lines[code], order) }
@@ -210,6 +223,7 @@ pub fn Ledger.pay(edit self, order: OrderId, amount: Usd, invoice: InvoiceId? = 
     is_fair_share(payments[i], amount, held_on(@lines[codes[i]], order), left)
   }
 
+  var paid = Map<LineCode, Payment>()
   for at, code in @open_orders[order].keys() {
     invariant every i in 0..codes.size {
       @lines[codes[i]].spent == (old @lines)[codes[i]].spent + if i < at { payments[i] } else { 0 }
@@ -220,10 +234,10 @@ pub fn Ledger.pay(edit self, order: OrderId, amount: Usd, invoice: InvoiceId? = 
       @lines.has(each) and is_paid(line, @lines[each], order)
     }
 
-    @lines[code].pay(order, payments[at])
+    paid[code] = @lines[code].pay(order, payments[at])
   }
 
-  if invoice is some(id) { @invoices.add((order, id)) }
+  if invoice is some(id) { @invoices[(order, id)] = Invoice { payments: paid } }
 }
 
 // Pays the final bill, which may be zero, and releases the remainder. An excess that's within the
@@ -291,21 +305,56 @@ fn Ledger.close(edit self, order: OrderId) {
   @closed_orders.add(order)
 }
 
+// Refunds some or all of a paid invoice, on an open or a closed order.
+pub fn Ledger.credit(edit self, order: OrderId, amount: Usd, id: InvoiceId) {
+  require amount > 0
+  claim succeeds == old (amount <= @unrefunded(order, id))
+  claim if fails { identical(self, old self) }
+  claim identical(self, Ledger { ..old self, lines: @lines, invoices: @invoices })
+  claim keeps_other_invoices(old self, self, order, id)
+  claim if succeeds { are_refunded(old self, self, order, id, amount) }
+
+  if not @has_order(order) { fail Refusal.no_such_order }
+  if not @has_paid(order, id) { fail Refusal.not_paid(id) }
+  edit invoice = @invoices[(order, id)]
+  if amount > invoice.left() { fail Refusal.credit_too_large(invoice.left(), id) }
+
+  for code, refund in invoice.credit(amount) {
+    edit line = @lines[code]
+    if invoice.is_this_year {
+      line.refund(order, refund)
+      if @closed_orders.has(order) { line.release(order, refund.total()) }
+    } else {
+      line.lapse(refund.total())
+    }
+  }
+}
+
 // Carries every open order forward. Each line starts with no budget of its own.
 pub fn Ledger.start_next_year(edit self) {
-  claim identical(self, Ledger { ..old self, lines: @lines })
+  claim identical(self, Ledger { ..old self, lines: @lines, invoices: @invoices })
   claim every code, _ in @lines { (old @lines).has(code) }
   claim every code, line in old @lines { @lines.has(code) and is_carried_over(line, @lines[code]) }
 
+  // Every invoice is kept as it was, and is now an earlier year's.
+  claim every key, _ in @invoices { (old @invoices).has(key) }
+  claim every key, invoice in old @invoices {
+    @invoices.has(key) and identical(@invoices[key], Invoice { ..invoice, is_this_year: false })
+  }
+
   for _, edit line in @lines { line.start_next_year() }
+  for _, edit invoice in @invoices { invoice.is_this_year = false }
 }
 
 pub fn Ledger.has_order(self, order: OrderId) -> Bool {
   @open_orders.has(order) or @closed_orders.has(order)
 }
 
-pub fn Ledger.has_paid(self, order: OrderId, invoice: InvoiceId) -> Bool {
-  @invoices.has((order, invoice))
+// An invoice that has been credited in full counts as unpaid.
+pub fn Ledger.has_paid(self, order: OrderId, id: InvoiceId) -> Bool {
+  claim result == (@unrefunded(order, id) > 0)
+
+  @invoices.get((order, id)) is some(invoice) and invoice.left() > 0
 }
 
 // What's left of an open order on each of its lines.
@@ -383,7 +432,12 @@ pub spec fn Ledger.can_apply(self, order: OrderId, request: Request) -> Bool {
 }
 
 pub spec fn Ledger.can_bill(self, order: OrderId, invoice: InvoiceId?) -> Bool {
-  @open_orders.has(order) and not (invoice is some(id) and @has_paid(order, id))
+  @open_orders.has(order) and not (invoice is some(id) and @unrefunded(order, id) > 0)
+}
+
+// What the order has paid of an invoice, less its credits.
+pub spec fn Ledger.unrefunded(self, order: OrderId, id: InvoiceId) -> Usd {
+  @invoices.get((order, id))?.unrefunded() else 0
 }
 
 pub spec fn Ledger.can_settle(self, order: OrderId, bill: Usd) -> Bool {
@@ -412,7 +466,7 @@ pub spec fn Ledger.is_reason(self, refusal: Refusal, order: OrderId, request: Re
     (:already_closed, _) => @closed_orders.has(order)
     (_, :place(changes) | :amend(changes)) => prevents_change(refusal, @lines, order, changes)
     (:already_paid(id), :partial_bill(_, invoice) | :final_bill(_, invoice)) =>
-      @open_orders.has(order) and invoice == id and @has_paid(order, id)
+      @open_orders.has(order) and invoice == id and @unrefunded(order, id) > 0
     (:bill_too_large(left), :partial_bill(amount, invoice) | :final_bill(amount, invoice)) =>
       @can_bill(order, invoice)
         and left == total_held(@lines, order)
@@ -610,6 +664,81 @@ spec fn is_released(before: Line, after: Line, order: OrderId) -> Bool {
     and keeps_others(before, after, order)
 }
 
+// The invoice has all of the bill, with what each line paid and how much of that was carried money.
+pub spec fn is_recorded(
+  before: Map<LineCode, Line>,
+  after: Ledger,
+  order: OrderId,
+  id: InvoiceId,
+  bill: Usd,
+) -> Bool {
+  if bill == 0 { return after.unrefunded(order, id) == 0 }
+  invoice = after.invoices.get((order, id)) else return false
+  invoice.is_this_year and invoice.unrefunded() == bill and every code, line in before {
+    paid = invoice.paid_on(code)
+    after.lines.has(code)
+      and paid.carried + paid.current == after.lines[code].spent - line.spent
+      and paid.carried == min(paid.carried + paid.current, line.commitment(order).carried)
+  }
+}
+
+// What a credit does to its invoice, and to each line.
+pub spec fn are_refunded(
+  before: Ledger,
+  after: Ledger,
+  order: OrderId,
+  id: InvoiceId,
+  amount: Usd,
+) -> Bool {
+  was = before.invoices.get((order, id)) else return false
+  now = after.invoices.get((order, id)) else return false
+  is_credited(was, now, amount) and every code, line in before.lines {
+    carried = was.paid_on(code).carried - now.paid_on(code).carried
+    current = was.paid_on(code).current - now.paid_on(code).current
+    after.lines.has(code)
+      and if not was.is_this_year {
+        is_lapsed(line, after.lines[code], carried + current)
+      } else if before.open_orders.has(order) {
+        is_held_again(line, after.lines[code], order, carried, current)
+      } else {
+        is_freed(line, after.lines[code], order, carried, current)
+      }
+  }
+}
+
+// The order holds the money again, carried money as carried.
+pub spec fn is_held_again(
+  before: Line,
+  after: Line,
+  order: OrderId,
+  carried: Usd,
+  current: Usd,
+) -> Bool {
+  after.spent == before.spent - carried - current
+    and after.commitment(order).carried == before.commitment(order).carried + carried
+    and after.commitment(order).current == before.commitment(order).current + current
+    and after.balance() == before.balance()
+    and after.lapsed == before.lapsed
+    and after.budget == before.budget
+    and keeps_others(before, after, order)
+}
+
+// This year's money is available again, and carried money lapses.
+pub spec fn is_freed(
+  before: Line,
+  after: Line,
+  order: OrderId,
+  carried: Usd,
+  current: Usd,
+) -> Bool {
+  after.spent == before.spent - carried - current
+    and not after.commitments.has(order)
+    and after.balance() == before.balance() + current
+    and after.lapsed == before.lapsed + carried
+    and after.budget == before.budget
+    and keeps_others(before, after, order)
+}
+
 pub spec fn keeps_other_orders(before: Ledger, after: Ledger, order: OrderId) -> Bool {
   every other: OrderId {
     other == order
@@ -626,6 +755,6 @@ pub spec fn keeps_other_invoices(
 ) -> Bool {
   every other: (OrderId, InvoiceId) {
     (other.0 == order and invoice == other.1)
-      or after.invoices.has(other) == before.invoices.has(other)
+      or identical(after.invoices.get(other), before.invoices.get(other))
   }
 }

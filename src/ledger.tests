@@ -162,3 +162,59 @@ test "an excess names the first line that can't cover its part, and a part of 0 
   ledger.settle("A", 200.01)
   expect ledger.spent() == (100, 100.01) and ledger.available() == (-50, 0)
 }
+
+test "a credit goes by what each line paid of its invoice, and an open order holds it again" {
+  var ledger = city()
+  ledger.place("A", split(600, 300))
+  ledger.pay("A", 300, "7")
+  ledger.amend("A", split(0, 200))
+  ledger.credit("A", 100, "7")
+  expect ledger.spent() == (133.33, 66.67) and ledger.available() == (400, 0)
+  expect ledger.credit("A", 200.01, "7") fails :credit_too_large(200, "7")
+  expect ledger.pay("A", 1, "7") fails :already_paid("7")
+
+  ledger.credit("A", 200, "7")
+  expect ledger.spent() == (0, 0) and ledger.open_shares("A") == [600, 500]
+  expect ledger.credit("A", 1, "7") fails :not_paid("7")
+  expect ledger.credit("B", 1, "7") fails :no_such_order
+  ledger.pay("A", 1, "7")
+}
+
+test "a cent at a time, no line gets back more than it paid" {
+  var ledger = city()
+  ledger.place("A", split(0.01, 0.01))
+  ledger.settle("A", 0.02, "7")
+  ledger.credit("A", 0.01, "7")
+  expect ledger.spent() == (0, 0.01)
+
+  ledger.credit("A", 0.01, "7")
+  expect ledger.spent() == (0, 0) and ledger.available() == (1000, 500)
+}
+
+test "a credit on a closed order frees this year's money first, and carried money lapses" {
+  var ledger = city()
+  ledger.place("A", split(600, 0))
+  ledger.start_next_year()
+  ledger.set_budget("ROADS", 100)
+  ledger.amend("A", split(100, 0))
+  ledger.settle("A", 700, "7")
+  ledger.credit("A", 130, "7")
+  expect ledger.spent() == (570, 0) and ledger.available() == (100, 0)
+  expect ledger.lines["ROADS"].lapsed == 30
+  expect ledger.pay("A", 1) fails :already_closed
+}
+
+test "a credit for an earlier year's invoice only lapses, and in full it frees the number" {
+  var ledger = city()
+  ledger.place("A", split(600, 300))
+  ledger.pay("A", 300, "7")
+  ledger.start_next_year()
+  ledger.credit("A", 300, "7")
+  expect (ledger.lines["ROADS"].lapsed, ledger.lines["WATER"].lapsed) == (200, 100)
+  expect ledger.spent() == (0, 0) and ledger.available() == (0, 0)
+  expect ledger.open_shares("A") == [400, 200]
+
+  ledger.pay("A", 30, "7")
+  ledger.credit("A", 30, "7")
+  expect ledger.lines["ROADS"].commitment("A").carried == 400
+}

@@ -9,12 +9,18 @@ pub data Commitment {
 
 pub fn Commitment.open(self) -> Usd { @carried + @current }
 
+// What one line paid of a bill, or gets back of one.
+pub data Payment { carried: Usd = 0, current: Usd = 0 } where carried >= 0 and current >= 0
+
+pub fn Payment.total(self) -> Usd { @carried + @current }
+
 pub type Line {
   pub readonly budget: Usd = 0,   // this year's own money
   pub readonly carried: Usd = 0,  // earlier years' money for their orders, less what has lapsed
   pub readonly spent: Usd = 0,
+  pub readonly spent_carried: Usd = 0,  // the part of that which was earlier years' money
   pub readonly committed: Usd = 0,
-  pub readonly lapsed: Usd = 0,  // released from earlier years' orders, and no longer spendable
+  pub readonly lapsed: Usd = 0,  // earlier years' money that came back, and can't be spent
   pub readonly commitments: Map<OrderId, Commitment> = Map(),
 }
   // The running total never drifts from the orders behind it.
@@ -22,7 +28,8 @@ pub type Line {
 
   // All carried money is either spent or still held by the order that brought it, so no other order
   // can use it.
-  claim 0 <= @carried - @commitments.values().sum(each => each.carried) <= @spent
+  claim @carried == @spent_carried + @commitments.values().sum(each => each.carried)
+  claim 0 <= @spent_carried <= @spent
 
 pub fn Line.new() -> Line { Line {} }
 
@@ -95,9 +102,12 @@ pub fn Line.commit(edit self, order: OrderId, amount: Usd) {
 }
 
 // Turns part of the order's commitment into spending. The oldest money is used first.
-pub fn Line.pay(edit self, order: OrderId, amount: Usd) {
+pub fn Line.pay(edit self, order: OrderId, amount: Usd) -> ignorable Payment {
   require 0 <= amount <= @commitment(order).open()
   claim @spent == old @spent + amount
+  claim result.carried == min(amount, (old self).commitment(order).carried)
+  claim result.current == amount - result.carried
+  claim @spent_carried == old @spent_carried + result.carried
   claim @commitment(order).open() == (old self).commitment(order).open() - amount
   claim @balance() == (old self).balance()
   claim @budget == old @budget and @carried == old @carried
@@ -113,6 +123,38 @@ pub fn Line.pay(edit self, order: OrderId, amount: Usd) {
   store(edit @commitments, order, left)
   @committed -= amount
   @spent += amount
+  @spent_carried += from_carried
+  Payment { carried: from_carried, current: amount - from_carried }
+}
+
+// Turns this year's spending back into the order's commitment, carried money as carried.
+pub fn Line.refund(edit self, order: OrderId, refund: Payment) {
+  require refund.carried <= @spent_carried and refund.current <= @spent - @spent_carried
+  claim @spent == old @spent - refund.carried - refund.current
+  claim @spent_carried == old @spent_carried - refund.carried
+  claim @commitment(order).carried == (old self).commitment(order).carried + refund.carried
+  claim @commitment(order).current == (old self).commitment(order).current + refund.current
+  claim @balance() == (old self).balance()
+  claim @budget == old @budget and @carried == old @carried and @lapsed == old @lapsed
+  claim keeps_others(old self, self, order)
+
+  held = @commitment(order)
+  restored = Commitment {
+    carried: held.carried + refund.carried,
+    current: held.current + refund.current,
+  }
+
+  store(edit @commitments, order, restored)
+  @committed += refund.total()
+  @spent -= refund.total()
+  @spent_carried -= refund.carried
+}
+
+// Takes back money that was spent in an earlier year, and so can't be spent again.
+pub fn Line.lapse(edit self, amount: Usd) {
+  claim is_lapsed(old self, self, amount)
+
+  @lapsed += amount
 }
 
 // Gives up part of the order's commitment. This year's money goes first, and is available again.
@@ -142,7 +184,7 @@ pub fn Line.start_next_year(edit self) {
 
   for _, edit held in @commitments { held = Commitment { carried: held.open() } }
   @carried = @committed
-  (@budget, @spent, @lapsed) = (0, 0, 0)
+  (@budget, @spent, @spent_carried, @lapsed) = (0, 0, 0, 0)
 }
 
 // An order that holds nothing has no entry, so the map stays as small as the open orders.
@@ -160,6 +202,12 @@ pub spec fn is_unused(line: Line) -> Bool {
 
 pub spec fn is_same_but_for_budget(before: Line, after: Line) -> Bool {
   identical(after, Line { ..before, budget: after.budget })
+}
+
+// The amount has been added to what has lapsed, and no other figure has changed.
+pub spec fn is_lapsed(before: Line, after: Line, amount: Usd) -> Bool {
+  after.lapsed == before.lapsed + amount
+    and identical(after, Line { ..before, lapsed: after.lapsed })
 }
 
 pub spec fn keeps_others(before: Line, after: Line, order: OrderId) -> Bool {

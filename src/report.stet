@@ -154,6 +154,9 @@ fn reason(refusal: Refusal) -> Text {
     :decrease_too_large(code) => "the decrease is more than the order has left on {code}"
     :bill_too_large(left) => "the bill is more than the {dollars(left)} that the order has left"
     :already_paid(invoice) => "invoice {invoice} has already been paid"
+    :not_paid(invoice) => "the order has no paid invoice {invoice}"
+    :credit_too_large(left, invoice) =>
+      "the credit is more than the {dollars(left)} left of invoice {invoice}"
   }
 }
 
