@@ -44,12 +44,15 @@ row, even a comment, has to be UTF-8 with no control character but the tab.
 | `bill PO-1 120 INV-7` | Pays a partial bill, in proportion to what the order has left on each line. |
 | `final PO-1 150 INV-8` | Pays the last bill, releases the remainder and closes the order. |
 | `cancel PO-1` | The same as a final bill of 0. |
+| `credit PO-1 30 INV-7` | Refunds some or all of a paid invoice, on an open or a closed order. NOTES.md says where the money goes. |
 | `tolerance 2.5% 250` | From here on, a final bill may exceed what its order has left by the smaller of 250 and 2.5% of the order as amended. The percentage is 0% to 100%, unsigned, with two decimals at most, and the cap can't be negative. |
 
-A bill's invoice number is one word, and may be left out. An order refuses a number that it has paid.
+A bill's invoice number is one word, and may be left out. An order refuses a number that it has paid,
+unless that invoice has since been credited in full.
 
 **Check that a journal is whole, and has no row twice.** A repeated `bill` row with no invoice number is
-paid twice, if its order has that much left. A last row that's cut short is believed if it still
+paid twice, if its order has that much left. A repeated partial `credit` is taken twice, if its invoice
+has that much left. A last row that's cut short is believed if it still
 makes sense, as when `final PO-1 850` becomes `final PO-1 8`.
 
 ## What's proved

@@ -28,6 +28,7 @@ pub data Effect {
 }
 
 pub fn Event.is_agreed(self) -> Bool {
+  if @request is :credit(_, _) { return @effects.all((_, effect) => effect.new_paid == 0) }
   if @refusal is none { @posting is :posted } else { @posting is not :posted | :posted_in_part }
 }
 

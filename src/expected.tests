@@ -127,7 +127,8 @@ pub fn has_differences(entries: [Entry]) -> Bool {
 }
 
 fn bill_row(event: Event) -> Text? {
-  :partial_bill(amount, _) | :final_bill(amount, _) = event.request else return none
+  :partial_bill(amount, _) | :final_bill(amount, _) | :credit(amount, _) =
+    event.request else return none
   if event.is_agreed() or amount == 0 { return none }
   "row {event.row} {event.order} {dollars(amount.units)} {disagreement(event)}"
 }
@@ -182,6 +183,7 @@ table old_action(posting: Posting) -> Str {
   :no_such_order      => "had no such order"
   :already_closed     => "had closed the order"
   :decrease_too_large => "had too little left of the order"
+  :takes_no_credits   => "can't record a credit"
 }
 
 fn by_department(cents_of: fn(Code) -> List<Int>) -> List<Text> {

@@ -48,6 +48,11 @@ pub spec fn Invoice.unrefunded(self) -> Usd {
 
 pub spec fn Invoice.paid_on(self, code: LineCode) -> Payment { @payments.get(code) else Payment {} }
 
+// The part of a line's spending for this year that's still down to the invoice.
+pub spec fn Invoice.paid_this_year(self, code: LineCode) -> Payment {
+  if @is_this_year { @paid_on(code) } else { Payment {} }
+}
+
 // Each line has got back its share of the credit and no more than it paid, this year's money first.
 pub spec fn is_credited(before: Invoice, after: Invoice, amount: Usd) -> Bool {
   after.is_this_year == before.is_this_year

@@ -21,6 +21,7 @@ pub table Keyword | operands: Str {
   bill            | "ORDER AMOUNT [INVOICE]"
   final           | "ORDER AMOUNT [INVOICE]"
   cancel          | "ORDER"
+  credit          | "ORDER AMOUNT INVOICE"
   tolerance       | "PERCENTAGE CAP"
 }
 
@@ -76,6 +77,8 @@ pub fn Parser.parse(edit self, row: [u8]) -> Entry? {
     (:final, [order, amount] | [order, amount, _]) =>
       :request(OrderId(order), :final_bill(@amount_or_zero(amount), invoice_of(words)))
     (:cancel, [order]) => :request(OrderId(order), :final_bill(0, none))
+    (:credit, [order, amount, invoice]) =>
+      :request(OrderId(order), :credit(@positive_amount(amount), InvoiceId(invoice)))
     (:tolerance, [percent, cap]) =>
       :tolerance(Tolerance { percent: parse_percentage(percent), cap: @amount_or_zero(cap) })
     else => fail BadRow.wrong_operands(keyword)

@@ -36,6 +36,12 @@ test "a bill may end with one word, which is its invoice number" {
   expect parse("cancel 1 INV-7") fails :wrong_operands(:cancel)
 }
 
+test "a credit is a positive amount of an invoice" {
+  expect parse("credit 1 30 INV-7") == :request("1", :credit(30, "INV-7"))
+  expect parse("credit 1 {each("0", "-5")} INV-7") fails :not_positive(_)
+  expect parse(each("credit 1 30", "credit 1 30 INV 7")) fails :wrong_operands(:credit)
+}
+
 test "a tolerance is a percentage and a cap" {
   (word, percent): (Str, Percent) =
     each(("0%", 0), ("2.5%", 2.5), ("0.01%", 0.01), ("100.00%", 100))

@@ -95,6 +95,7 @@ pub fn Ledger.apply(edit self, order: OrderId, request: Request) -> Refusal? {
         and every code, line in old @lines { is_paid(line, @lines[code], order) }
       :final_bill(amount, _) => total_spent(@lines) == total_spent(old @lines) + amount
         and are_settled(old self, @lines, order, amount)
+      :credit(amount, id) => are_refunded(old self, self, order, id, amount)
     }
   }
 
@@ -102,7 +103,7 @@ pub fn Ledger.apply(edit self, order: OrderId, request: Request) -> Refusal? {
   claim if result is none {
     match request {
       :place(changes) | :amend(changes) => is_amended(old self, self, order, changes)
-      :partial_bill(_, _) => identical(@open_orders, old @open_orders)
+      :partial_bill(_, _) | :credit(_, _) => identical(@open_orders, old @open_orders)
       :final_bill(_, _) => true
     }
   }
@@ -111,9 +112,14 @@ pub fn Ledger.apply(edit self, order: OrderId, request: Request) -> Refusal? {
     is_in_proportion(old @lines, @lines, order, amount)
   }
 
-  // A final bill closes the order, and any other request leaves it open.
+  // A final bill closes the order, a credit leaves it as it was, and any other request leaves it
+  // open.
   claim if result is none {
-    if request is :final_bill(_, _) { @closed_orders.has(order) } else { @open_orders.has(order) }
+    match request {
+      :final_bill(_, _) => @closed_orders.has(order)
+      :credit(_, _) => identical(@closed_orders, old @closed_orders)
+      else => @open_orders.has(order)
+    }
   }
 
   // A numbered bill is recorded with just what each line paid of it.
@@ -130,11 +136,17 @@ pub fn Ledger.apply(edit self, order: OrderId, request: Request) -> Refusal? {
   claim every code, _ in @lines { (old @lines).has(code) }
   claim @tolerance == old @tolerance
 
-  // No request changes a budget, or frees more than the order took from this year's.
+  // No request changes a budget, or frees more than the order took from this year's. For a credit,
+  // that's what its invoice took.
   claim every code, line in old @lines {
     @lines.has(code)
       and @lines[code].budget == line.budget
-      and @lines[code].balance() <= line.balance() + line.commitment(order).current
+      and @lines[code].balance() - line.balance()
+        <= if request is :credit(_, id) {
+          (old @invoices).get((order, id))?.paid_this_year(code).current else 0
+        } else {
+          line.commitment(order).current
+        }
   }
 
   // No request overdraws a line, or adds to an overdraft that a budget cut made.
@@ -148,6 +160,7 @@ pub fn Ledger.apply(edit self, order: OrderId, request: Request) -> Refusal? {
       :amend(changes) => @amend(order, changes)
       :partial_bill(amount, invoice) => @pay(order, amount, invoice)
       :final_bill(amount, invoice) => @settle(order, amount, invoice)
+      :credit(amount, invoice) => @credit(order, amount, invoice)
     }
   } catch refusal {
     return refusal
@@ -310,6 +323,7 @@ pub fn Ledger.credit(edit self, order: OrderId, amount: Usd, id: InvoiceId) {
   require amount > 0
   claim succeeds == old (amount <= @unrefunded(order, id))
   claim if fails { identical(self, old self) }
+  claim if fails Refusal(refusal) { @is_reason(refusal, order, :credit(amount, id)) }
   claim identical(self, Ledger { ..old self, lines: @lines, invoices: @invoices })
   claim keeps_other_invoices(old self, self, order, id)
   claim if succeeds { are_refunded(old self, self, order, id, amount) }
@@ -428,6 +442,7 @@ pub spec fn Ledger.can_apply(self, order: OrderId, request: Request) -> Bool {
     :partial_bill(amount, invoice) =>
       @can_bill(order, invoice) and amount <= total_held(@lines, order)
     :final_bill(amount, invoice) => @can_bill(order, invoice) and @can_settle(order, amount)
+    :credit(amount, id) => amount <= @unrefunded(order, id)
   }
 }
 
@@ -463,6 +478,11 @@ pub spec fn Ledger.is_reason(self, refusal: Refusal, order: OrderId, request: Re
     (:number_in_use, :place(_)) => @open_orders.has(order) or @closed_orders.has(order)
     (:no_such_order | :already_closed, :place(_)) => false
     (:no_such_order, _) => not @open_orders.has(order) and not @closed_orders.has(order)
+    (:not_paid(id), :credit(_, invoice)) =>
+      @has_order(order) and id == invoice and @unrefunded(order, id) == 0
+    (:credit_too_large(left, id), :credit(amount, invoice)) =>
+      id == invoice and left == @unrefunded(order, id) and 0 < left < amount
+    (_, :credit(_, _)) => false
     (:already_closed, _) => @closed_orders.has(order)
     (_, :place(changes) | :amend(changes)) => prevents_change(refusal, @lines, order, changes)
     (:already_paid(id), :partial_bill(_, invoice) | :final_bill(_, invoice)) =>

@@ -415,6 +415,66 @@ test "an overdraft is named for one year, and earlier years' money isn't part of
   })
 }
 
+test "an invoice number is paid once, unless it's credited in full" with scenarios {
+  input = """
+    year 2026
+    line PAVING General Streets
+    budget PAVING 1,000
+    order PO-1 PAVING 500
+    order PO-2 PAVING 100
+    bill PO-1 120 INV-7
+    bill PO-1 120 INV-7
+    bill PO-2 100.01 INV-7
+    final PO-2 90 INV-7
+    final PO-2 90 INV-7
+    bill PO-1 81 INV-8
+    credit PO-1 81 INV-8
+    credit PO-1 1 INV-8
+    bill PO-1 18 INV-8
+    year 2027
+    final PO-1 900 INV-7
+    bill PO-1 10
+    bill PO-1 10
+
+    """
+
+  stdout = """
+    Balances for 2026
+
+    Department and line  Fund       Budget  Carried   Spent  Committed  Available  Lapsed
+    Streets                       1,000.00     0.00  228.00     362.00     410.00    0.00
+      PAVING             General  1,000.00     0.00  228.00     362.00     410.00    0.00
+    All departments               1,000.00     0.00  228.00     362.00     410.00    0.00
+
+    Still committed  Order  Amount  Of which carried
+      PAVING         PO-1   362.00              0.00
+
+    Refused
+      row 7, PO-1: invoice INV-7 has already been paid
+      row 8, PO-2: the bill is more than the 100.00 that the order has left
+      row 10, PO-2: the order is closed
+      row 13, PO-1: the order has no paid invoice INV-8
+
+    Balances for 2027
+
+    Department and line  Fund     Budget  Carried  Spent  Committed  Available  Lapsed
+    Streets                         0.00   362.00  20.00     342.00       0.00    0.00
+      PAVING             General    0.00   362.00  20.00     342.00       0.00    0.00
+    All departments                 0.00   362.00  20.00     342.00       0.00    0.00
+
+    Still committed  Order  Amount  Of which carried
+      PAVING         PO-1   342.00            342.00
+
+    Refused
+      row 16, PO-1: invoice INV-7 has already been paid
+
+    """
+
+  with_tool(() => {
+    expect run_command("balances -", input: input) == CommandResult { stdout }
+  })
+}
+
 test "a final bill may be over by the smaller of the percentage and the cap" with scenarios {
   input = """
     year 2026
@@ -516,6 +576,200 @@ test "an excess is shared by the order's amounts, out of this year's money" with
   })
 }
 
+test "a credit is shared by what each line paid, on an open or a closed order" with scenarios {
+  input = """
+    year 2026
+    line PAVING General Streets
+    line MAINS Water Utilities
+    budget PAVING 1,000
+    budget MAINS 1,000
+    order PO-1 PAVING 600 MAINS 300
+    bill PO-1 300 INV-1
+    amend PO-1 MAINS +400
+    credit PO-1 100 INV-1
+    credit PO-1 200.01 INV-1
+    order PO-2 MAINS 100 PAVING 100
+    final PO-2 150 INV-2
+    credit PO-2 50.01 INV-2
+    bill PO-2 5 INV-3
+    credit PO-2 5 INV-1
+    credit PO-9 5 INV-1
+
+    """
+
+  stdout = """
+    Balances for 2026
+
+    Department and line  Fund       Budget  Carried   Spent  Committed  Available  Lapsed
+    Streets                       1,000.00     0.00  183.33     466.67     350.00    0.00
+      PAVING             General  1,000.00     0.00  183.33     466.67     350.00    0.00
+    Utilities                     1,000.00     0.00  116.66     633.33     250.01    0.00
+      MAINS              Water    1,000.00     0.00  116.66     633.33     250.01    0.00
+    All departments               2,000.00     0.00  299.99   1,100.00     600.01    0.00
+
+    Still committed  Order  Amount  Of which carried
+      PAVING         PO-1   466.67              0.00
+      MAINS          PO-1   633.33              0.00
+
+    Refused
+      row 10, PO-1: the credit is more than the 200.00 left of invoice INV-1
+      row 14, PO-2: the order is closed
+      row 15, PO-2: the order has no paid invoice INV-1
+      row 16, PO-9: there's no such order
+
+    """
+
+  with_tool(() => {
+    expect run_command("balances -", input: input) == CommandResult { stdout }
+  })
+}
+
+test "a credit gives back this year's money first, and an earlier year's invoice lapses"
+    with scenarios {
+  input = """
+    year 2026
+    line PAVING General Streets
+    tolerance 5% 100
+    budget PAVING 2,000
+    order PO-1 PAVING 1,000
+    bill PO-1 400 INV-1
+    order PO-2 PAVING 500
+    year 2027
+    budget PAVING 300
+    credit PO-1 25 INV-1
+    amend PO-1 PAVING +100
+    bill PO-1 650 INV-2
+    credit PO-1 80 INV-2
+    final PO-2 520 INV-3
+    credit PO-2 60 INV-3
+
+    """
+
+  stdout = """
+    Balances for 2026
+
+    Department and line  Fund       Budget  Carried   Spent  Committed  Available  Lapsed
+    Streets                       2,000.00     0.00  400.00   1,100.00     500.00    0.00
+      PAVING             General  2,000.00     0.00  400.00   1,100.00     500.00    0.00
+    All departments               2,000.00     0.00  400.00   1,100.00     500.00    0.00
+
+    Still committed  Order  Amount  Of which carried
+      PAVING         PO-1   600.00              0.00
+      PAVING         PO-2   500.00              0.00
+
+    Balances for 2027
+
+    Department and line  Fund     Budget   Carried     Spent  Committed  Available  Lapsed
+    Streets                       300.00  1,060.00  1,030.00     130.00     200.00   65.00
+      PAVING             General  300.00  1,060.00  1,030.00     130.00     200.00   65.00
+    All departments               300.00  1,060.00  1,030.00     130.00     200.00   65.00
+
+    Still committed  Order  Amount  Of which carried
+      PAVING         PO-1   130.00             30.00
+
+    """
+
+  with_tool(() => {
+    expect run_command("balances -", input: input) == CommandResult { stdout }
+  })
+}
+
+test "compare traces a repeated invoice, a credit and an excess" with scenarios {
+  input = """
+    year 2026
+    line PAVING General Streets
+    line MAINS Water Utilities
+    tolerance 10% 100
+    budget PAVING 2,000
+    budget MAINS 2,000
+    order PO-1 PAVING 500
+    bill PO-1 200 INV-1
+    bill PO-1 200 INV-1
+    final PO-1 50 INV-2
+    order PO-2 MAINS 400
+    bill PO-2 100 INV-3
+    credit PO-2 30 INV-3
+    final PO-2 250 INV-4
+    credit PO-2 10 INV-4
+    order PO-3 PAVING 300 MAINS 100
+    bill PO-3 400
+    final PO-3 20
+
+    """
+
+  stdout = """
+    Available money in 2026
+
+    Department and line  Fund     Old module       New  Difference
+    Streets                         1,230.00  1,435.00     -205.00
+      PAVING             General    1,230.00  1,435.00     -205.00
+    Utilities                       1,550.00  1,585.00      -35.00
+      MAINS              Water      1,550.00  1,585.00      -35.00
+    All departments                 2,780.00  3,020.00     -240.00
+
+    PAVING differs by -205.00
+      row 10  PO-1  -200.00  the two sides have disagreed about this order since row 9
+      row 18  PO-3    -5.00  the old module shares a bill above its order differently
+
+    MAINS differs by -35.00
+      row 14  PO-2  -30.00  the two sides have disagreed about this order since row 13
+      row 15  PO-2  -10.00  accepted, but the old module can't record a credit
+      row 18  PO-3    5.00  the old module shares a bill above its order differently
+
+    Bills that only one side paid
+      row 9   PO-1  200.00  refused, as invoice INV-1 has already been paid, but the old module posted it
+      row 13  PO-2   30.00  accepted, but the old module can't record a credit
+      row 15  PO-2   10.00  accepted, but the old module can't record a credit
+
+    """
+
+  with_tool(() => {
+    expect run_command("compare -", input: input) == CommandResult { exit_code: 1, stdout }
+  })
+}
+
+test "a refused credit, or one for an earlier year's invoice, is no disagreement" with scenarios {
+  input = """
+    year 2026
+    line PAVING General Streets
+    tolerance 5% 100
+    budget PAVING 1,000
+    order PO-1 PAVING 600
+    bill PO-1 200 INV-1
+    credit PO-1 200.01 INV-1
+    year 2027
+    budget PAVING 100
+    credit PO-1 50 INV-1
+    final PO-1 430 INV-2
+
+    """
+
+  stdout = """
+    Available money in 2026
+
+    Department and line  Fund     Old module     New  Difference
+    Streets                           400.00  400.00        0.00
+      PAVING             General      400.00  400.00        0.00
+    All departments                   400.00  400.00        0.00
+
+    The two sides never differed in available money or bills paid.
+
+    Available money in 2027
+
+    Department and line  Fund     Old module    New  Difference
+    Streets                            70.00  70.00        0.00
+      PAVING             General       70.00  70.00        0.00
+    All departments                    70.00  70.00        0.00
+
+    The two sides never differed in available money or bills paid.
+
+    """
+
+  with_tool(() => {
+    expect run_command("compare -", input: input) == CommandResult { stdout }
+  })
+}
+
 test "a mistake in the journal is reported by its row, with no figures" with scenarios {
   (rows, message) = each(
     ("year 2028", "the next year is 2027"),
@@ -529,7 +783,7 @@ test "a mistake in the journal is reported by its row, with no figures" with sce
     ("cancel 1\0", "this isn't UTF-8 text, or it has a control character"),
     (
       "pay 1 5",
-      "pay isn't one of year, line, budget, order, amend, bill, final, cancel, tolerance",
+      "pay isn't one of year, line, budget, order, amend, bill, final, cancel, credit, tolerance",
     ),
     ("tolerance 5 250", "5 isn't a percentage from 0% to 100%, such as 5% or 2.25%"),
     ("year 27", "27 isn't a four-digit year"),
@@ -645,6 +899,6 @@ fn listed_bills(page: Str) -> List<(Int, Int)> {
     ["row", number, _, amount, verdict, ..] = text.words().list() else panic("expected a bill")
     row = number.to_int() else panic("expected a row number")
     cents = amount.replace(".", "").to_int() else panic("expected an amount")
-    (row, if verdict == "refused," { cents } else { -cents })
+    (row, if verdict == "refused," or text.ends_with("a credit") { cents } else { -cents })
   })
 }

@@ -101,6 +101,37 @@ fn Model.pay_excess(edit self, order: OrderId, excess: Int, invoice: InvoiceId?)
   }
 }
 
+fn Model.credit(edit self, order: OrderId, credit: Int, invoice: InvoiceId) {
+  lines = @lines_of[order]
+  paid = lines.map(
+    line => (@spent_earlier + @cents).count(
+      cent => cent.line == line and cent.is_spent_on(order, invoice)
+    )
+  )
+  if paid.sum() == 0 { fail Refusal.not_paid(invoice) }
+  if credit > paid.sum() {
+    fail Refusal.credit_too_large(Usd.units(paid.sum()), invoice)
+  }
+
+  for at, cents in shared(credit, paid) {
+    for _ in 0..cents { @refund_cent(order, lines[at], invoice) }
+  }
+}
+
+fn Model.refund_cent(edit self, order: OrderId, line: LineCode, invoice: InvoiceId) {
+  if @spent_earlier.find_where(cent => cent.line == line and cent.is_spent_on(order, invoice))
+      is some(at) {
+    @lapsed.push(@spent_earlier.remove(at))
+    return
+  }
+
+  newest = @cents.find_last_where(cent => cent.line == line and cent.is_spent_on(order, invoice))
+    else panic("the line paid more than this")
+  @cents[newest].is_spent = false
+  @cents[newest].invoice = none
+  if @closed.has(order) { @release(newest) }
+}
+
 // Each cent goes to the line that's furthest below its exact share.
 fn shared(cents: Int, weights: [Int]) -> List<Int> {
   whole = weights.sum()
@@ -125,13 +156,14 @@ fn Model.carry_out(edit self, order: OrderId, request: Request) {
     if @lines_of.has(order) { fail Refusal.number_in_use }
   } else {
     if not @lines_of.has(order) { fail Refusal.no_such_order }
-    if @closed.has(order) { fail Refusal.already_closed }
+    if @closed.has(order) and request is not :credit(_, _) { fail Refusal.already_closed }
   }
 
   match request {
     :place(changes) | :amend(changes) => @change(order, changes)
     :partial_bill(amount, invoice) | :final_bill(amount, invoice) =>
       @pay(order, amount.units, invoice, is_final: request is :final_bill(_, _))
+    :credit(amount, invoice) => @credit(order, amount.units, invoice)
   }
 
   if request is :final_bill(_, _) {

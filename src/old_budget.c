@@ -68,11 +68,13 @@ static enum bud_status post(OldBudget *self, const char *order, Request request)
     // The module takes a bill without its invoice number.
     case Request_partial_bill: return bud_pay(budget, order, request.partial_bill.amount.units, 0);
     case Request_final_bill: return bud_pay(budget, order, request.final_bill.amount.units, 1);
+    case Request_credit: break;
   }
   abort();
 }
 
 static Posting old_budget_OldBudget_post(OldBudget *self, Text order, Request request) {
+  if (request.kind == Request_credit) return Posting_takes_no_credits;  // It has no call for one.
   switch (post(self, c_string(order), request)) {
     case BUD_OK: return Posting_posted;
     case BUD_PARTLY_POSTED: return Posting_posted_in_part;

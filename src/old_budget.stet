@@ -17,6 +17,7 @@ pub type Posting =
   | no_such_order
   | already_closed
   | decrease_too_large
+  | takes_no_credits
 
 pub port OldModule {
   OldBudget.open() -> OldBudget

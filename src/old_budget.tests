@@ -116,6 +116,7 @@ fn scaled(entry: Entry, factor: Int) -> Entry {
       :request(order, :partial_bill(amount * factor, invoice))
     :request(order, :final_bill(amount, invoice)) =>
       :request(order, :final_bill(amount * factor, invoice))
+    :request(order, :credit(amount, invoice)) => :request(order, :credit(amount * factor, invoice))
   }
 }
 

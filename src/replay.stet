@@ -137,12 +137,16 @@ fn Replay.post(edit self, row: Int, order: OrderId, request: Request) {
 
   has_excess = request is :final_bill(amount, _)
     and amount > codes.sum(code => @ledger.lines[code].commitment(order).open())
+  is_late_credit = request is :credit(_, id)
+    and @ledger.invoices.get((order, id)) is some(invoice)
+    and not invoice.is_this_year
   outcome = Outcome {
     row,
     order,
     refusal: @ledger.apply(order, request),
     posting: @old_budget.post(order, request),
     has_excess,
+    is_late_credit,
     first_disagreement: history.first_disagreement,
   }
 

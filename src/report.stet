@@ -143,6 +143,7 @@ table old_action(posting: Posting) -> Str {
   :no_such_order      => "had no such order"
   :already_closed     => "had closed the order"
   :decrease_too_large => "had too little left of the order"
+  :takes_no_credits   => "can't record a credit"
 }
 
 fn reason(refusal: Refusal) -> Text {

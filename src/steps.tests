@@ -25,6 +25,7 @@ pub type Step =
   | amend(Number, Code, Change, Change?)
   | partial_bill(Number, Share, InvoiceNumber?)
   | final_bill(Number, Share?, InvoiceNumber?)
+  | credit(Number, Share, InvoiceNumber)
 
 pub const opening_cents = 40
 
@@ -48,6 +49,8 @@ pub fn Step.request(self) -> (OrderId, Request)? {
       (OrderId(number.name), :partial_bill(Usd.units(cents), invoice?.id()))
     :final_bill(number, cents, invoice) =>
       (OrderId(number.name), :final_bill(Usd.units(cents else 0), invoice?.id()))
+    :credit(number, cents, invoice) =>
+      (OrderId(number.name), :credit(Usd.units(cents), invoice.id()))
   }
 }
 
@@ -152,8 +155,8 @@ pub fn lean_journal(seed: u32) -> List<Entry> {
   entries
 }
 
-// Eight years, each with two new orders, in which bills often repeat an invoice number or go above
-// their order.
+// Eight years, each with two new orders, in which bills often repeat an invoice number, go above
+// their order or are credited.
 pub fn invoice_journal(seed: u32) -> List<Entry> {
   var rng = random.new(seed), entries: List<Entry> = [:year(2026)], newest = 0
   for code in Code.all { entries.push(:line(code.code(), code.fund, code.department)) }
@@ -166,7 +169,7 @@ pub fn invoice_journal(seed: u32) -> List<Entry> {
     for _ in 0..2 {
       newest += 1
       entries.push(:request(OrderId("PO{newest}"), :place(some_split(edit rng, 1, 8))))
-      for _ in 0..6 {
+      for _ in 0..10 {
         entries.push(:request(OrderId("PO{newest - rng.below(3)}"), some_invoicing(edit rng)))
       }
     }
@@ -180,9 +183,10 @@ pub fn invoice_journal(seed: u32) -> List<Entry> {
 fn some_invoicing(edit rng: random.Rng) -> Request {
   id = InvoiceNumber.all[rng.below(2)].id()
   invoice = if rng.below(5) > 0 { some(id) } else { none }
-  match rng.below(6) {
+  match rng.below(10) {
     0 => :amend(some_split(edit rng, -2, 5))
     1..=3 => :partial_bill(Usd.units(1 + rng.below(6)), invoice)
+    4..=7 => :credit(Usd.units(1 + rng.below(4)), id)
     else => :final_bill(Usd.units(rng.below(14)), invoice)
   }
 }
@@ -215,6 +219,7 @@ fn row_text(entry: Entry) -> Text {
     :request(order, :partial_bill(amount, invoice)) => "bill {order} {amount} {invoice else ""}"
     :request(order, :final_bill(amount, none)) if amount == 0 => "cancel {order}"
     :request(order, :final_bill(amount, invoice)) => "final {order} {amount} {invoice else ""}"
+    :request(order, :credit(amount, invoice)) => "credit {order} {amount} {invoice}"
   }
 }
 

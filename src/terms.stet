@@ -32,12 +32,13 @@ pub type Request =
   | amend(changes: Map<LineCode, Usd>)
   | partial_bill(amount: Usd, invoice: InvoiceId?)
   | final_bill(amount: Usd, invoice: InvoiceId?)
+  | credit(amount: Usd, invoice: InvoiceId)
 
 // The lines that the request itself names.
 pub fn Request.lines(self) -> List<LineCode> {
   match self {
     :place(amounts) | :amend(amounts) => amounts.keys()
-    :partial_bill(_, _) | :final_bill(_, _) => []
+    :partial_bill(_, _) | :final_bill(_, _) | :credit(_, _) => []
   }
 }
 
@@ -46,5 +47,6 @@ pub fn Request.invoice(self) -> InvoiceId? {
   match self {
     :place(_) | :amend(_) => none
     :partial_bill(_, invoice) | :final_bill(_, invoice) => invoice
+    :credit(_, invoice) => invoice
   }
 }

@@ -20,10 +20,13 @@ pub data Outcome {
   refusal: Refusal?,
   posting: Posting,
   has_excess: Bool,          // it's a final bill for more than the ledger had left of the order
+  is_late_credit: Bool,      // it's a credit for an invoice that was paid in an earlier year
   first_disagreement: Int?,  // the first earlier row on which they disagreed about this order
 }
 
 pub fn Outcome.is_disagreement(self) -> Bool {
+  // Such a credit only lapses, so the old module misses nothing by not recording it.
+  if @is_late_credit { return false }
   @posting is :posted_in_part or (@refusal is none) != (@posting is :posted)
 }
 
@@ -66,17 +69,24 @@ pub fn Outcome.explain(self, difference: Usd, lapsed: Usd, old_released: Usd) ->
 }
 
 // Accounts for what the request added to the difference in total spending. A side that takes a bill
-// pays all of it, so this is none unless just one side did.
+// pays all of it, so this is none unless just one side did. What the ledger takes back by a credit
+// stays paid in the old module.
 pub fn Outcome.one_sided_bill(self, request: Request) -> Trace? {
   claim (result?.amount else 0)
-    == paid(request, @posting is :posted) - paid(request, @refusal is none)
+    == paid(request, @posting is :posted)
+      - paid(request, @refusal is none)
+      + refunded(request, @refusal is none and not @is_late_credit)
   claim if result is some(trace) {
     trace.row == @row and trace.order == @order and trace.amount != 0
   }
 
-  :partial_bill(amount, _) | :final_bill(amount, _) = request else return none
+  :partial_bill(amount, _) | :final_bill(amount, _) | :credit(amount, _) = request else return none
   if amount == 0 { return none }
   cause: Cause = :disagreement(@refusal, @posting)
+  if request is :credit(_, _) {
+    return if @refusal is none and not @is_late_credit { @trace(cause, amount) } else { none }
+  }
+
   match (@posting is :posted, @refusal is none) {
     (true, false) => @trace(cause, amount)
     (false, true) => @trace(cause, -amount)
@@ -90,6 +100,10 @@ spec fn paid(request: Request, is_accepted: Bool) -> Usd {
   } else {
     0
   }
+}
+
+spec fn refunded(request: Request, lowers_spending: Bool) -> Usd {
+  if lowers_spending and request is :credit(amount, _) { amount } else { 0 }
 }
 
 fn Outcome.trace(self, cause: Cause, amount: Usd) -> Trace {
