@@ -18,28 +18,61 @@ pub fn Invoice.left(self) -> Usd {
 pub fn Invoice.credit(edit self, amount: Usd) -> Map<LineCode, Payment> {
   require 0 < amount <= @left()
   claim is_credited(old self, self, amount)
-  claim result.values().sum(refund => refund.carried + refund.current) == amount
   claim every code: LineCode { result.has(code) == @payments.has(code) }
   claim every code, refund in result {
     refund.carried == (old self).paid_on(code).carried - @paid_on(code).carried
       and refund.current == (old self).paid_on(code).current - @paid_on(code).current
   }
 
-  weights = Map.of(@payments.keys(), code => (code, @payments[code].total()))
+  shares = share_out(amount, @totals())
   var refunds = Map<LineCode, Payment>()
-  for code, share in share_out(amount, weights) {
-    paid = @payments[code]
-    current = min(share, paid.current)
-    refund = Payment { carried: share - current, current }
-    @payments[code] = Payment {
-      carried: paid.carried - refund.carried,
-      current: paid.current - current,
+  for code, share in shares {
+    invariant @is_this_year == old @is_this_year
+    invariant @unrefunded()
+      == (old self).unrefunded() - amount + _rest.entry_list().sum(entry => entry.value)
+    invariant every each: LineCode {
+      @payments.has(each) == (old @payments).has(each)
+        and refunds.has(each) == (shares.has(each) and not _rest.has(each))
+        and if refunds.get(each) is some(refund) {
+          paid = (old @payments)[each]
+          refund.current == min(shares[each], paid.current)
+            and refund.carried == shares[each] - refund.current
+            and @payments[each].carried == paid.carried - refund.carried
+            and @payments[each].current == paid.current - refund.current
+        } else {
+          @payments.get(each) == (old @payments).get(each)
+        }
     }
 
-    refunds[code] = refund
+    refunds[code] = @payments[code].take_back(share)
   }
 
   refunds
+}
+
+fn Invoice.totals(self) -> Map<LineCode, Usd> {
+  claim result.values().sum() == @unrefunded()
+  claim every code: LineCode { result.has(code) == @payments.has(code) }
+  claim every code, paid in @payments { result[code] == paid.carried + paid.current }
+
+  var totals = Map<LineCode, Usd>()
+  for code, paid in @payments {
+    invariant every each: LineCode {
+      totals.has(each) == (@payments.has(each) and not _rest.has(each))
+    }
+
+    invariant every each, total in totals {
+      total == @payments[each].carried + @payments[each].current
+    }
+
+    invariant totals.values().sum()
+        + _rest.entry_list().sum(entry => entry.value.carried + entry.value.current)
+      == @unrefunded()
+
+    totals[code] = paid.total()
+  }
+
+  totals
 }
 
 pub spec fn Invoice.unrefunded(self) -> Usd {

@@ -198,6 +198,13 @@ pub fn Ledger.amend(edit self, order: OrderId, changes: Map<LineCode, Usd>) {
   claim succeeds == old (@open_orders.has(order) and can_change(@lines, order, changes))
   claim if fails { identical(self, old self) }
   claim if succeeds { are_changed(old @lines, @lines, order, changes) }
+  claim if succeeds {
+    total_held(@lines, order) == total_held(old @lines, order) + changes.values().sum()
+  }
+
+  claim total_spent(@lines) == total_spent(old @lines)
+  claim keeps_other_orders(old self, self, order)
+  claim identical(self, Ledger { ..old self, lines: @lines, open_orders: @open_orders })
 
   // No increase leaves its line overdrawn.
   claim if succeeds {
@@ -230,27 +237,20 @@ pub fn Ledger.pay(edit self, order: OrderId, amount: Usd, invoice: InvoiceId? = 
 
   payments = amount.split_by_weights(open_shares.map(share => share.units))
     else panic("something is left of the order")
-  spec codes = @open_orders[order].keys()
+  codes = @open_orders[order].keys()
+  prove every code: LineCode { codes.has(code) == @open_orders[order].has(code) }
+  prove every code, line in @lines { codes.has(code) or not line.commitments.has(order) }
   prove open_shares.map(share => share.units).sum() == left.units
   prove every i in 0..codes.size {
     is_fair_share(payments[i], amount, held_on(@lines[codes[i]], order), left)
   }
 
-  var paid = Map<LineCode, Payment>()
-  for at, code in @open_orders[order].keys() {
-    invariant every i in 0..codes.size {
-      @lines[codes[i]].spent == (old @lines)[codes[i]].spent + if i < at { payments[i] } else { 0 }
-    }
-
-    invariant total_spent(@lines) == total_spent(old @lines) + payments[..at].sum()
-    invariant every each, line in old @lines {
-      @lines.has(each) and is_paid(line, @lines[each], order)
-    }
-
-    paid[code] = @lines[code].pay(order, payments[at])
+  if invoice is some(id) {
+    @invoices[(order, id)] = invoice_for(@lines, order, codes, payments)
   }
 
-  if invoice is some(id) { @invoices[(order, id)] = Invoice { payments: paid } }
+  make_payments(edit @lines, order, codes, payments)
+  proof paid_in_proportion(old @lines, @lines, order, amount, codes, payments)
 }
 
 // Pays the final bill, which may be zero, and releases the remainder. An excess that's within the
@@ -262,6 +262,7 @@ pub fn Ledger.settle(edit self, order: OrderId, amount: Usd, invoice: InvoiceId?
   claim if fails Refusal(refusal) { @is_reason(refusal, order, :final_bill(amount, invoice)) }
   claim if succeeds { total_spent(@lines) == total_spent(old @lines) + amount }
   claim if succeeds { are_settled(old self, @lines, order, amount) }
+  claim if succeeds and invoice is some(id) { is_recorded(old @lines, self, order, id, amount) }
   claim if succeeds { not @open_orders.has(order) and @closed_orders.has(order) }
   claim keeps_other_orders(old self, self, order)
 
@@ -280,14 +281,75 @@ pub fn Ledger.settle(edit self, order: OrderId, amount: Usd, invoice: InvoiceId?
   }
 
   @check_billable(order, invoice)
-  excess = amount - @open_shares(order).sum()
+  @add_excess(order, amount)
+  spec raised = @lines
+  prove every code, line in old @lines {
+    raised.has(code)
+      and raised[code].spent == line.spent
+      and raised[code].spent_carried == line.spent_carried
+      and raised[code].commitment(order).carried == line.commitment(order).carried
+  }
+
+  @pay(order, amount, invoice)
+  spec paid = @lines
+  prove if amount > total_held(old @lines, order) {
+    every code, line in raised { paid[code].spent == line.spent + held_on(line, order) }
+  } by {
+    paid_in_full(raised, paid, order, amount)
+  }
+
+  @close(order)
+  prove every code, _ in old @lines {
+    paid.has(code)
+      and @lines.has(code)
+      and is_paid(raised[code], paid[code], order)
+      and is_released(paid[code], @lines[code], order)
+  }
+
+  prove if amount <= total_held(old @lines, order) { identical(raised, old @lines) }
+  prove every code, line in raised { is_settled(line, @lines[code], order) }
+  prove if amount > total_held(old @lines, order) {
+    every code, line in old @lines {
+      @lines[code].balance() == raised[code].balance() and is_exceeded(line, @lines[code], order)
+    }
+  }
+}
+
+// If the tolerance allows a final bill that's above what its order has left, raises the order to
+// it.
+fn Ledger.add_excess(edit self, order: OrderId, bill: Usd) {
+  proved require @open_orders.has(order)
+  claim fails == old (@tolerates(order, bill) and not @can_settle(order, bill))
+  claim if fails Refusal(refusal) {
+    refusal is :would_overdraw(_)
+      and prevents_change(refusal, @lines, order, @excess_shares(order, bill))
+  }
+
+  claim if fails or not (old self).tolerates(order, bill) { identical(self, old self) }
+  claim identical(self, Ledger { ..old self, lines: @lines, open_orders: @open_orders })
+  claim @open_orders.has(order) and keeps_other_orders(old self, self, order)
+  claim total_spent(@lines) == total_spent(old @lines)
+  claim if succeeds and (old self).tolerates(order, bill) {
+    total_held(@lines, order) == bill and every code, line in old @lines {
+      raised = @lines.get(code) else line
+      part = line.balance() - raised.balance()
+      @lines.has(code)
+        and is_changed(line, @lines[code], order, part)
+        and 0 <= part <= max(line.balance(), 0)
+        and is_fair_share(
+          part,
+          bill - total_held(old @lines, order),
+          (old self).ordered(order, code),
+          (old @open_orders)[order].values().sum(),
+        )
+    }
+  }
+
+  excess = bill - @open_shares(order).sum()
   if 0 < excess <= @tolerance.allowance(@open_orders[order].values().sum()) {
     // allow(slow-guard): it only visits the order's own lines.
     @amend(order, share_out(excess, @open_orders[order]))
   }
-
-  @pay(order, amount, invoice)
-  @close(order)
 }
 
 fn Ledger.close(edit self, order: OrderId) {
@@ -333,15 +395,8 @@ pub fn Ledger.credit(edit self, order: OrderId, amount: Usd, id: InvoiceId) {
   edit invoice = @invoices[(order, id)]
   if amount > invoice.left() { fail Refusal.credit_too_large(invoice.left(), id) }
 
-  for code, refund in invoice.credit(amount) {
-    edit line = @lines[code]
-    if invoice.is_this_year {
-      line.refund(order, refund)
-      if @closed_orders.has(order) { line.release(order, refund.total()) }
-    } else {
-      line.lapse(refund.total())
-    }
-  }
+  refunds = invoice.credit(amount)
+  make_refunds(edit @lines, order, refunds, invoice.is_this_year, is_open: @open_orders.has(order))
 }
 
 // Carries every open order forward. Each line starts with no budget of its own.
@@ -412,6 +467,8 @@ fn make_changes(
 ) {
   proved require every code, _ in changes { lines.has(code) }
   claim are_changed(old lines, lines, order, changes)
+  claim total_spent(lines) == total_spent(old lines)
+  claim total_held(lines, order) == total_held(old lines, order) + changes.values().sum()
   claim every code: LineCode {
     amounts.has(code) == ((old amounts).has(code) or changes.has(code))
       and (amounts.get(code) else 0)
@@ -427,8 +484,142 @@ fn make_changes(
       }
     }
 
+    invariant every each: LineCode {
+      is_done = changes.has(each) and not _rest.has(each)
+      amounts.has(each) == ((old amounts).has(each) or is_done)
+        and (amounts.get(each) else 0)
+          == ((old amounts).get(each) else 0) + if is_done { changes[each] } else { 0 }
+    }
+
+    invariant total_spent(lines) == total_spent(old lines)
+    invariant total_held(lines, order) + _rest.entry_list().sum(entry => entry.value)
+      == total_held(old lines, order) + changes.values().sum()
+
     amounts.get_or_insert(code, 0) += change
     if change > 0 { lines[code].commit(order, change) } else { lines[code].release(order, -change) }
+  }
+}
+
+fn make_payments(
+  edit lines: Map<LineCode, Line>,
+  order: OrderId,
+  codes: [LineCode],
+  payments: [Usd],
+) {
+  proved require payments.size == codes.size and are_distinct_lines(lines, codes)
+  claim total_spent(lines) == total_spent(old lines) + payments.sum()
+  claim every code: LineCode {
+    codes.has(code) or identical(lines.get(code), (old lines).get(code))
+  }
+
+  claim every code, line in old lines { lines.has(code) and is_paid(line, lines[code], order) }
+  claim every i in 0..codes.size {
+    lines[codes[i]].spent == (old lines)[codes[i]].spent + payments[i]
+  }
+
+  for at, code in codes {
+    invariant every each, line in old lines {
+      lines.has(each) and is_paid(line, lines[each], order)
+    }
+
+    invariant every each: LineCode {
+      codes[..at].has(each) or identical(lines.get(each), (old lines).get(each))
+    }
+
+    invariant every i in 0..codes.size {
+      lines[codes[i]].spent == (old lines)[codes[i]].spent + if i < at { payments[i] } else { 0 }
+    }
+
+    invariant total_spent(lines) == total_spent(old lines) + payments[..at].sum()
+
+    lines[code].pay(order, payments[at])
+  }
+}
+
+// Records which money the lines are about to pay with.
+fn invoice_for(
+  lines: Map<LineCode, Line>,
+  order: OrderId,
+  codes: [LineCode],
+  payments: [Usd],
+) -> Invoice {
+  proved require payments.size == codes.size and are_distinct_lines(lines, codes)
+  claim result.is_this_year and result.unrefunded() == payments.sum()
+  claim every code: LineCode { result.payments.has(code) == codes.has(code) }
+  claim every i in 0..codes.size {
+    paid = result.payments[codes[i]]
+    paid.carried + paid.current == payments[i]
+      and paid.carried == min(payments[i], lines[codes[i]].commitment(order).carried)
+  }
+
+  var paid = Map<LineCode, Payment>()
+  for at, code in codes {
+    invariant every each: LineCode { paid.has(each) == codes[..at].has(each) }
+    invariant paid.values().sum(each => each.carried + each.current) == payments[..at].sum()
+    invariant every i in 0..at {
+      paid[codes[i]].carried + paid[codes[i]].current == payments[i]
+        and paid[codes[i]].carried == min(payments[i], lines[codes[i]].commitment(order).carried)
+    }
+
+    paid[code] = lines[code].commitment(order).payment(payments[at])
+  }
+
+  Invoice { payments: paid }
+}
+
+fn make_refunds(
+  edit lines: Map<LineCode, Line>,
+  order: OrderId,
+  refunds: Map<LineCode, Payment>,
+  is_this_year: Bool,
+  is_open: Bool,
+) {
+  proved require every code, _ in refunds {
+    lines.has(code) and (is_open or not lines[code].commitments.has(order))
+  }
+
+  claim every code: LineCode {
+    if refunds.get(code) is some(refund) {
+      lines.has(code)
+        and is_refunded(
+          (old lines)[code],
+          lines[code],
+          order,
+          refund.carried,
+          refund.current,
+          is_this_year,
+          is_open,
+        )
+    } else {
+      identical(lines.get(code), (old lines).get(code))
+    }
+  }
+
+  for code, refund in refunds {
+    invariant every each: LineCode {
+      if refunds.get(each) is some(done) and not _rest.has(each) {
+        lines.has(each)
+          and is_refunded(
+            (old lines)[each],
+            lines[each],
+            order,
+            done.carried,
+            done.current,
+            is_this_year,
+            is_open,
+          )
+      } else {
+        identical(lines.get(each), (old lines).get(each))
+      }
+    }
+
+    edit line = lines[code]
+    if is_this_year {
+      line.refund(order, refund)
+      if not is_open { line.release(order, refund.total()) }
+    } else {
+      line.lapse(refund.total())
+    }
   }
 }
 
@@ -556,6 +747,7 @@ pub spec fn is_changed(before: Line, after: Line, order: OrderId, change: Usd) -
     and after.balance() == before.balance() - cost
     and after.budget == before.budget
     and after.spent == before.spent
+    and after.spent_carried == before.spent_carried
     and after.lapsed == before.lapsed + (cost - change)
     and keeps_others(before, after, order)
 }
@@ -575,6 +767,12 @@ pub spec fn is_amended(
 pub spec fn Ledger.ordered(self, order: OrderId, code: LineCode) -> Usd {
   amounts = @open_orders.get(order) else return 0
   amounts.get(code) else 0
+}
+
+spec fn are_distinct_lines(lines: Map<LineCode, Line>, codes: [LineCode]) -> Bool {
+  every i in 0..codes.size {
+    lines.has(codes[i]) and every j in 0..i { codes[i] != codes[j] }
+  }
 }
 
 pub spec fn total_spent(lines: Map<LineCode, Line>) -> Usd {
@@ -616,6 +814,8 @@ pub spec fn is_paid(before: Line, after: Line, order: OrderId) -> Bool {
       == before.spent + before.commitment(order).open()
     and after.commitment(order).current
       == min(before.commitment(order).current, held_on(after, order))
+    and after.spent_carried + after.commitment(order).carried
+      == before.spent_carried + before.commitment(order).carried
     and after.lapsed == before.lapsed
     and after.balance() == before.balance()
     and after.budget == before.budget
@@ -680,6 +880,7 @@ spec fn is_released(before: Line, after: Line, order: OrderId) -> Bool {
     and after.balance() == before.balance() + before.commitment(order).current
     and after.lapsed == before.lapsed + before.commitment(order).carried
     and after.spent == before.spent
+    and after.spent_carried == before.spent_carried
     and after.budget == before.budget
     and keeps_others(before, after, order)
 }
@@ -695,11 +896,14 @@ pub spec fn is_recorded(
   if bill == 0 { return after.unrefunded(order, id) == 0 }
   invoice = after.invoices.get((order, id)) else return false
   invoice.is_this_year and invoice.unrefunded() == bill and every code, line in before {
-    paid = invoice.paid_on(code)
-    after.lines.has(code)
-      and paid.carried + paid.current == after.lines[code].spent - line.spent
-      and paid.carried == min(paid.carried + paid.current, line.commitment(order).carried)
+    after.lines.has(code) and is_payment(invoice.paid_on(code), line, after.lines[code], order)
   }
+}
+
+pub spec fn is_payment(paid: Payment, before: Line, after: Line, order: OrderId) -> Bool {
+  paid.carried + paid.current == after.spent - before.spent
+    and paid.carried == after.spent_carried - before.spent_carried
+    and paid.carried == min(paid.carried + paid.current, before.commitment(order).carried)
 }
 
 // What a credit does to its invoice, and to each line.
@@ -713,50 +917,45 @@ pub spec fn are_refunded(
   was = before.invoices.get((order, id)) else return false
   now = after.invoices.get((order, id)) else return false
   is_credited(was, now, amount) and every code, line in before.lines {
-    carried = was.paid_on(code).carried - now.paid_on(code).carried
-    current = was.paid_on(code).current - now.paid_on(code).current
     after.lines.has(code)
-      and if not was.is_this_year {
-        is_lapsed(line, after.lines[code], carried + current)
-      } else if before.open_orders.has(order) {
-        is_held_again(line, after.lines[code], order, carried, current)
-      } else {
-        is_freed(line, after.lines[code], order, carried, current)
-      }
+      and is_refunded(
+        line,
+        after.lines[code],
+        order,
+        carried: was.paid_on(code).carried - now.paid_on(code).carried,
+        current: was.paid_on(code).current - now.paid_on(code).current,
+        is_this_year: was.is_this_year,
+        is_open: before.open_orders.has(order),
+      )
   }
 }
 
-// The order holds the money again, carried money as carried.
-pub spec fn is_held_again(
+pub spec fn is_refunded(
   before: Line,
   after: Line,
   order: OrderId,
   carried: Usd,
   current: Usd,
+  is_this_year: Bool,
+  is_open: Bool,
 ) -> Bool {
+  if not is_this_year { return is_lapsed(before, after, carried + current) }
   after.spent == before.spent - carried - current
-    and after.commitment(order).carried == before.commitment(order).carried + carried
-    and after.commitment(order).current == before.commitment(order).current + current
-    and after.balance() == before.balance()
-    and after.lapsed == before.lapsed
+    and after.spent_carried == before.spent_carried - carried
     and after.budget == before.budget
     and keeps_others(before, after, order)
-}
-
-// This year's money is available again, and carried money lapses.
-pub spec fn is_freed(
-  before: Line,
-  after: Line,
-  order: OrderId,
-  carried: Usd,
-  current: Usd,
-) -> Bool {
-  after.spent == before.spent - carried - current
-    and not after.commitments.has(order)
-    and after.balance() == before.balance() + current
-    and after.lapsed == before.lapsed + carried
-    and after.budget == before.budget
-    and keeps_others(before, after, order)
+    and if is_open {
+      // The order holds the money again, carried money as carried.
+      after.commitment(order).carried == before.commitment(order).carried + carried
+        and after.commitment(order).current == before.commitment(order).current + current
+        and after.balance() == before.balance()
+        and after.lapsed == before.lapsed
+    } else {
+      // This year's money is available again, and carried money lapses.
+      not after.commitments.has(order)
+        and after.balance() == before.balance() + current
+        and after.lapsed == before.lapsed + carried
+    }
 }
 
 pub spec fn keeps_other_orders(before: Ledger, after: Ledger, order: OrderId) -> Bool {

@@ -9,10 +9,26 @@ pub data Commitment {
 
 pub fn Commitment.open(self) -> Usd { @carried + @current }
 
+// Which money would pay this much. The oldest is used first.
+pub fn Commitment.payment(self, amount: Usd) -> Payment {
+  carried = min(amount, @carried)
+  Payment { carried, current: amount - carried }
+}
+
 // What one line paid of a bill, or gets back of one.
 pub data Payment { carried: Usd = 0, current: Usd = 0 } where carried >= 0 and current >= 0
 
 pub fn Payment.total(self) -> Usd { @carried + @current }
+
+// Removes part of the payment and returns it. This year's money comes back first.
+pub fn Payment.take_back(edit self, amount: Usd) -> Payment {
+  require 0 <= amount <= @total()
+
+  current = min(amount, @current)
+  refund = Payment { carried: amount - current, current }
+  self = Payment { carried: @carried - refund.carried, current: @current - current }
+  refund
+}
 
 pub type Line {
   pub readonly budget: Usd = 0,   // this year's own money
@@ -101,30 +117,23 @@ pub fn Line.commit(edit self, order: OrderId, amount: Usd) {
   @committed += amount
 }
 
-// Turns part of the order's commitment into spending. The oldest money is used first.
-pub fn Line.pay(edit self, order: OrderId, amount: Usd) -> ignorable Payment {
+// Turns part of the order's commitment into spending.
+pub fn Line.pay(edit self, order: OrderId, amount: Usd) {
   require 0 <= amount <= @commitment(order).open()
   claim @spent == old @spent + amount
-  claim result.carried == min(amount, (old self).commitment(order).carried)
-  claim result.current == amount - result.carried
-  claim @spent_carried == old @spent_carried + result.carried
+  claim @spent_carried == old @spent_carried + min(amount, (old self).commitment(order).carried)
   claim @commitment(order).open() == (old self).commitment(order).open() - amount
   claim @balance() == (old self).balance()
   claim @budget == old @budget and @carried == old @carried
   claim keeps_others(old self, self, order)
 
   held = @commitment(order)
-  from_carried = min(amount, held.carried)
-  left = Commitment {
-    carried: held.carried - from_carried,
-    current: held.current - (amount - from_carried),
-  }
-
+  paid = held.payment(amount)
+  left = Commitment { carried: held.carried - paid.carried, current: held.current - paid.current }
   store(edit @commitments, order, left)
   @committed -= amount
   @spent += amount
-  @spent_carried += from_carried
-  Payment { carried: from_carried, current: amount - from_carried }
+  @spent_carried += paid.carried
 }
 
 // Turns this year's spending back into the order's commitment, carried money as carried.

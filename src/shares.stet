@@ -8,8 +8,21 @@ pub fn share_out(amount: Usd, weights: Map<LineCode, Usd>) -> Map<LineCode, Usd>
 
   parts = amount.split_by_weights(weights.values().map(weight => weight.units))
     else panic("some line has a weight, and none is negative")
+  spec codes = weights.keys()
+  prove weights.values().map(weight => weight.units).sum() == weights.values().sum().units
+  prove every i in 0..codes.size {
+    parts[i] >= 0 and is_fair_share(parts[i], amount, weights[codes[i]], weights.values().sum())
+  }
+
   var shares = Map<LineCode, Usd>()
-  for at, code in weights.keys() { shares[code] = parts[at] }
+  for at, code in weights.keys() {
+    invariant every each: LineCode { shares.has(each) == codes[..at].has(each) }
+    invariant every i in 0..at { shares[codes[i]] == parts[i] }
+    invariant shares.values().sum() == parts[..at].sum()
+
+    shares[code] = parts[at]
+  }
+
   shares
 }
 

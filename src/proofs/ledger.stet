@@ -34,3 +34,45 @@ proof fn sum_of_listed_lines(lines: Map<LineCode, Line>, order: OrderId, codes: 
     prove not earlier.has(last)
   }
 }
+
+// An order's own lines pay their fair shares, and the others hold nothing and pay nothing.
+proof fn paid_in_proportion(
+  before: Map<LineCode, Line>,
+  after: Map<LineCode, Line>,
+  order: OrderId,
+  bill: Usd,
+  codes: [LineCode],
+  payments: [Usd],
+) {
+  require payments.size == codes.size and total_held(before, order) > 0
+  require every i in 0..codes.size {
+    before.has(codes[i])
+      and after.has(codes[i])
+      and after[codes[i]].spent == before[codes[i]].spent + payments[i]
+      and is_fair_share(
+        payments[i],
+        bill,
+        held_on(before[codes[i]], order),
+        total_held(before, order),
+      )
+  }
+
+  require every code, line in before {
+    after.has(code)
+      and (codes.has(code) or (after[code].spent == line.spent and held_on(line, order) == 0))
+  }
+
+  claim is_in_proportion(before, after, order, bill)
+}
+
+// A bill for all that's left has no odd cents.
+proof fn paid_in_full(
+  before: Map<LineCode, Line>,
+  after: Map<LineCode, Line>,
+  order: OrderId,
+  bill: Usd,
+) {
+  require bill == total_held(before, order) and bill > 0
+  require is_in_proportion(before, after, order, bill)
+  claim every code, line in before { after[code].spent == line.spent + held_on(line, order) }
+}
