@@ -46,6 +46,13 @@ pub type Ledger {
     }
   }
 
+  // A line has really spent what this year's invoices could still give back, of each kind of money.
+  claim every code, line in @lines {
+    @invoices.values().sum(each => each.paid_this_year(code).carried) <= line.spent_carried
+      and @invoices.values().sum(each => each.paid_this_year(code).current)
+        <= line.spent - line.spent_carried
+  }
+
   // No order is both open and closed.
   claim every order in @closed_orders { not @open_orders.has(order) }
 
@@ -147,6 +154,17 @@ pub fn Ledger.apply(edit self, order: OrderId, request: Request) -> Refusal? {
         } else {
           line.commitment(order).current
         }
+  }
+
+  // A credit never turns an earlier year's money into this year's, whether that's available or
+  // held.
+  claim if request is :credit(_, id) {
+    every code, line in old @lines {
+      @lines[code].balance() + @lines[code].commitment(order).current
+        <= line.balance()
+          + line.commitment(order).current
+          + ((old @invoices).get((order, id))?.paid_this_year(code).current else 0)
+    }
   }
 
   // No request overdraws a line, or adds to an overdraft that a budget cut made.
@@ -576,6 +594,12 @@ fn make_refunds(
 ) {
   proved require every code, _ in refunds {
     lines.has(code) and (is_open or not lines[code].commitments.has(order))
+  }
+
+  proved require every code, refund in refunds {
+    not is_this_year
+      or (refund.carried <= lines[code].spent_carried
+        and refund.current <= lines[code].spent - lines[code].spent_carried)
   }
 
   claim every code: LineCode {

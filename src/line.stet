@@ -138,7 +138,7 @@ pub fn Line.pay(edit self, order: OrderId, amount: Usd) {
 
 // Turns this year's spending back into the order's commitment, carried money as carried.
 pub fn Line.refund(edit self, order: OrderId, refund: Payment) {
-  require refund.carried <= @spent_carried and refund.current <= @spent - @spent_carried
+  proved require refund.carried <= @spent_carried and refund.current <= @spent - @spent_carried
   claim @spent == old @spent - refund.carried - refund.current
   claim @spent_carried == old @spent_carried - refund.carried
   claim @commitment(order).carried == (old self).commitment(order).carried + refund.carried
