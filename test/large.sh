@@ -8,10 +8,15 @@ awk -v orders="$orders_per_year" '
   function below(n) { seed = (seed * 16807) % 2147483647; return seed % n }
   function money(limit) { return sprintf("%d.%02d", 1 + below(limit), below(100)) }
   function some_order() { return "PO" (placed - below(placed < 9000 ? placed : 9000)) }
+  # Invoices have their own random numbers, so that they change none of the budgets or orders.
+  function pick(n) { invoice_seed = (invoice_seed * 48271) % 2147483647; return invoice_seed % n }
+  function invoice_money(limit) { return sprintf("%d.%02d", 1 + pick(limit), pick(100)) }
+  function some_invoice() { return pick(4) == 0 ? "" : "I" pick(2) }
   BEGIN {
-    seed = 1
+    seed = invoice_seed = 1
     for (year = 2026; year <= 2027; year++) {
       print "year", year
+      print "tolerance", (year == 2026 ? "12.5% 250" : "50% 400")
       for (line = 0; line < 2000; line++) {
         if (year == 2026) print "line L" line, "F" line % 7, "D" line % 40
         print "budget L" line, money(orders * 2)
@@ -23,8 +28,11 @@ awk -v orders="$orders_per_year" '
         print row
         if (below(4) == 0) print "amend", some_order(), "L" below(2000), money(500)
         if (below(8) == 0) print "amend PO" placed, "L" first, "-" money(1500)
-        print "bill", some_order(), money(900)
-        print "final", some_order(), money(900)
+        print "bill", (billed = some_order()), money(900), some_invoice()
+        if (pick(4) == 0) print "bill", billed, invoice_money(900), some_invoice()
+        credited = pick(2) ? billed : "PO" (placed - pick(9000))
+        if (pick(2) == 0) print "credit", credited, invoice_money(300), "I" pick(2)
+        print "final", some_order(), money(900), some_invoice()
       }
     }
   }' > journal
@@ -46,6 +54,32 @@ awk "$cents"'
     if (lines != 4000) { print "expected 4000 lines, and got " lines; exit 1 }
   }' balances
 
+# No invoice is paid twice or credited for more than was paid, and each year has spent just its
+# accepted bills, less the credits for them.
+awk "$cents"'
+  FILENAME == "balances" {
+    if (/^Balances for/) year = $3
+    if (/^All departments/) spent[year] = cents($5)
+    if (/^  row /) refused[$2 + 0] = 1
+    next
+  }
+  /^year/ { year = $2 }
+  FNR in refused { next }
+  /^(bill|final)/ { spent[year] -= cents($3) }
+  /^(bill|final)/ && NF == 4 {
+    if (left[$2, $4] > 0) { print "paid twice: " $0; exit 1 }
+    left[$2, $4] = cents($3)
+    paid_in[$2, $4] = year
+  }
+  /^credit/ {
+    if ((left[$2, $4] -= cents($3)) < 0) { print "more than was paid: " $0; exit 1 }
+    if (paid_in[$2, $4] == year) spent[year] += cents($3); else late_credits++
+  }
+  END {
+    for (year in spent) if (spent[year] != 0) { print "wrong spending in " year; exit 1 }
+    if (late_credits == 0) { print "expected credits for an earlier year"; exit 1 }
+  }' balances journal
+
 # Each line's traces add up to its difference.
 code=0
 "$PROGRAM" compare journal > comparison || code=$?
@@ -61,9 +95,10 @@ awk "$cents"'
     if (lines != 4000) { print "expected 4000 lines, and got " lines; exit 1 }
   }' comparison
 
-# Each listed bill is a whole bill of the journal's, in order, and is called refused if balances says so.
+# Each listed bill is a whole bill or credit of the journal's, in order, and is called refused if
+# balances says so.
 awk "$cents"'
-  FILENAME == "journal" { if (/^(bill|final) /) bills[FNR] = $2 " " cents($3); next }
+  FILENAME == "journal" { if (/^(bill|final|credit) /) bills[FNR] = $2 " " cents($3); next }
   FILENAME == "balances" { if (/^  row /) refused[$2 + 0] = 1; next }
   /^$/ { is_bill = 0 }
   is_bill {
@@ -102,3 +137,21 @@ code=0
 "$PROGRAM" compare journal 2> error || code=$?
 [ "$code" = 2 ]
 grep -q "row 8: the journal's amounts add up to more than" error
+
+# An amount times a percentage, or times a share, doesn't fit in 64 bits.
+cat > journal <<'END'
+year 2026
+line A General Fire
+line B Water Fire
+tolerance 50% 1,000,000,000,000,000
+budget A 1,500,000,000,000,000
+budget B 500,000,000,000,000
+order 1 A 750,000,000,000,000 B 250,000,000,000,000
+final 1 1,500,000,000,000,000.01 I
+final 1 1,500,000,000,000,000 I
+credit 1 1,000,000,000,000,000 I
+END
+"$PROGRAM" balances journal > balances
+grep -Eq '^  A .* 375,000,000,000,000.00 +0.00 +1,125,000,000,000,000.00 +0.00$' balances
+[ "$(grep -c '^  row ' balances)" -eq 1 ]
+grep -q '^  row 8, 1: the bill is more than' balances
