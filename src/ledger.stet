@@ -6,7 +6,7 @@ import ./invoice { Invoice, is_credited }
 import ./line {
   Line, Payment, is_carried_over, is_lapsed, is_same_but_for_budget, is_unused, keeps_others,
 }
-import ./shares { are_shares_of, is_fair_share, share_out }
+import ./shares { is_fair_share, share_out }
 import ./terms { InvoiceId, LineCode, OrderId, Request, Tolerance, Usd }
 
 pub type Refusal =
@@ -269,6 +269,9 @@ pub fn Ledger.pay(edit self, order: OrderId, amount: Usd, invoice: InvoiceId? = 
 
   make_payments(edit @lines, order, codes, payments)
   proof paid_in_proportion(old @lines, @lines, order, amount, codes, payments)
+  prove every code, line in @lines {
+    (old @lines).has(code) and keeps_others((old @lines)[code], line, order)
+  }
 }
 
 // Pays the final bill, which may be zero, and releases the remainder. An excess that's within the
@@ -301,40 +304,13 @@ pub fn Ledger.settle(edit self, order: OrderId, amount: Usd, invoice: InvoiceId?
   @check_billable(order, invoice)
   @add_excess(order, amount)
   spec raised = @lines
-  prove every code, line in old @lines {
-    raised.has(code)
-      and raised[code].spent == line.spent
-      and raised[code].spent_carried == line.spent_carried
-      and raised[code].commitment(order).carried == line.commitment(order).carried
-  }
-
   @pay(order, amount, invoice)
   spec paid = @lines
-  prove if amount > total_held(old @lines, order) {
-    every code, line in raised { paid[code].spent == line.spent + held_on(line, order) }
-  } by {
-    paid_in_full(raised, paid, order, amount)
-  }
-
   @close(order)
-  prove every code, _ in old @lines {
-    paid.has(code)
-      and @lines.has(code)
-      and is_paid(raised[code], paid[code], order)
-      and is_released(paid[code], @lines[code], order)
-  }
-
-  prove if amount <= total_held(old @lines, order) { identical(raised, old @lines) }
-  prove every code, line in raised { is_settled(line, @lines[code], order) }
-  prove if amount > total_held(old @lines, order) {
-    every code, line in old @lines {
-      @lines[code].balance() == raised[code].balance() and is_exceeded(line, @lines[code], order)
-    }
-  }
+  proof settled_in_steps(old self, raised, paid, @lines, order, amount)
 }
 
-// If the tolerance allows a final bill that's above what its order has left, raises the order to
-// it.
+// Raises the order to a final bill that's above it, if the tolerance allows that.
 fn Ledger.add_excess(edit self, order: OrderId, bill: Usd) {
   proved require @open_orders.has(order)
   claim fails == old (@tolerates(order, bill) and not @can_settle(order, bill))
@@ -348,19 +324,7 @@ fn Ledger.add_excess(edit self, order: OrderId, bill: Usd) {
   claim @open_orders.has(order) and keeps_other_orders(old self, self, order)
   claim total_spent(@lines) == total_spent(old @lines)
   claim if succeeds and (old self).tolerates(order, bill) {
-    total_held(@lines, order) == bill and every code, line in old @lines {
-      raised = @lines.get(code) else line
-      part = line.balance() - raised.balance()
-      @lines.has(code)
-        and is_changed(line, @lines[code], order, part)
-        and 0 <= part <= max(line.balance(), 0)
-        and is_fair_share(
-          part,
-          bill - total_held(old @lines, order),
-          (old self).ordered(order, code),
-          (old @open_orders)[order].values().sum(),
-        )
-    }
+    are_raised(old self, @lines, order, bill)
   }
 
   excess = bill - @open_shares(order).sum()
@@ -844,6 +808,19 @@ pub spec fn is_paid(before: Line, after: Line, order: OrderId) -> Bool {
     and after.balance() == before.balance()
     and after.budget == before.budget
     and keeps_others(before, after, order)
+}
+
+// The order now holds just the bill, and each line has added its share out of what was available.
+spec fn are_raised(before: Ledger, after: Map<LineCode, Line>, order: OrderId, bill: Usd) -> Bool {
+  amounts = before.open_orders.get(order) else return false
+  excess = bill - total_held(before.lines, order)
+  total_held(after, order) == bill and every code, line in before.lines {
+    part = line.balance() - (after.get(code) else line).balance()
+    after.has(code)
+      and is_changed(line, after[code], order, part)
+      and 0 <= part <= max(line.balance(), 0)
+      and is_fair_share(part, excess, before.ordered(order, code), amounts.values().sum())
+  }
 }
 
 // What a final bill does to each line.

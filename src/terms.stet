@@ -43,7 +43,7 @@ pub fn Request.lines(self) -> List<LineCode> {
 }
 
 // The invoice that the request is about, if it gives a number.
-pub fn Request.invoice(self) -> InvoiceId? {
+pub spec fn Request.invoice(self) -> InvoiceId? {
   match self {
     :place(_) | :amend(_) => none
     :partial_bill(_, invoice) | :final_bill(_, invoice) => invoice

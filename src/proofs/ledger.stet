@@ -76,3 +76,54 @@ proof fn paid_in_full(
   require is_in_proportion(before, after, order, bill)
   claim every code, line in before { after[code].spent == line.spent + held_on(line, order) }
 }
+
+// A final bill adds any excess to its order, is paid, and releases the remainder. `raised` and
+// `paid` are the lines between those steps.
+proof fn settled_in_steps(
+  before: Ledger,
+  raised: Map<LineCode, Line>,
+  paid: Map<LineCode, Line>,
+  after: Map<LineCode, Line>,
+  order: OrderId,
+  bill: Usd,
+) {
+  require bill >= 0
+  require if bill > total_held(before.lines, order) {
+    bill > 0 and are_raised(before, raised, order, bill)
+  } else {
+    identical(raised, before.lines)
+  }
+
+  require is_in_proportion(raised, paid, order, bill)
+  require every code, line in raised { paid.has(code) and is_paid(line, paid[code], order) }
+  require every code, line in paid { after.has(code) and is_released(line, after[code], order) }
+  claim are_settled(before, after, order, bill)
+  claim every code, line in before.lines {
+    raised.has(code)
+      and paid.has(code)
+      and after.has(code)
+      and raised[code].spent == line.spent
+      and raised[code].spent_carried == line.spent_carried
+      and raised[code].commitment(order).carried == line.commitment(order).carried
+      and after[code].spent == paid[code].spent
+      and after[code].spent_carried == paid[code].spent_carried
+      and after[code].balance() >= raised[code].balance()
+  }
+
+  prove every code, _ in before.lines {
+    raised.has(code)
+      and paid.has(code)
+      and after.has(code)
+      and is_paid(raised[code], paid[code], order)
+      and is_released(paid[code], after[code], order)
+  }
+
+  if bill > total_held(before.lines, order) {
+    paid_in_full(raised, paid, order, bill)
+    prove every code, line in before.lines {
+      after[code].balance() == raised[code].balance() and is_exceeded(line, after[code], order)
+    }
+  } else {
+    prove every code, line in raised { is_settled(line, after[code], order) }
+  }
+}
