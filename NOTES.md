@@ -1,12 +1,16 @@
 # Notes
 
 ## Open questions for the owner
-None.
+- Should a `reopen` be refused if the money that its order released has since been used or cut? The
+  ticket gives no such refusal, but rule 2 outranks it. For now it's refused, as `it would overdraw LINE`.
+- Whose money reopens an order that was closed in an earlier year? The ticket doesn't say. What it
+  released has expired or been used, and bringing that back would break rule 3. For now it takes this
+  year's available money, and is refused without it.
 
 ## Rules that must always hold
 These bind the command, and not the old module, which keeps the habits that legacy/budget.h lists.
 1. Available money equals the budget less spending and open commitments, to the cent.
-2. An order or an amendment that would overdraw any of its lines is refused whole.
+2. An order, an amendment or a reopening that would overdraw any of its lines is refused whole.
 3. Money released from a previous year's order never enlarges this year's budget.
 4. A bill is charged exactly once, to the cent. It takes only its order's money, and an excess within
    the tolerance that overdraws no line.
@@ -20,6 +24,8 @@ These bind the command, and not the old module, which keeps the habits that lega
 9. No order pays an invoice number twice, unless it was credited in full between.
 10. No line gets back more of an invoice than it paid.
 11. A credit never turns an earlier year's money into this year's.
+12. Reopening changes no line's spending, and every paid invoice stays paid.
+13. An order that has just been reopened holds exactly what its closing released on each line.
 
 ## Other rules
 - Both sides get each line's budget from the old module, so only an order can make them differ.
@@ -43,8 +49,8 @@ These bind the command, and not the old module, which keeps the habits that lega
   a tie to the one that the order named first.
 - An order stays open until its final bill, even if it has nothing left.
 - An accepted order's number can never be used again. A refused order's can.
-- A request for an unknown order is refused, and the replay goes on. So is any but a credit for a
-  closed order.
+- A request for an unknown order is refused, and the replay goes on. So is any but a credit or a
+  `reopen` for a closed order.
 - A malformed row, an unknown or repeated line, a budget below zero or a year out of sequence ends the
   replay, with no report.
 - A comment takes a whole row. A `#` later in a row is ordinary text, as in `Fire Station #2`.
@@ -70,7 +76,7 @@ These bind the command, and not the old module, which keeps the habits that lega
 - A final bill goes by the latest `tolerance` row, whenever its order was placed, and in whichever
   year. Before the first, there's no tolerance.
 - The percentage is of the order's whole amount as amended, rounded down to the cent. Bills and credits
-  don't change that amount.
+  don't change that amount, except that a reopened order's includes each excess that it has paid.
 - With an excess, each line pays all that the order has left there. The excess is shared in proportion
   to the order's amount as amended on each line, out of this year's available money, even for a carried
   order.
@@ -91,3 +97,12 @@ These bind the command, and not the old module, which keeps the habits that lega
 - The old module gets each bill without its number, and no tolerance or credit. An accepted credit for
   this year's invoice is a disagreement about its order. It's traced where it moves available money,
   and always listed with the bills that only one side paid. Any other credit is neither.
+
+### Reopening
+- An order that was closed this year takes its money back from where it went: this year's from what's
+  available, and carried money from Lapsed, as carried. So that part lapses again if it isn't spent.
+- An order that was closed in an earlier year takes it all from this year's available money, as an
+  increase would. No earlier year's figures change.
+- If a line can't cover its part, the `reopen` is refused whole, giving the first such line that the
+  order named. An overdrawn line that has to give none of this year's money doesn't stop it.
+- What a decrease gave up, or a credit freed while the order was closed, isn't held again.
