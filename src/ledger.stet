@@ -2,9 +2,11 @@
 // encumbrances. A request is either carried out on all of its lines, or refused with none changed.
 part proofs/ledger
 
+import ./closed_order { ClosedOrder }
 import ./invoice { Invoice, is_credited }
 import ./line {
-  Line, Payment, is_carried_over, is_lapsed, is_same_but_for_budget, is_unused, keeps_others,
+  Commitment, Line, Payment, is_carried_over, is_lapsed, is_same_but_for_budget, is_unused,
+  keeps_others,
 }
 import ./shares { is_fair_share, share_out }
 import ./terms { InvoiceId, LineCode, OrderId, Request, Tolerance, Usd }
@@ -25,7 +27,7 @@ pub type Ledger {
 
   // Each order's amount as amended on each line, in the order that it named them.
   pub readonly open_orders: Map<OrderId, Map<LineCode, Usd>> = Map(),
-  pub readonly closed_orders: Set<OrderId> = Set(),
+  pub readonly closed_orders: Map<OrderId, ClosedOrder> = Map(),
   pub readonly invoices: Map<(OrderId, InvoiceId), Invoice> = Map(),  // of every year
   pub readonly tolerance: Tolerance = Tolerance {},
 }
@@ -54,7 +56,7 @@ pub type Ledger {
   }
 
   // No order is both open and closed.
-  claim every order in @closed_orders { not @open_orders.has(order) }
+  claim every order, _ in @closed_orders { not @open_orders.has(order) }
 
   // An order's number is never forgotten, so it can't be used twice.
   claim every method {
@@ -343,7 +345,8 @@ fn Ledger.close(edit self, order: OrderId) {
     @lines.has(code) and is_released(line, @lines[code], order)
   }
 
-  amounts = @open_orders[order]
+  amounts = @open_orders.swap_remove(order) else panic("the order is open")
+  var released = Map<LineCode, Commitment>()
   for code, _ in amounts {
     invariant every each, before in old @lines {
       @lines.has(each)
@@ -355,11 +358,12 @@ fn Ledger.close(edit self, order: OrderId) {
     }
 
     edit line = @lines[code]
-    line.release(order, line.commitment(order).open())
+    remainder = line.commitment(order)
+    line.release(order, remainder.open())
+    released[code] = remainder
   }
 
-  _ = @open_orders.swap_remove(order)
-  @closed_orders.add(order)
+  @closed_orders[order] = ClosedOrder { amounts, released }
 }
 
 // Refunds some or all of a paid invoice, on an open or a closed order.
@@ -383,7 +387,13 @@ pub fn Ledger.credit(edit self, order: OrderId, amount: Usd, id: InvoiceId) {
 
 // Carries every open order forward. Each line starts with no budget of its own.
 pub fn Ledger.start_next_year(edit self) {
-  claim identical(self, Ledger { ..old self, lines: @lines, invoices: @invoices })
+  claim identical(self, Ledger {
+    ..old self,
+    lines: @lines,
+    invoices: @invoices,
+    closed_orders: @closed_orders,
+  })
+
   claim every code, _ in @lines { (old @lines).has(code) }
   claim every code, line in old @lines { @lines.has(code) and is_carried_over(line, @lines[code]) }
 
@@ -393,8 +403,16 @@ pub fn Ledger.start_next_year(edit self) {
     @invoices.has(key) and identical(@invoices[key], Invoice { ..invoice, is_this_year: false })
   }
 
+  // So is every closed order.
+  claim every order, _ in @closed_orders { (old @closed_orders).has(order) }
+  claim every order, closed in old @closed_orders {
+    @closed_orders.has(order)
+      and identical(@closed_orders[order], ClosedOrder { ..closed, is_this_year: false })
+  }
+
   for _, edit line in @lines { line.start_next_year() }
   for _, edit invoice in @invoices { invoice.is_this_year = false }
+  for _, edit closed in @closed_orders { closed.is_this_year = false }
 }
 
 pub fn Ledger.has_order(self, order: OrderId) -> Bool {
@@ -963,7 +981,7 @@ pub spec fn keeps_other_orders(before: Ledger, after: Ledger, order: OrderId) ->
   every other: OrderId {
     other == order
       or (identical(after.open_orders.get(other), before.open_orders.get(other))
-        and after.closed_orders.has(other) == before.closed_orders.has(other))
+        and identical(after.closed_orders.get(other), before.closed_orders.get(other)))
   }
 }
 

@@ -218,3 +218,18 @@ test "a credit for an earlier year's invoice only lapses, and in full it frees t
   ledger.credit("A", 30, "7")
   expect ledger.lines["ROADS"].commitment("A").carried == 400
 }
+
+test "a closed order remembers its amounts, and which year's money it released" {
+  var ledger = city()
+  ledger.place("A", split(600, 0))
+  ledger.start_next_year()
+  ledger.set_budget("ROADS", 100)
+  ledger.amend("A", split(100, 0))
+  ledger.settle("A", 250)
+  closed = ledger.closed_orders["A"]
+  expect closed.amounts == split(700, 0) and closed.is_this_year
+  expect closed.released["ROADS"] == Commitment { carried: 350, current: 100 }
+
+  ledger.start_next_year()
+  expect ledger.closed_orders["A"] == ClosedOrder { ..closed, is_this_year: false }
+}
