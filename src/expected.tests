@@ -215,6 +215,7 @@ fn reason(refusal: Refusal) -> Text {
     :number_in_use => "that order number has been used"
     :no_such_order => "there's no such order"
     :already_closed => "the order is closed"
+    :not_closed => "the order isn't closed"
     :would_overdraw(line) => "it would overdraw {line}"
     :decrease_too_large(line) => "the decrease is more than the order has left on {line}"
     :bill_too_large(left) =>

@@ -15,6 +15,7 @@ pub type Refusal =
   | number_in_use
   | no_such_order
   | already_closed
+  | not_closed
   | would_overdraw(LineCode)
   | decrease_too_large(LineCode)
   | bill_too_large(left: Usd)
@@ -366,6 +367,19 @@ fn Ledger.close(edit self, order: OrderId) {
   @closed_orders[order] = ClosedOrder { amounts, released }
 }
 
+// Opens a closed order again, with just what its closing released on each line.
+pub fn Ledger.reopen(edit self, order: OrderId) {
+  claim succeeds == (old self).can_reopen(order)
+  claim if fails { identical(self, old self) }
+  claim if succeeds { is_reopened(old self, self, order) }
+  claim keeps_other_orders(old self, self, order)
+
+  @check_reopenable(order)
+  closed = @closed_orders.swap_remove(order) else panic("the order is closed")
+  restore_commitments(edit @lines, order, closed)
+  @open_orders[order] = closed.amounts
+}
+
 // Refunds some or all of a paid invoice, on an open or a closed order.
 pub fn Ledger.credit(edit self, order: OrderId, amount: Usd, id: InvoiceId) {
   require amount > 0
@@ -443,6 +457,15 @@ fn Ledger.check_open(self, order: OrderId) {
 fn Ledger.check_billable(self, order: OrderId, invoice: InvoiceId?) {
   @check_open(order)
   if invoice is some(id) and @has_paid(order, id) { fail Refusal.already_paid(id) }
+}
+
+fn Ledger.check_reopenable(self, order: OrderId) {
+  if @open_orders.has(order) { fail Refusal.not_closed }
+  closed = @closed_orders.get(order) else fail Refusal.no_such_order
+  for code, _ in closed.released {
+    cost = closed.to_restore(code).current
+    if cost > 0 and cost > @lines[code].available() { fail Refusal.would_overdraw(code) }
+  }
 }
 
 fn check_changes(lines: Map<LineCode, Line>, order: OrderId, changes: Map<LineCode, Usd>) {
@@ -629,6 +652,10 @@ fn make_refunds(
   }
 }
 
+fn restore_commitments(edit lines: Map<LineCode, Line>, order: OrderId, closed: ClosedOrder) {
+  for code, _ in closed.released { lines[code].restore(order, closed.to_restore(code)) }
+}
+
 // When a request is accepted.
 pub spec fn Ledger.can_apply(self, order: OrderId, request: Request) -> Bool {
   match request {
@@ -667,6 +694,11 @@ pub spec fn Ledger.tolerates(self, order: OrderId, bill: Usd) -> Bool {
 
 pub spec fn Ledger.excess_shares(self, order: OrderId, bill: Usd) -> Map<LineCode, Usd> {
   share_out(bill - total_held(@lines, order), @open_orders[order])
+}
+
+pub spec fn Ledger.can_reopen(self, order: OrderId) -> Bool {
+  @closed_orders.get(order) is some(closed)
+    and every code, line in @lines { closed.cost(code) <= max(line.balance(), 0) }
 }
 
 // Whether what the refusal says about the request is true.
@@ -975,6 +1007,37 @@ pub spec fn is_refunded(
         and after.balance() == before.balance() + current
         and after.lapsed == before.lapsed + carried
     }
+}
+
+// The order is open, with the amounts that it was closed with, and no invoice has changed.
+pub spec fn is_reopened(before: Ledger, after: Ledger, order: OrderId) -> Bool {
+  closed = before.closed_orders.get(order) else return false
+  after.open_orders.has(order)
+    and identical(after.open_orders[order], closed.amounts)
+    and identical(after.invoices, before.invoices)
+    and every code, line in before.lines {
+      after.lines.has(code) and is_restored(line, after.lines[code], order, closed, code)
+    }
+}
+
+// The order holds just what it released on the line, and spending hasn't changed. Whatever wasn't
+// taken from this year's available money has come back from what had lapsed.
+pub spec fn is_restored(
+  before: Line,
+  after: Line,
+  order: OrderId,
+  closed: ClosedOrder,
+  code: LineCode,
+) -> Bool {
+  released = closed.released_on(code)
+  held_on(after, order) == released.carried + released.current
+    and after.commitment(order).current == closed.cost(code)
+    and after.balance() == before.balance() - closed.cost(code)
+    and after.lapsed == before.lapsed - after.commitment(order).carried
+    and after.spent == before.spent
+    and after.spent_carried == before.spent_carried
+    and after.budget == before.budget
+    and keeps_others(before, after, order)
 }
 
 pub spec fn keeps_other_orders(before: Ledger, after: Ledger, order: OrderId) -> Bool {

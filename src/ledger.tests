@@ -233,3 +233,97 @@ test "a closed order remembers its amounts, and which year's money it released" 
   ledger.start_next_year()
   expect ledger.closed_orders["A"] == ClosedOrder { ..closed, is_this_year: false }
 }
+
+test "a reopened order holds what its latest closing released, and its invoices stay paid" {
+  var ledger = city()
+  expect ledger.reopen("A") fails :no_such_order
+  ledger.place("A", split(600, 300))
+  expect ledger.reopen("A") fails :not_closed
+
+  ledger.settle("A", 300, "7")
+  ledger.reopen("A")
+  expect ledger.open_shares("A") == [400, 200]
+  expect ledger.spent() == (200, 100) and ledger.available() == (400, 200)
+  expect ledger.pay("A", 1, "7") fails :already_paid("7")
+
+  ledger.amend("A", split(-150, -200))
+  ledger.settle("A", 0)
+  ledger.credit("A", 30, "7")
+  ledger.reopen("A")
+  expect ledger.open_shares("A") == [250, 0] and ledger.spent() == (180, 90)
+}
+
+test "a reopening that would overdraw a line is refused whole, and names the order's first" {
+  var ledger = city()
+  ledger.place("A", split(0, 300))
+  ledger.amend("A", split(600, 0))
+  ledger.settle("A", 0)
+  ledger.place("B", split(400.01, 200.01))
+  expect ledger.reopen("A") fails :would_overdraw("WATER")
+
+  ledger.amend("B", split(0, -0.01))
+  expect ledger.reopen("A") fails :would_overdraw("ROADS")
+  expect ledger.available() == (599.99, 300)
+  expect ledger.pay("A", 1) fails :already_closed
+
+  ledger.amend("B", split(-0.01, 0))
+  ledger.reopen("A")
+  expect ledger.available() == (0, 0)
+}
+
+test "an overdrawn line doesn't stop a reopening that takes none of this year's money there" {
+  var ledger = city()
+  ledger.place("A", split(600, 300))
+  ledger.amend("A", split(0, -300))
+  ledger.start_next_year()
+  for code in ledger.lines.keys() { ledger.set_budget(code, 10) }
+  ledger.place("B", split(10, 10))
+  for code in ledger.lines.keys() { ledger.set_budget(code, 0) }
+  ledger.settle("A", 0)
+  ledger.reopen("A")
+  expect ledger.open_shares("A") == [600, 0] and ledger.available() == (-10, -10)
+}
+
+test "carried money that lapsed this year is held again as carried, and lapses again" {
+  var ledger = city()
+  ledger.place("A", split(600, 0))
+  ledger.start_next_year()
+  ledger.set_budget("ROADS", 100)
+  ledger.amend("A", split(40, 0))
+  ledger.settle("A", 250)
+  ledger.reopen("A")
+  expect ledger.lines["ROADS"].commitment("A") == Commitment { carried: 350, current: 40 }
+  expect ledger.lines["ROADS"].lapsed == 0 and ledger.available() == (60, 0)
+
+  ledger.settle("A", 0)
+  expect ledger.lines["ROADS"].lapsed == 350 and ledger.available() == (100, 0)
+}
+
+test "an order that was closed in an earlier year needs this year's money" {
+  var ledger = city()
+  ledger.place("A", split(600, 0))
+  was_carried = each(false, true)
+  if was_carried { ledger.start_next_year() }
+  ledger.settle("A", 250, "7")
+  for _ in 0..each(1, 2) { ledger.start_next_year() }
+  ledger.set_budget("ROADS", 349.99)
+  expect ledger.reopen("A") fails :would_overdraw("ROADS")
+
+  ledger.set_budget("ROADS", 350)
+  ledger.reopen("A")
+  roads = ledger.lines["ROADS"]
+  expect roads.commitment("A") == Commitment { current: 350 }
+  expect (roads.carried, roads.lapsed, roads.available()) == (0, 0, 0)
+  expect ledger.pay("A", 1, "7") fails :already_paid("7")
+}
+
+test "a reopened order's amount has each line's part of the excess, once" {
+  var ledger = city()
+  ledger.set_tolerance(Tolerance { percent: 10, cap: 500 })
+  ledger.place("A", split(200, 100))
+  for bill in [Usd(330), 0] {
+    ledger.settle("A", bill)
+    ledger.reopen("A")
+    expect ledger.open_orders["A"] == split(220, 110) and ledger.open_shares("A") == [0, 0]
+  }
+}

@@ -187,6 +187,23 @@ pub fn Line.release(edit self, order: OrderId, amount: Usd) {
   @lapsed += lapsing
 }
 
+// Undoes the release of an order's whole commitment. This year's money comes out of what's
+// available, and carried money out of what has lapsed.
+pub fn Line.restore(edit self, order: OrderId, held: Commitment) {
+  proved require not @commitments.has(order)
+  require held.current <= max(@available(), 0) and held.carried <= @lapsed
+  claim @commitment(order) == held
+  claim @balance() == (old self).balance() - held.current
+  claim @carried == old @carried + held.carried and @lapsed == old @lapsed - held.carried
+  claim @budget == old @budget and @spent == old @spent and @spent_carried == old @spent_carried
+  claim keeps_others(old self, self, order)
+
+  store(edit @commitments, order, held)
+  @committed += held.open()
+  @carried += held.carried
+  @lapsed -= held.carried
+}
+
 // Open commitments go forward with the money to pay them. The rest of the budget expires.
 pub fn Line.start_next_year(edit self) {
   claim is_carried_over(old self, self)

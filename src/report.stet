@@ -151,6 +151,7 @@ fn reason(refusal: Refusal) -> Text {
     :number_in_use => "that order number has been used"
     :no_such_order => "there's no such order"
     :already_closed => "the order is closed"
+    :not_closed => "the order isn't closed"
     :would_overdraw(code) => "it would overdraw {code}"
     :decrease_too_large(code) => "the decrease is more than the order has left on {code}"
     :bill_too_large(left) => "the bill is more than the {dollars(left)} that the order has left"
