@@ -18,7 +18,8 @@ difference in available money or spending to an order.
 - `compare` shows the available money on both sides, and the journal rows behind each difference. A
   positive difference is money that only the old module would let a department spend. Each year ends
   with any bills that only one side paid, which count as differences too. The old module can't record
-  a credit, so one for this year's invoice is listed there, as paid by the old module alone.
+  a credit, so one for this year's invoice is listed there, as paid by the old module alone. Nor can
+  it reopen an order, so an accepted `reopen` is a disagreement, traced where it moves available money.
 
 ```
 ENGINES differs by -30,000.00
@@ -46,12 +47,17 @@ row, even a comment, has to be UTF-8 with no control character but the tab.
 | `bill PO-1 120 INV-7` | Pays a partial bill, in proportion to what the order has left on each line. |
 | `final PO-1 150 INV-8` | Pays the last bill, releases the remainder and closes the order. |
 | `cancel PO-1` | The same as a final bill of 0. |
+| `reopen PO-1` | Opens a closed order again. On each line, it holds what its latest final bill or cancellation released there. Its invoices stay paid. |
 | `credit PO-1 30 INV-7` | Refunds some or all of a paid invoice, on an open or a closed order. NOTES.md says where the money goes. |
 | `tolerance 2.5% 250` | From here on, a final bill may exceed what its order has left by the smaller of 250 and 2.5% of the order as amended. |
 
 A bill's invoice number is one word, and may be left out. An order refuses a number that it has paid,
 unless that invoice has since been credited in full. A tolerance's percentage is 0% to 100%, unsigned,
 with two decimals at most, and its cap can't be negative.
+
+A `reopen` is refused if it would overdraw a line, as when the released money has since been used.
+Carried money that was released this year comes back from Lapsed. The rest comes out of this year's
+available money, and so does all of it if the order was closed in an earlier year.
 
 **Check that a journal is whole, and has no row twice.** An unnumbered bill can still be paid twice, if
 its order has that much left. A partial credit can still be taken twice, if its invoice has that much

@@ -24,7 +24,7 @@ pub data Effect {
   old_paid: Int,
   new_paid: Int,
   old_kept: Int,  // carried money that the old module released
-  lapsed: Int,    // carried money that the ledger released
+  lapsed: Int,    // carried money that the ledger released, less what it took back
 }
 
 pub fn Event.is_agreed(self) -> Bool {
@@ -58,7 +58,7 @@ pub fn events_of(entries: [Entry]) -> List<Event> {
         old_paid: old_before.unspent[line] - old_model.unspent[line],
         new_paid: spent(model, line) - spent(before, line),
         old_kept: old_model.kept[line] - old_before.kept[line],
-        lapsed: model.lapsed[before.lapsed.size..].count(cent => cent.line == line),
+        lapsed: lapsed(model, line) - lapsed(before, line),
       }
     }
 
@@ -71,3 +71,5 @@ pub fn events_of(entries: [Entry]) -> List<Event> {
 fn spent(model: Model, line: LineCode) -> Int {
   model.cents.count(cent => cent.line == line and cent.is_spent)
 }
+
+fn lapsed(model: Model, line: LineCode) -> Int { model.lapsed.count(cent => cent.line == line) }

@@ -184,6 +184,7 @@ table old_action(posting: Posting) -> Str {
   :already_closed     => "had closed the order"
   :decrease_too_large => "had too little left of the order"
   :takes_no_credits   => "can't record a credit"
+  :never_reopens      => "can't reopen an order"
 }
 
 fn by_department(cents_of: fn(Code) -> List<Int>) -> List<Text> {

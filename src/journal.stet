@@ -23,6 +23,7 @@ pub table Keyword | operands: Str {
   cancel          | "ORDER"
   credit          | "ORDER AMOUNT INVOICE"
   tolerance       | "PERCENTAGE CAP"
+  reopen          | "ORDER"
 }
 
 pub type BadRow =
@@ -81,6 +82,7 @@ pub fn Parser.parse(edit self, row: [u8]) -> Entry? {
       :request(OrderId(order), :credit(@positive_amount(amount), InvoiceId(invoice)))
     (:tolerance, [percent, cap]) =>
       :tolerance(Tolerance { percent: parse_percentage(percent), cap: @amount_or_zero(cap) })
+    (:reopen, [order]) => :request(OrderId(order), :reopen)
     else => fail BadRow.wrong_operands(keyword)
   }
 }

@@ -42,6 +42,11 @@ test "a credit is a positive amount of an invoice" {
   expect parse(each("credit 1 30", "credit 1 30 INV 7")) fails :wrong_operands(:credit)
 }
 
+test "a reopen names just its order" {
+  expect parse("reopen PO-1") == :request("PO-1", :reopen)
+  expect parse(each("reopen", "reopen 1 100", "reopen 1 # why")) fails :wrong_operands(:reopen)
+}
+
 test "a tolerance is a percentage and a cap" {
   (word, percent): (Str, Percent) =
     each(("0%", 0), ("2.5%", 2.5), ("0.01%", 0.01), ("100.00%", 100))

@@ -106,6 +106,7 @@ pub fn Ledger.apply(edit self, order: OrderId, request: Request) -> Refusal? {
       :final_bill(amount, _) => total_spent(@lines) == total_spent(old @lines) + amount
         and are_settled(old self, @lines, order, amount)
       :credit(amount, id) => are_refunded(old self, self, order, id, amount)
+      :reopen => is_reopened(old self, self, order)
     }
   }
 
@@ -115,6 +116,7 @@ pub fn Ledger.apply(edit self, order: OrderId, request: Request) -> Refusal? {
       :place(changes) | :amend(changes) => is_amended(old self, self, order, changes)
       :partial_bill(_, _) | :credit(_, _) => identical(@open_orders, old @open_orders)
       :final_bill(_, _) => true
+      :reopen => identical(@open_orders[order], (old @closed_orders)[order].amounts)
     }
   }
 
@@ -182,6 +184,7 @@ pub fn Ledger.apply(edit self, order: OrderId, request: Request) -> Refusal? {
       :partial_bill(amount, invoice) => @pay(order, amount, invoice)
       :final_bill(amount, invoice) => @settle(order, amount, invoice)
       :credit(amount, invoice) => @credit(order, amount, invoice)
+      :reopen => @reopen(order)
     }
   } catch refusal {
     return refusal
@@ -371,6 +374,7 @@ fn Ledger.close(edit self, order: OrderId) {
 pub fn Ledger.reopen(edit self, order: OrderId) {
   claim succeeds == (old self).can_reopen(order)
   claim if fails { identical(self, old self) }
+  claim if fails Refusal(refusal) { @is_reason(refusal, order, :reopen) }
   claim if succeeds { is_reopened(old self, self, order) }
   claim keeps_other_orders(old self, self, order)
 
@@ -667,6 +671,7 @@ pub spec fn Ledger.can_apply(self, order: OrderId, request: Request) -> Bool {
       @can_bill(order, invoice) and amount <= total_held(@lines, order)
     :final_bill(amount, invoice) => @can_bill(order, invoice) and @can_settle(order, amount)
     :credit(amount, id) => amount <= @unrefunded(order, id)
+    :reopen => @can_reopen(order)
   }
 }
 
@@ -711,7 +716,11 @@ pub spec fn Ledger.is_reason(self, refusal: Refusal, order: OrderId, request: Re
       @has_order(order) and id == invoice and @unrefunded(order, id) == 0
     (:credit_too_large(left, id), :credit(amount, invoice)) =>
       id == invoice and left == @unrefunded(order, id) and 0 < left < amount
-    (_, :credit(_, _)) => false
+    (:not_closed, :reopen) => @open_orders.has(order)
+    (:would_overdraw(code), :reopen) => @closed_orders.get(order) is some(closed)
+      and @lines.has(code)
+      and closed.cost(code) > max(@lines[code].balance(), 0)
+    (_, :credit(_, _) | :reopen) => false
     (:already_closed, _) => @closed_orders.has(order)
     (_, :place(changes) | :amend(changes)) => prevents_change(refusal, @lines, order, changes)
     (:already_paid(id), :partial_bill(_, invoice) | :final_bill(_, invoice)) =>

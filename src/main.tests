@@ -770,6 +770,258 @@ test "a refused credit, or one for an earlier year's invoice, is no disagreement
   })
 }
 
+const two_funds = """
+  year 2026
+  line PAVING General Streets
+  line MAINS Water Utilities
+  budget PAVING 1,000
+  budget MAINS 1,000
+
+  """
+
+test "a reopened order takes new bills, and refuses an invoice that it has paid" with scenarios {
+  rows = """
+    order PO-1 PAVING 400 MAINS 200
+    final PO-1 150 INV-1
+    bill PO-1 60 INV-2
+    reopen PO-1
+    bill PO-1 150 INV-1
+    bill PO-1 60 INV-2
+
+    """
+
+  stdout = """
+    Balances for 2026
+
+    Department and line  Fund       Budget  Carried   Spent  Committed  Available  Lapsed
+    Streets                       1,000.00     0.00  140.00     260.00     600.00    0.00
+      PAVING             General  1,000.00     0.00  140.00     260.00     600.00    0.00
+    Utilities                     1,000.00     0.00   70.00     130.00     800.00    0.00
+      MAINS              Water    1,000.00     0.00   70.00     130.00     800.00    0.00
+    All departments               2,000.00     0.00  210.00     390.00   1,400.00    0.00
+
+    Still committed  Order  Amount  Of which carried
+      PAVING         PO-1   260.00              0.00
+      MAINS          PO-1   130.00              0.00
+
+    Refused
+      row 8, PO-1: the order is closed
+      row 10, PO-1: invoice INV-1 has already been paid
+
+    """
+
+  with_tool(() => {
+    expect run_command("balances -", input: two_funds + rows) == CommandResult { stdout }
+  })
+}
+
+test "only a closed order is reopened, and it may be closed and reopened again" with scenarios {
+  rows = """
+    reopen PO-1
+    order PO-1 PAVING 300
+    reopen PO-1
+    cancel PO-1
+    reopen PO-1
+    reopen PO-1
+    amend PO-1 MAINS 100
+    final PO-1 100
+    reopen PO-1
+    order PO-1 PAVING 5
+    year 2027
+    bill PO-1 40
+
+    """
+
+  stdout = """
+    Balances for 2026
+
+    Department and line  Fund       Budget  Carried   Spent  Committed  Available  Lapsed
+    Streets                       1,000.00     0.00   75.00     225.00     700.00    0.00
+      PAVING             General  1,000.00     0.00   75.00     225.00     700.00    0.00
+    Utilities                     1,000.00     0.00   25.00      75.00     900.00    0.00
+      MAINS              Water    1,000.00     0.00   25.00      75.00     900.00    0.00
+    All departments               2,000.00     0.00  100.00     300.00   1,600.00    0.00
+
+    Still committed  Order  Amount  Of which carried
+      PAVING         PO-1   225.00              0.00
+      MAINS          PO-1    75.00              0.00
+
+    Refused
+      row 6, PO-1: there's no such order
+      row 8, PO-1: the order isn't closed
+      row 11, PO-1: the order isn't closed
+      row 15, PO-1: that order number has been used
+
+    Balances for 2027
+
+    Department and line  Fund     Budget  Carried  Spent  Committed  Available  Lapsed
+    Streets                         0.00   225.00  30.00     195.00       0.00    0.00
+      PAVING             General    0.00   225.00  30.00     195.00       0.00    0.00
+    Utilities                       0.00    75.00  10.00      65.00       0.00    0.00
+      MAINS              Water      0.00    75.00  10.00      65.00       0.00    0.00
+    All departments                 0.00   300.00  40.00     260.00       0.00    0.00
+
+    Still committed  Order  Amount  Of which carried
+      PAVING         PO-1   195.00            195.00
+      MAINS          PO-1    65.00             65.00
+
+    """
+
+  with_tool(() => {
+    expect run_command("balances -", input: two_funds + rows) == CommandResult { stdout }
+  })
+}
+
+test "reopening leaves credits as they were, and may hold nothing" with scenarios {
+  rows = """
+    order PO-1 PAVING 500
+    final PO-1 200 INV-1
+    credit PO-1 50 INV-1
+    reopen PO-1
+    credit PO-1 20 INV-1
+    order PO-2 MAINS 100
+    final PO-2 100
+    reopen PO-2
+    bill PO-2 1
+    amend PO-2 MAINS 25
+
+    """
+
+  stdout = """
+    Balances for 2026
+
+    Department and line  Fund       Budget  Carried   Spent  Committed  Available  Lapsed
+    Streets                       1,000.00     0.00  130.00     320.00     550.00    0.00
+      PAVING             General  1,000.00     0.00  130.00     320.00     550.00    0.00
+    Utilities                     1,000.00     0.00  100.00      25.00     875.00    0.00
+      MAINS              Water    1,000.00     0.00  100.00      25.00     875.00    0.00
+    All departments               2,000.00     0.00  230.00     345.00   1,425.00    0.00
+
+    Still committed  Order  Amount  Of which carried
+      PAVING         PO-1   320.00              0.00
+      MAINS          PO-2    25.00              0.00
+
+    Refused
+      row 14, PO-2: the bill is more than the 0.00 that the order has left
+
+    """
+
+  with_tool(() => {
+    expect run_command("balances -", input: two_funds + rows) == CommandResult { stdout }
+  })
+}
+
+test "a reopened order's tolerance counts the excess that it paid" with scenarios {
+  rows = """
+    tolerance 10% 500
+    order PO-1 PAVING 200 MAINS 100
+    final PO-1 330 INV-1
+    reopen PO-1
+    credit PO-1 330 INV-1
+    final PO-1 363.01 INV-1
+    final PO-1 363 INV-1
+
+    """
+
+  stdout = """
+    Balances for 2026
+
+    Department and line  Fund       Budget  Carried   Spent  Committed  Available  Lapsed
+    Streets                       1,000.00     0.00  242.00       0.00     758.00    0.00
+      PAVING             General  1,000.00     0.00  242.00       0.00     758.00    0.00
+    Utilities                     1,000.00     0.00  121.00       0.00     879.00    0.00
+      MAINS              Water    1,000.00     0.00  121.00       0.00     879.00    0.00
+    All departments               2,000.00     0.00  363.00       0.00   1,637.00    0.00
+
+    Refused
+      row 11, PO-1: the bill is more than the 330.00 that the order has left
+
+    """
+
+  with_tool(() => {
+    expect run_command("balances -", input: two_funds + rows) == CommandResult { stdout }
+  })
+}
+
+test "compare traces a reopening, and lists only the bills after it" with scenarios {
+  rows = """
+    order PO-1 PAVING 400 MAINS 200
+    final PO-1 150 INV-1
+    reopen PO-1
+    bill PO-1 60 INV-2
+    final PO-1 300 INV-3
+
+    """
+
+  stdout = """
+    Available money in 2026
+
+    Department and line  Fund     Old module       New  Difference
+    Streets                           900.00    660.00      240.00
+      PAVING             General      900.00    660.00      240.00
+    Utilities                         950.00    830.00      120.00
+      MAINS              Water        950.00    830.00      120.00
+    All departments                 1,850.00  1,490.00      360.00
+
+    PAVING differs by 240.00
+      row 8   PO-1  300.00  accepted, but the old module can't reopen an order
+      row 10  PO-1  -60.00  accepted, but the old module had closed the order
+
+    MAINS differs by 120.00
+      row 8   PO-1  150.00  accepted, but the old module can't reopen an order
+      row 10  PO-1  -30.00  accepted, but the old module had closed the order
+
+    Bills that only one side paid
+      row 9   PO-1   60.00  accepted, but the old module had closed the order
+      row 10  PO-1  300.00  accepted, but the old module had closed the order
+
+    """
+
+  with_tool(() => {
+    expect run_command("compare -", input: two_funds + rows)
+      == CommandResult { exit_code: 1, stdout }
+  })
+}
+
+test "a reopen that's refused or moves no money is no difference" with scenarios {
+  rows = """
+    reopen PO-1
+    order PO-1 PAVING 100
+    reopen PO-1
+    final PO-1 100
+    reopen PO-1
+
+    """
+
+  stdout = """
+    Available money in 2026
+
+    Department and line  Fund     Old module       New  Difference
+    Streets                           900.00    900.00        0.00
+      PAVING             General      900.00    900.00        0.00
+    Utilities                       1,000.00  1,000.00        0.00
+      MAINS              Water      1,000.00  1,000.00        0.00
+    All departments                 1,900.00  1,900.00        0.00
+
+    The two sides never differed in available money or bills paid.
+
+    """
+
+  with_tool(() => {
+    expect run_command("compare -", input: two_funds + rows) == CommandResult { stdout }
+  })
+}
+
+test "a reopen with no order, or with anything after it, is malformed" with scenarios {
+  row = each("reopen", "reopen PO-1 100")
+  with_tool(() => {
+    expect run_command(
+      "balances -",
+      input: "{two_funds}order PO-1 PAVING 100\ncancel PO-1\n{row}\n",
+    ) == stops_with("row 8: expected reopen ORDER")
+  })
+}
+
 test "a mistake in the journal is reported by its row, with no figures" with scenarios {
   (rows, message) = each(
     ("year 2028", "the next year is 2027"),
@@ -783,7 +1035,7 @@ test "a mistake in the journal is reported by its row, with no figures" with sce
     ("cancel 1\0", "this isn't UTF-8 text, or it has a control character"),
     (
       "pay 1 5",
-      "pay isn't one of year, line, budget, order, amend, bill, final, cancel, credit, tolerance",
+      "pay isn't one of year, line, budget, order, amend, bill, final, cancel, credit, tolerance, reopen",
     ),
     ("tolerance 5 250", "5 isn't a percentage from 0% to 100%, such as 5% or 2.25%"),
     ("year 27", "27 isn't a four-digit year"),

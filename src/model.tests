@@ -13,6 +13,9 @@ pub data Cent {
   invoice: InvoiceId? = none,  // that it was spent on
 }
 
+// The cents that a final bill or a cancellation released, and the year in which it did.
+pub data Closing { year: Int, cents: List<Cent> }
+
 pub data Model {
   year: Int = 0,
   budgets: Map<LineCode, Int> = Map(),
@@ -20,8 +23,8 @@ pub data Model {
   lapsed: List<Cent> = [],         // in this year
   spent_earlier: List<Cent> = [],  // in earlier years
   lines_of: Map<OrderId, List<LineCode>> = Map(),
-  closed: List<OrderId> = [],
-  ordered: List<(OrderId, LineCode, Int)> = [],  // every order's amounts and amendments
+  closed: Map<OrderId, Closing> = Map(),
+  ordered: List<(OrderId, LineCode, Int)> = [],  // every order's amounts, amendments and excesses
   tolerance: Tolerance = Tolerance {},
 }
 
@@ -98,6 +101,8 @@ fn Model.pay_excess(edit self, order: OrderId, excess: Int, invoice: InvoiceId?)
       if @available(lines[at]) <= 0 { fail Refusal.would_overdraw(lines[at]) }
       @cents.push(Cent { order, line: lines[at], year: @year, is_spent: true, invoice })
     }
+
+    @ordered.push((order, lines[at], cents))
   }
 }
 
@@ -132,6 +137,24 @@ fn Model.refund_cent(edit self, order: OrderId, line: LineCode, invoice: Invoice
   if @closed.has(order) { @release(newest) }
 }
 
+// A cent that lapsed this year comes back as it was. Any other has to be one of this year's.
+fn Model.reopen(edit self, order: OrderId) {
+  closing = @closed.swap_remove(order) else fail Refusal.not_closed
+  for cent in closing.cents {
+    if closing.year == @year and cent.year < @year {
+      at = @lapsed.find(cent) else panic("the cent didn't lapse")
+      @cents.insert(0, @lapsed.remove(at))
+    } else {
+      @cents.push(Cent { ..cent, year: @year })
+    }
+  }
+
+  for line in @lines_of[order] {
+    has_given = @cents.any(cent => cent.is_held(order, line) and cent.year == @year)
+    if has_given and @available(line) < 0 { fail Refusal.would_overdraw(line) }
+  }
+}
+
 // Each cent goes to the line that's furthest below its exact share.
 fn shared(cents: Int, weights: [Int]) -> List<Int> {
   whole = weights.sum()
@@ -156,7 +179,7 @@ fn Model.carry_out(edit self, order: OrderId, request: Request) {
     if @lines_of.has(order) { fail Refusal.number_in_use }
   } else {
     if not @lines_of.has(order) { fail Refusal.no_such_order }
-    if @closed.has(order) and request is not :credit(_, _) { fail Refusal.already_closed }
+    if @closed.has(order) and request is not :credit(_, _) | :reopen { fail Refusal.already_closed }
   }
 
   match request {
@@ -164,14 +187,17 @@ fn Model.carry_out(edit self, order: OrderId, request: Request) {
     :partial_bill(amount, invoice) | :final_bill(amount, invoice) =>
       @pay(order, amount.units, invoice, is_final: request is :final_bill(_, _))
     :credit(amount, invoice) => @credit(order, amount.units, invoice)
+    :reopen => @reopen(order)
   }
 
   if request is :final_bill(_, _) {
+    var cents = List<Cent>()
     while @cents.find_where(cent => cent.order == order and not cent.is_spent) is some(at) {
+      cents.push(@cents[at])
       @release(at)
     }
 
-    @closed.push(order)
+    @closed[order] = Closing { year: @year, cents }
   }
 }
 

@@ -68,13 +68,16 @@ static enum bud_status post(OldBudget *self, const char *order, Request request)
     // The module takes a bill without its invoice number.
     case Request_partial_bill: return bud_pay(budget, order, request.partial_bill.amount.units, 0);
     case Request_final_bill: return bud_pay(budget, order, request.final_bill.amount.units, 1);
-    case Request_credit: break;
+    case Request_credit:
+    case Request_reopen: break;
   }
   abort();
 }
 
 static Posting old_budget_OldBudget_post(OldBudget *self, Text order, Request request) {
-  if (request.kind == Request_credit) return Posting_takes_no_credits;  // It has no call for one.
+  // The module has no call for these two.
+  if (request.kind == Request_credit) return Posting_takes_no_credits;
+  if (request.kind == Request_reopen) return Posting_never_reopens;
   switch (post(self, c_string(order), request)) {
     case BUD_OK: return Posting_posted;
     case BUD_PARTLY_POSTED: return Posting_posted_in_part;

@@ -18,6 +18,7 @@ pub type Posting =
   | already_closed
   | decrease_too_large
   | takes_no_credits
+  | never_reopens
 
 pub port OldModule {
   OldBudget.open() -> OldBudget

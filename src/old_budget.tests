@@ -108,7 +108,7 @@ test "habit 5: the new year keeps what last year's order releases" {
 // The entry with each of its amounts multiplied.
 fn scaled(entry: Entry, factor: Int) -> Entry {
   match entry {
-    :year(_) | :line(_, _, _) | :tolerance(_) => entry
+    :year(_) | :line(_, _, _) | :tolerance(_) | :request(_, :reopen) => entry
     :budget(code, change) => :budget(code, change * factor)
     :request(order, :place(shares)) => :request(order, :place(scaled_split(shares, factor)))
     :request(order, :amend(changes)) => :request(order, :amend(scaled_split(changes, factor)))

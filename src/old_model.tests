@@ -35,7 +35,7 @@ pub fn OldModel.add(edit self, entry: Entry) -> Posting? {
 }
 
 fn OldModel.post(edit self, order: OrderId, request: Request) -> Posting {
-  if request is not :place(_) | :credit(_, _) {
+  if request is not :place(_) | :credit(_, _) | :reopen {
     if not @held.has(order) { return :no_such_order }
     if @closed.has(order) { return :already_closed }
   }
@@ -44,6 +44,7 @@ fn OldModel.post(edit self, order: OrderId, request: Request) -> Posting {
     :place(shares) => return @place(order, shares)
     :amend(changes) => return @amend(order, changes)
     :credit(_, _) => return :takes_no_credits
+    :reopen => return :never_reopens
     :partial_bill(amount, _) => @pay(order, amount.units)
     :final_bill(amount, _) => {
       @pay(order, amount.units)

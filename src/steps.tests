@@ -26,6 +26,7 @@ pub type Step =
   | partial_bill(Number, Share, InvoiceNumber?)
   | final_bill(Number, Share?, InvoiceNumber?)
   | credit(Number, Share, InvoiceNumber)
+  | reopen(Number)
 
 pub const opening_cents = 40
 
@@ -51,6 +52,7 @@ pub fn Step.request(self) -> (OrderId, Request)? {
       (OrderId(number.name), :final_bill(Usd.units(cents else 0), invoice?.id()))
     :credit(number, cents, invoice) =>
       (OrderId(number.name), :credit(Usd.units(cents), invoice.id()))
+    :reopen(number) => (OrderId(number.name), :reopen)
   }
 }
 
@@ -220,6 +222,7 @@ fn row_text(entry: Entry) -> Text {
     :request(order, :final_bill(amount, none)) if amount == 0 => "cancel {order}"
     :request(order, :final_bill(amount, invoice)) => "final {order} {amount} {invoice else ""}"
     :request(order, :credit(amount, invoice)) => "credit {order} {amount} {invoice}"
+    :request(order, :reopen) => "reopen {order}"
   }
 }
 

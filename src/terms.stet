@@ -33,19 +33,20 @@ pub type Request =
   | partial_bill(amount: Usd, invoice: InvoiceId?)
   | final_bill(amount: Usd, invoice: InvoiceId?)
   | credit(amount: Usd, invoice: InvoiceId)
+  | reopen
 
 // The lines that the request itself names.
 pub fn Request.lines(self) -> List<LineCode> {
   match self {
     :place(amounts) | :amend(amounts) => amounts.keys()
-    :partial_bill(_, _) | :final_bill(_, _) | :credit(_, _) => []
+    :partial_bill(_, _) | :final_bill(_, _) | :credit(_, _) | :reopen => []
   }
 }
 
 // The invoice that the request is about, if it gives a number.
 pub spec fn Request.invoice(self) -> InvoiceId? {
   match self {
-    :place(_) | :amend(_) => none
+    :place(_) | :amend(_) | :reopen => none
     :partial_bill(_, invoice) | :final_bill(_, invoice) => invoice
     :credit(_, invoice) => invoice
   }
