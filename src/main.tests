@@ -5,6 +5,7 @@ import ./expected as reports
 import ./old_budget { OldFigures, OldLine, OldModule }
 import ./steps {
   Step, busy_journal, cut_journal, entries_for, invoice_journal, journal_text, lean_journal,
+  reopen_journal,
 }
 
 const city_journal: [u8] = embed "../examples/city.journal"
@@ -1108,7 +1109,13 @@ test "spending that no bill explains exits with 3, with no figures" with scenari
 }
 
 test "balances prints what the model has" (steps: List<Step>, seed: u32) with scenarios {
-  entries = each(entries_for(steps), busy_journal(seed), cut_journal(seed), invoice_journal(seed))
+  entries = each(
+    entries_for(steps),
+    busy_journal(seed),
+    cut_journal(seed),
+    invoice_journal(seed),
+    reopen_journal(seed),
+  )
   with_tool(() => {
     outcome = run_command("balances -", input: journal_text(entries))
     expect (outcome.exit_code, outcome.stderr) == (0, "")
@@ -1117,7 +1124,13 @@ test "balances prints what the model has" (steps: List<Step>, seed: u32) with sc
 }
 
 test "compare prints what the two models have" (steps: List<Step>, seed: u32) with scenarios {
-  entries = each(entries_for(steps), busy_journal(seed), lean_journal(seed), invoice_journal(seed))
+  entries = each(
+    entries_for(steps),
+    busy_journal(seed),
+    lean_journal(seed),
+    invoice_journal(seed),
+    reopen_journal(seed),
+  )
   exit_code = if reports.has_differences(entries) { 1 } else { 0 }
   with_tool(() => {
     outcome = run_command("compare -", input: journal_text(entries))
@@ -1129,7 +1142,13 @@ test "compare prints what the two models have" (steps: List<Step>, seed: u32) wi
 // This goes by the money that the models spent, and not by which requests they accepted.
 test "the listed bills are all that differs in spending" (steps: List<Step>, seed: u32)
     with scenarios {
-  entries = each(entries_for(steps), busy_journal(seed), lean_journal(seed), invoice_journal(seed))
+  entries = each(
+    entries_for(steps),
+    busy_journal(seed),
+    lean_journal(seed),
+    invoice_journal(seed),
+    reopen_journal(seed),
+  )
   uneven = events_of(entries).filter(event => event.extra_spending() != 0)
   with_tool(() => {
     outcome = run_command("compare -", input: journal_text(entries))

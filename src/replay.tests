@@ -1,7 +1,7 @@
 import ./both_models { Event, events_of }
 import ./journal { Parser }
 import ./old_budget { OldModule }
-import ./steps { Step, busy_journal, entries_for, invoice_journal, lean_journal }
+import ./steps { Step, busy_journal, entries_for, invoice_journal, lean_journal, reopen_journal }
 import ./terms { Usd }
 import ./trace { Cause }
 
@@ -87,6 +87,14 @@ test "an excess is traced to how it's shared, unless the two sides have disagree
   ]
 }
 
+test "a reopening is traced only where it takes this year's money" {
+  rows = ["order A ROADS 200", "year 2027", "budget WATER 50", "amend A WATER 30", "cancel A"]
+  expect traces_of(rows[..] + ["reopen A"]) == [
+    ("ROADS", 10, "A", :lapse, 200),
+    ("WATER", 11, "A", :disagreement(none, :never_reopens), 30),
+  ]
+}
+
 // A crowds B out of ROADS in the old module, which then holds only the later 10 for it there.
 test "the old module isn't said to keep carried money that it never held" {
   expect traces_of([
@@ -140,7 +148,13 @@ test "a difference that no order explains is a failure" {
 }
 
 test "every difference is traced to its request, with a true cause" (steps: List<Step>, seed: u32) {
-  entries = each(entries_for(steps), busy_journal(seed), lean_journal(seed), invoice_journal(seed))
+  entries = each(
+    entries_for(steps),
+    busy_journal(seed),
+    lean_journal(seed),
+    invoice_journal(seed),
+    reopen_journal(seed),
+  )
   events = events_of(entries)
   var replay = Replay.new()
   for at, entry in entries { replay.add(at + 1, entry) }

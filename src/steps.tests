@@ -182,6 +182,31 @@ pub fn invoice_journal(seed: u32) -> List<Entry> {
   entries
 }
 
+// An invoice journal in which recent orders are often canceled or reopened, and budgets are
+// sometimes cut to nothing, so that what an order released may have been used, lapsed or expired.
+pub fn reopen_journal(seed: u32) -> List<Entry> {
+  var rng = random.new(seed), entries = List<Entry>(), budgets = Map<LineCode, Usd>(), newest = 0
+  for entry in invoice_journal(seed) {
+    entries.push(entry)
+    if entry is :budget(code, amount) { budgets[code] = amount }
+    :request(_, request) = entry else continue
+    if request is :place(_) { newest += 1 }
+
+    order = OrderId("PO{newest - rng.below(4)}")
+    match rng.below(20) {
+      0..=4 => entries.push(:request(order, :reopen))
+      5..=6 => entries.push(:request(order, :final_bill(0, none)))
+      7 => {
+        code = Code.all[rng.below(3)].code()
+        entries.push(:budget(code, -replace(edit budgets[code], 0)))
+      }
+      else => {}
+    }
+  }
+
+  entries
+}
+
 fn some_invoicing(edit rng: random.Rng) -> Request {
   id = InvoiceNumber.all[rng.below(2)].id()
   invoice = if rng.below(5) > 0 { some(id) } else { none }
