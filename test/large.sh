@@ -12,8 +12,9 @@ awk -v orders="$orders_per_year" '
   function pick(n) { invoice_seed = (invoice_seed * 48271) % 2147483647; return invoice_seed % n }
   function invoice_money(limit) { return sprintf("%d.%02d", 1 + pick(limit), pick(100)) }
   function some_invoice() { return pick(4) == 0 ? "" : "I" pick(2) }
+  function chance(n) { reopen_seed = (reopen_seed * 69621) % 2147483647; return reopen_seed % n }
   BEGIN {
-    seed = invoice_seed = 1
+    seed = invoice_seed = reopen_seed = 1
     for (year = 2026; year <= 2027; year++) {
       print "year", year
       print "tolerance", (year == 2026 ? "12.5% 250" : "50% 400")
@@ -32,7 +33,8 @@ awk -v orders="$orders_per_year" '
         if (pick(4) == 0) print "bill", billed, invoice_money(900), some_invoice()
         credited = pick(2) ? billed : "PO" (placed - pick(9000))
         if (pick(2) == 0) print "credit", credited, invoice_money(300), "I" pick(2)
-        print "final", some_order(), money(900), some_invoice()
+        print "final", (closed = some_order()), money(900), some_invoice()
+        if (chance(4) == 0) print "reopen", (chance(2) ? closed : "PO" (placed - chance(9000)))
       }
     }
   }' > journal
@@ -79,6 +81,23 @@ awk "$cents"'
     for (year in spent) if (spent[year] != 0) { print "wrong spending in " year; exit 1 }
     if (late_credits == 0) { print "expected credits for an earlier year"; exit 1 }
   }' balances journal
+
+# A closed order is reopened unless that would overdraw a line, and no other order is.
+awk '
+  FILENAME == "balances" { if (/^  row /) refused[$2 + 0] = $0; next }
+  /^year/ { year = $2 }
+  /^reopen/ && FNR in refused && ($2 in closed_in) != (refused[FNR] ~ /would overdraw/) {
+    print "wrongly refused: " $0; exit 1
+  }
+  FNR in refused { next }
+  /^final/ { closed_in[$2] = year }
+  /^reopen/ {
+    if (!($2 in closed_in)) { print "not closed: " $0; exit 1 }
+    if (closed_in[$2] == year) prompt++; else late++
+    delete closed_in[$2]
+  }
+  END { if (!prompt || !late) { print "expected to reopen orders from both years"; exit 1 } }
+  ' balances journal
 
 # Each line's traces add up to its difference.
 code=0
@@ -131,6 +150,14 @@ final 1 2,000,000,000,000,000
 END
 "$PROGRAM" compare journal > comparison
 grep -Eq '^  A +General +1,500,000,000,000,000.00 +1,500,000,000,000,000.00 +0.00$' comparison
+
+# A reopening has no amount, so it may move the largest any number of times.
+awk '{ print } END { for (i = 0; i < 100; i++) print "reopen 1\ncancel 1"; print "reopen 1" }' \
+  journal > reopened
+code=0
+"$PROGRAM" compare reopened > comparison || code=$?
+[ "$code" = 1 ]
+grep -q '^A differs by 1,500,000,000,000,000.00$' comparison
 
 echo 'budget A 0.01' >> journal
 code=0
