@@ -25,3 +25,8 @@ pub spec fn ClosedOrder.cost(self, code: LineCode) -> Usd {
   released = @released_on(code)
   released.current + if @is_this_year { 0 } else { released.carried }
 }
+
+// The part of what a line shows as lapsed this year that's down to the order's closing.
+pub spec fn ClosedOrder.lapsed_this_year(self, code: LineCode) -> Usd {
+  if @is_this_year { @released_on(code).carried } else { 0 }
+}

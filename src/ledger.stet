@@ -42,10 +42,18 @@ pub type Ledger {
     every code, _ in amounts { @lines.has(code) }
   }
 
+  // So do a closed order's, and it released money on no others.
+  claim every _, closed in @closed_orders {
+    (every code, _ in closed.amounts { @lines.has(code) })
+      and every code, _ in closed.released { closed.amounts.has(code) }
+  }
+
   // An invoice was paid by one of the orders, on that order's own lines.
   claim every key, invoice in @invoices {
     (@open_orders.has(key.0) or @closed_orders.has(key.0)) and every code, _ in invoice.payments {
-      @lines.has(code) and (not @open_orders.has(key.0) or @open_orders[key.0].has(code))
+      @lines.has(code)
+        and (not @open_orders.has(key.0) or @open_orders[key.0].has(code))
+        and (not @closed_orders.has(key.0) or @closed_orders[key.0].amounts.has(code))
     }
   }
 
@@ -54,6 +62,11 @@ pub type Ledger {
     @invoices.values().sum(each => each.paid_this_year(code).carried) <= line.spent_carried
       and @invoices.values().sum(each => each.paid_this_year(code).current)
         <= line.spent - line.spent_carried
+  }
+
+  // The carried money that reopening orders could take back really has lapsed this year.
+  claim every code, line in @lines {
+    @closed_orders.values().sum(each => each.lapsed_this_year(code)) <= line.lapsed
   }
 
   // No order is both open and closed.
@@ -110,12 +123,13 @@ pub fn Ledger.apply(edit self, order: OrderId, request: Request) -> Refusal? {
     }
   }
 
-  // Only an order or an amendment changes the amount that a tolerance goes by.
+  // Only an order, an amendment or an excess changes the amount that a tolerance goes by. A closed
+  // order keeps that, along with what it released.
   claim if result is none {
     match request {
       :place(changes) | :amend(changes) => is_amended(old self, self, order, changes)
       :partial_bill(_, _) | :credit(_, _) => identical(@open_orders, old @open_orders)
-      :final_bill(_, _) => true
+      :final_bill(_, _) => is_remembered(old self, self, order)
       :reopen => identical(@open_orders[order], (old @closed_orders)[order].amounts)
     }
   }
@@ -172,6 +186,16 @@ pub fn Ledger.apply(edit self, order: OrderId, request: Request) -> Refusal? {
     }
   }
 
+  // A reopening makes no money, and turns none of an earlier year's into this year's.
+  claim if request is :reopen {
+    every code, line in old @lines {
+      @lines[code].balance() + @lines[code].commitment(order).current
+          == line.balance() + line.commitment(order).current
+        and @lines[code].carried + @lines[code].lapsed == line.carried + line.lapsed
+        and @lines[code].lapsed >= 0
+    }
+  }
+
   // No request overdraws a line, or adds to an overdraft that a budget cut made.
   claim every code, line in old @lines { @lines[code].balance() >= min(line.balance(), 0) }
 
@@ -222,6 +246,7 @@ pub fn Ledger.amend(edit self, order: OrderId, changes: Map<LineCode, Usd>) {
   claim succeeds == old (@open_orders.has(order) and can_change(@lines, order, changes))
   claim if fails { identical(self, old self) }
   claim if succeeds { are_changed(old @lines, @lines, order, changes) }
+  claim if succeeds { is_amended(old self, self, order, changes) }
   claim if succeeds {
     total_held(@lines, order) == total_held(old @lines, order) + changes.values().sum()
   }
@@ -291,6 +316,7 @@ pub fn Ledger.settle(edit self, order: OrderId, amount: Usd, invoice: InvoiceId?
   claim if succeeds { are_settled(old self, @lines, order, amount) }
   claim if succeeds and invoice is some(id) { is_recorded(old @lines, self, order, id, amount) }
   claim if succeeds { not @open_orders.has(order) and @closed_orders.has(order) }
+  claim if succeeds { is_remembered(old self, self, order) }
   claim keeps_other_orders(old self, self, order)
 
   // No line gains more than the order took from this year's budget. Only an excess costs it any,
@@ -333,6 +359,12 @@ fn Ledger.add_excess(edit self, order: OrderId, bill: Usd) {
     are_raised(old self, @lines, order, bill)
   }
 
+  // The order's amount on each line rises by just what it now holds more.
+  claim every code, line in old @lines {
+    @ordered(order, code) - (old self).ordered(order, code)
+      == held_on(@lines[code], order) - held_on(line, order)
+  }
+
   excess = bill - @open_shares(order).sum()
   if 0 < excess <= @tolerance.allowance(@open_orders[order].values().sum()) {
     // allow(slow-guard): it only visits the order's own lines.
@@ -349,6 +381,12 @@ fn Ledger.close(edit self, order: OrderId) {
     @lines.has(code) and is_released(line, @lines[code], order)
   }
 
+  claim @closed_orders[order].is_this_year
+  claim identical(@closed_orders[order].amounts, (old @open_orders)[order])
+  claim every code, line in old @lines {
+    @closed_orders[order].released_on(code) == line.commitment(order)
+  }
+
   amounts = @open_orders.swap_remove(order) else panic("the order is open")
   var released = Map<LineCode, Commitment>()
   for code, _ in amounts {
@@ -360,6 +398,12 @@ fn Ledger.close(edit self, order: OrderId) {
           is_released(before, @lines[each], order)
         }
     }
+
+    invariant every each: LineCode {
+      released.has(each) == (amounts.has(each) and not _rest.has(each))
+    }
+
+    invariant every each, held in released { held == (old @lines)[each].commitment(order) }
 
     edit line = @lines[code]
     remainder = line.commitment(order)
@@ -464,6 +508,9 @@ fn Ledger.check_billable(self, order: OrderId, invoice: InvoiceId?) {
 }
 
 fn Ledger.check_reopenable(self, order: OrderId) {
+  claim succeeds == @can_reopen(order)
+  claim if fails Refusal(refusal) { @is_reason(refusal, order, :reopen) }
+
   if @open_orders.has(order) { fail Refusal.not_closed }
   closed = @closed_orders.get(order) else fail Refusal.no_such_order
   for code, _ in closed.released {
@@ -657,7 +704,31 @@ fn make_refunds(
 }
 
 fn restore_commitments(edit lines: Map<LineCode, Line>, order: OrderId, closed: ClosedOrder) {
-  for code, _ in closed.released { lines[code].restore(order, closed.to_restore(code)) }
+  proved require every code, _ in closed.released { lines.has(code) }
+  proved require every code, line in lines {
+    not line.commitments.has(order)
+      and closed.cost(code) <= max(line.balance(), 0)
+      and closed.lapsed_this_year(code) <= line.lapsed
+  }
+
+  claim every code, _ in lines { (old lines).has(code) }
+  claim every code, line in old lines {
+    lines.has(code)
+      and is_restored(line, lines[code], order, closed, code)
+      and (closed.released.has(code) or identical(lines[code], line))
+  }
+
+  for code, _ in closed.released {
+    invariant every each: LineCode {
+      if closed.released.has(each) and not _rest.has(each) {
+        lines.has(each) and is_restored((old lines)[each], lines[each], order, closed, each)
+      } else {
+        identical(lines.get(each), (old lines).get(each))
+      }
+    }
+
+    lines[code].restore(order, closed.to_restore(code))
+  }
 }
 
 // When a request is accepted.
@@ -1018,6 +1089,20 @@ pub spec fn is_refunded(
     }
 }
 
+// On each line, the closed order has a record of just what it didn't pay, and how much of that
+// lapsed. Its amount there is as it was, plus whatever the line paid above what it held.
+pub spec fn is_remembered(before: Ledger, after: Ledger, order: OrderId) -> Bool {
+  closed = after.closed_orders.get(order) else return false
+  closed.is_this_year and every code, line in before.lines {
+    now = after.lines.get(code) else line
+    remainder = held_on(line, order) - (now.spent - line.spent)
+    released = closed.released_on(code)
+    released.carried + released.current == max(remainder, 0)
+      and released.carried == now.lapsed - line.lapsed
+      and (closed.amounts.get(code) else 0) == before.ordered(order, code) + max(-remainder, 0)
+  }
+}
+
 // The order is open, with the amounts that it was closed with, and no invoice has changed.
 pub spec fn is_reopened(before: Ledger, after: Ledger, order: OrderId) -> Bool {
   closed = before.closed_orders.get(order) else return false
@@ -1042,6 +1127,7 @@ pub spec fn is_restored(
   held_on(after, order) == released.carried + released.current
     and after.commitment(order).current == closed.cost(code)
     and after.balance() == before.balance() - closed.cost(code)
+    and after.carried == before.carried + after.commitment(order).carried
     and after.lapsed == before.lapsed - after.commitment(order).carried
     and after.spent == before.spent
     and after.spent_carried == before.spent_carried

@@ -191,7 +191,7 @@ pub fn Line.release(edit self, order: OrderId, amount: Usd) {
 // available, and carried money out of what has lapsed.
 pub fn Line.restore(edit self, order: OrderId, held: Commitment) {
   proved require not @commitments.has(order)
-  require held.current <= max(@available(), 0) and held.carried <= @lapsed
+  proved require held.current <= max(@balance(), 0) and held.carried <= @lapsed
   claim @commitment(order) == held
   claim @balance() == (old self).balance() - held.current
   claim @carried == old @carried + held.carried and @lapsed == old @lapsed - held.carried

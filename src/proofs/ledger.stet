@@ -110,6 +110,13 @@ proof fn settled_in_steps(
       and after[code].balance() >= raised[code].balance()
   }
 
+  claim every code, line in before.lines {
+    remainder = held_on(line, order) - (after[code].spent - line.spent)
+    held_on(paid[code], order) == max(remainder, 0)
+      and held_on(raised[code], order) == held_on(line, order) + max(-remainder, 0)
+      and after[code].lapsed == line.lapsed + paid[code].commitment(order).carried
+  }
+
   prove every code, _ in before.lines {
     raised.has(code)
       and paid.has(code)
