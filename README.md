@@ -73,7 +73,8 @@ These hold for the new ledger, in src/ledger.stet and the modules that it uses, 
   is more than the order has left on that line. Either then changes the order by just its amounts.
 - A bill is accepted exactly when its order is open, hasn't paid its invoice number, and has that much
   left. A final bill may also be over by no more than the tolerance, if every line has its part of the
-  excess available. Only an order or an amendment changes the amount that the tolerance goes by.
+  excess available. Only an order, an amendment or a paid excess changes the amount that the tolerance
+  goes by.
 - A bill adds exactly its amount to spending. With no excess, that's all out of its own order's
   commitment, and on each line carried money goes first. With one, each line pays all that the order
   held there, and its part of the excess out of what's available.
@@ -88,7 +89,13 @@ These hold for the new ledger, in src/ledger.stet and the modules that it uses, 
   money as carried. A closed one stays closed: this year's money is available, and the rest lapses.
   For an earlier year's invoice, it all lapses, and no other figure changes. So a credit never turns
   an earlier year's money into this year's.
-- Each line's share of a bill, an excess or a credit is less than a cent from its exact proportion.
+- A `reopen` is accepted exactly when its order is closed, and every line has available what it must
+  give of this year's money. On each line, the order then holds exactly what its latest closing
+  released, and its amount is as it was, plus that line's part of any excess. No spending or invoice
+  changes.
+- Reopening makes no money. The order gets back carried money only if its closing let that lapse this
+  year, and holds it as carried. The rest comes out of what's available.
+ an excess or a credit is less than a cent from its exact proportion.
 - No request overdraws a line or touches another order. One that's refused changes nothing, and the
   reason that the ledger gives is true.
 - No request changes this year's budget, or makes more available than its order took from it. A line
@@ -129,5 +136,5 @@ each cent by the ledger's rules, and the other has the old module's five habits.
   for rounding is at most a cent, times its own order's bills, times that order's other lines.
 
 Examples test malformed journals, how the columns line up, and exit codes 2 and 3. test/large.sh
-replays 100,000 orders on 2,000 lines, with invoice numbers, tolerances and credits. By hand, a million
-such orders took under a minute, and about 1.4 GB.
+replays 100,000 orders on 2,000 lines, with invoice numbers, tolerances, credits and reopenings. By
+hand, a million such orders took under a minute, and about 1.6 GB.
