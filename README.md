@@ -66,54 +66,69 @@ that's cut short is believed if it still makes sense, as when `final PO-1 850` b
 
 ## What's proved
 These hold for the new ledger, in src/ledger.stet and the modules that it uses, as the command calls it.
-- A line's available money equals its budget, with what was carried, less its spending and each
-  order's open commitment, to the cent.
-- A new order is accepted exactly when its number is unused and every line has its share available.
-  An amendment is accepted exactly when its order is open, each increase is available and no decrease
-  is more than the order has left on that line. Either then changes the order by just its amounts.
-- A bill is accepted exactly when its order is open, hasn't paid its invoice number, and has that much
-  left. A final bill may also be over by no more than the tolerance, if every line has its part of the
-  excess available. Only an order, an amendment or a paid excess changes the amount that the tolerance
-  goes by.
-- A bill adds exactly its amount to spending. With no excess, that's all out of its own order's
-  commitment, and on each line carried money goes first. With one, each line pays all that the order
-  held there, and its part of the excess out of what's available.
-- A partial bill leaves its order open, and changes nothing that's available. A final bill closes it.
-  Of the remainder, this year's money is available again, and carried money lapses.
-- A numbered bill is recorded with just what each line paid, and how much of that was carried money.
-  Only a credit lowers those amounts, and year end keeps them. So no order pays a number twice, unless
-  it was credited in full between.
-- A credit is accepted exactly when that much is left of its invoice, and takes just that much off it.
-  No line gets back more than it paid, and on each line this year's money comes back first.
-- For this year's invoice, a credit lowers spending. An open order holds the money again, carried
-  money as carried. A closed one stays closed: this year's money is available, and the rest lapses.
-  For an earlier year's invoice, it all lapses, and no other figure changes. So a credit never turns
-  an earlier year's money into this year's.
-- A `reopen` is accepted exactly when its order is closed, and every line has available what it must
-  give of this year's money. On each line, the order then holds exactly what its latest closing
-  released, and its amount is as it was, plus that line's part of any excess. No spending or invoice
-  changes.
-- Reopening makes no money. The order gets back carried money only if its closing let that lapse this
-  year, and holds it as carried. The rest comes out of what's available.
- an excess or a credit is less than a cent from its exact proportion.
-- No request overdraws a line or touches another order. One that's refused changes nothing, and the
-  reason that the ledger gives is true.
-- No request changes this year's budget, or makes more available than its order took from it. A line
-  never has more available than this year's budget.
+A *request* is an order, an amendment, a bill, a cancellation, a credit or a `reopen`. An *excess* is
+how far a final bill is above what its order has left. Money that *lapses* can't be spent.
+
+**Available money**
+- A line's available money is its budget plus what was carried, less its spending and what open orders
+  hold there, to the cent. It's never more than this year's budget.
+- No request overdraws a line, changes a budget or touches another order. None makes more money
+  available than its order took from this year's budget.
+- A refused request changes nothing, and the reason given is true.
 - Setting a line's budget changes no other line, no order, and nothing that's spent, carried or lapsed.
-- At year end, every open order keeps all that it held, and none of that counts as the new year's
-  money. A closed order holds nothing.
+  A cut can still overdraw the line.
+
+**Orders**
+- A new order is accepted exactly when its number is unused and every line has its share available.
+- An amendment is accepted exactly when its order is open, each increase is available, and no decrease
+  is more than the order has left on that line.
+- Each changes what the order holds by just the amounts given.
+
+**Bills**
+- A bill is accepted exactly when its order is open, hasn't paid its invoice number, and has that much
+  left. A final bill may also have an excess within the tolerance, if every line has its part available.
+- The tolerance goes by the order's amount, which only an amendment or a paid excess changes. It limits
+  each final bill, so a reopened order may pay another excess.
+- A bill adds exactly its amount to spending. It's paid from what its order holds, carried money first
+  on each line. Only an excess comes out of available money, once the order has paid all that it held.
+- A partial bill leaves its order open. A final bill closes it: of what's left, this year's money is
+  available again, and carried money lapses.
+- Each line's share of a bill, an excess or a credit is less than a cent from its exact proportion.
+- No order pays an invoice number twice, in any year, unless it was credited in full between. That only
+  covers a number written in exactly the same way. `INV-7` and `inv-7` are both paid, and so are two
+  numbers that differ by an invisible character.
+
+**Credits**
+- A credit is accepted exactly when that much is left of its invoice, and takes just that much off it.
+- No line gets back more than it paid of the invoice. On each line, this year's money comes back first.
+- A credit for this year's invoice lowers spending. An open order holds the money again, carried money
+  as carried. A closed order stays closed: this year's money is available again, and the rest lapses.
+- A credit for an earlier year's invoice all lapses, and changes no other figure.
+- A credit never turns an earlier year's money into this year's.
+
+**Reopening**
+- On each line, a reopened order holds exactly what its latest closing released. Its amount is as it
+  was, plus that line's part of any excess. No spending or invoice changes.
+- Reopening makes no money. Carried money that the closing let lapse this year comes back as carried.
+  The rest comes out of this year's available money.
+- A `reopen` is accepted exactly when its order is closed, and each line has enough available for
+  what it must give of this year's money.
+
+**Year end**
+- Every open order keeps all that it held, and none of that counts as the new year's money. A closed
+  order holds nothing.
 - A line has an overdraft exactly when it has less than nothing available, and of just that much. The
-  part that's put down to open orders is the smaller of that and this year's money that they hold.
-  The rest has been spent.
+  part that's put down to open orders is the overdraft, or this year's money that they hold if that's
+  less. The rest has been spent.
+- Every line that's recorded as ending a year overdrawn, and no other, is passed to the next year with
+  the exact amount (src/replay.stet). Recording the lines, and passing on the part that's in open
+  orders, is only tested.
 
-In src/replay.stet, every line that's recorded as ending a year overdrawn, and no other, is passed to
-the next year with its exact overdraft. Recording the lines, and printing them in order, is only tested.
-
-The proofs stop there: they don't cover what the ledger is given, or what's printed from it. Nor do
-they rule out a crash. The ledger stops the program if a sum overflows, or if it's given an unknown
-line, a share or a credit that isn't positive, or a negative bill. That the journal's checks keep those
-out is only tested. So is that an order's amount as amended is never negative on a line.
+**Where the proofs stop.** Reading the journal, handing its rows and the old module's budgets to the
+ledger, and printing the reports are only tested. Nor do the proofs rule out a crash. The ledger stops
+the program if a sum overflows, or if it's given an unknown line, a share or a credit that isn't
+positive, or a negative bill. That the journal's checks keep those out is only tested. So is that an
+order's amount as amended is never negative on a line.
 
 ## What's checked on every run
 If either of these fails, nothing is reported.
