@@ -1023,6 +1023,60 @@ test "a reopen with no order, or with anything after it, is malformed" with scen
   })
 }
 
+test "an invoice number's case is ignored, and a refusal spells it as its row does" with scenarios {
+  rows = """
+    line ENGINES General Fire Station #2
+    order PO-1 PAVING 200
+    bill PO-1 40 INV-7
+    bill PO-1 40 inv-7
+    credit PO-1 40.01 Inv-7
+    credit PO-1 40 inv-7
+    bill PO-1 35 iNV-7
+    final PO-1 35 INV-7
+    bill PO-1 10 INV7
+    bill PO-1 5 #7
+    bill po-1 1 INV-8
+      # a comment # may have more
+
+    """
+
+  stdout = """
+    Balances for 2026
+
+    Department and line  Fund       Budget  Carried  Spent  Committed  Available  Lapsed
+    Streets                       1,000.00     0.00  50.00     150.00     800.00    0.00
+      PAVING             General  1,000.00     0.00  50.00     150.00     800.00    0.00
+    Utilities                     1,000.00     0.00   0.00       0.00   1,000.00    0.00
+      MAINS              Water    1,000.00     0.00   0.00       0.00   1,000.00    0.00
+    Fire Station #2                   0.00     0.00   0.00       0.00       0.00    0.00
+      ENGINES            General      0.00     0.00   0.00       0.00       0.00    0.00
+    All departments               2,000.00     0.00  50.00     150.00   1,800.00    0.00
+
+    Still committed  Order  Amount  Of which carried
+      PAVING         PO-1   150.00              0.00
+
+    Refused
+      row 9, PO-1: invoice inv-7 has already been paid
+      row 10, PO-1: the credit is more than the 40.00 left of invoice Inv-7
+      row 13, PO-1: invoice INV-7 has already been paid
+      row 16, po-1: there's no such order
+
+    """
+
+  with_tool(() => {
+    expect run_command("balances -", input: two_funds + rows) == CommandResult { stdout }
+  })
+}
+
+test "a no-break space after an invoice number is malformed" with scenarios {
+  rows = "order PO-1 PAVING 100\nbill PO-1 40 INV-7\nbill PO-1 40 INV-7\u{a0}\n"
+  with_tool(() => {
+    expect run_command("balances -", input: two_funds + rows) == stops_with(
+      "row 8: an invoice number may have only ASCII letters, digits and punctuation, and not U+00A0"
+    )
+  })
+}
+
 test "a mistake in the journal is reported by its row, with no figures" with scenarios {
   (rows, message) = each(
     ("year 2028", "the next year is 2027"),
