@@ -488,6 +488,13 @@ pub fn Ledger.has_paid(self, order: OrderId, id: InvoiceId) -> Bool {
   @invoices.get((order, id)) is some(invoice) and invoice.left() > 0
 }
 
+// Bills and credits are accepted by what's left of their invoice, so that has to be the same
+// however they spell its number.
+pub proof fn invoice_case_is_ignored(ledger: Ledger, order: OrderId, a: InvoiceId, b: InvoiceId) {
+  require Str(a).equals_no_case_ascii(Str(b))
+  claim ledger.unrefunded(order, a) == ledger.unrefunded(order, b)
+}
+
 // What's left of an open order on each of its lines.
 pub fn Ledger.open_shares(self, order: OrderId) -> List<Usd> {
   require @open_orders.has(order)

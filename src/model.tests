@@ -37,7 +37,7 @@ pub fn Cent.is_held(self, order: OrderId, line: LineCode) -> Bool {
 }
 
 fn Cent.is_spent_on(self, order: OrderId, invoice: InvoiceId) -> Bool {
-  @order == order and @invoice == invoice
+  @order == order and @invoice is some(paid) and Str(paid).equals_no_case_ascii(Str(invoice))
 }
 
 fn Model.held(self, order: OrderId, line: LineCode) -> Int {

@@ -11,8 +11,15 @@ pub table Code | fund: Str | department: Str {
   parks        | "Parks"   | "Public Works"
 }
 
+// Two numbers, each with two spellings.
+pub table InvoiceNumber | spelling: Str {
+  x                     | "INV-7"
+  x_again               | "inv-7"
+  y                     | "Inv7"
+  y_again               | "iNV7"
+}
+
 pub type Number = a | b | c | d
-pub type InvoiceNumber = x | y
 pub type Share = Int where 1 <= it <= 20
 pub type Change = Int where -10 <= it <= 10
 
@@ -32,7 +39,7 @@ pub const opening_cents = 40
 
 pub fn Code.code(self) -> LineCode { LineCode(@name) }
 
-fn InvoiceNumber.id(self) -> InvoiceId { InvoiceId(@name) }
+fn InvoiceNumber.id(self) -> InvoiceId { InvoiceId(@spelling) }
 
 pub fn tolerance_of(percent: Percent, cap_cents: Int) -> Tolerance {
   Tolerance { percent, cap: Usd.units(cap_cents) }
@@ -208,7 +215,7 @@ pub fn reopen_journal(seed: u32) -> List<Entry> {
 }
 
 fn some_invoicing(edit rng: random.Rng) -> Request {
-  id = InvoiceNumber.all[rng.below(2)].id()
+  id = InvoiceNumber.all[rng.below(4)].id()
   invoice = if rng.below(5) > 0 { some(id) } else { none }
   match rng.below(10) {
     0 => :amend(some_split(edit rng, -2, 5))

@@ -3,7 +3,10 @@
 pub type Usd = Decimal(2)
 pub type LineCode = distinct Text
 pub type OrderId = distinct Text
-pub type InvoiceId = distinct Text
+
+// An invoice number as a row spells it. Only ASCII letters, digits and punctuation are allowed, as
+// other characters may be invisible or look the same as those.
+pub type InvoiceId = distinct Text where it.bytes.all(byte => byte is '!'..='~')
 
 pub type Hundredths = Decimal(2)
 pub type Percent = Hundredths where 0 <= it <= 100
