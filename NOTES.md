@@ -21,7 +21,8 @@ These bind the command, and not the old module, which keeps the habits that lega
    paid by the old module alone.
 8. Every line that ends a year overdrawn, and no other, is named in the next year's balances with its
    exact overdraft.
-9. No order pays an invoice number twice, unless it was credited in full between.
+9. No order pays an invoice number twice, in either case of its letters, unless it was credited in full
+   between.
 10. No line gets back more of an invoice than it paid.
 11. A credit never turns an earlier year's money into this year's.
 12. Reopening changes no line's spending, and every paid invoice stays paid.
@@ -54,7 +55,7 @@ These bind the command, and not the old module, which keeps the habits that lega
 - A malformed row, an unknown or repeated line, a budget below zero or a year out of sequence ends the
   replay, with no report.
 - A comment takes a whole row. A `#` later in a row is ordinary text, as in `Fire Station #2`.
-- Names are compared exactly, including their case.
+- Names other than invoice numbers are compared exactly, including their case.
 - A journal's amounts, without their signs, may add up to 10,000,000,000,000,000 dollars, so that
   cents fit in 64 bits on both sides. Credits and tolerance caps count toward that.
 - A difference is reported in the year that it arose, even if it had canceled out by year end.
@@ -71,6 +72,7 @@ These bind the command, and not the old module, which keeps the habits that lega
 - A bill, even a final one of 0, is refused if its order has paid that number in any year. Only an
   unknown or closed order is reported first. Other orders may use the number.
 - An invoice that's refused, for 0, or credited in full counts as unpaid.
+- A refusal spells the number as its own row does.
 
 ### Tolerance
 - A final bill goes by the latest `tolerance` row, whenever its order was placed, and in whichever

@@ -51,9 +51,12 @@ row, even a comment, has to be UTF-8 with no control character but the tab.
 | `credit PO-1 30 INV-7` | Refunds some or all of a paid invoice, on an open or a closed order. NOTES.md says where the money goes. |
 | `tolerance 2.5% 250` | From here on, a final bill may exceed what its order has left by the smaller of 250 and 2.5% of the order as amended. |
 
-A bill's invoice number is one word, and may be left out. An order refuses a number that it has paid,
-unless that invoice has since been credited in full. A tolerance's percentage is 0% to 100%, unsigned,
-with two decimals at most, and its cap can't be negative.
+An invoice number is one word of ASCII letters, digits and punctuation, which a bill may leave out.
+Numbers that differ only in case are the same, but `INV7` and `INV-7` still differ. An order refuses a
+number that it has paid, unless that invoice has since been credited in full.
+
+A tolerance's percentage is 0% to 100%, unsigned, with two decimals at most, and its cap can't be
+negative.
 
 A `reopen` is refused if it would overdraw a line, as when the released money has since been used.
 Carried money that was released this year comes back from Lapsed. The rest comes out of this year's
@@ -94,9 +97,8 @@ how far a final bill is above what its order has left. Money that *lapses* can't
 - A partial bill leaves its order open. A final bill closes it: of what's left, this year's money is
   available again, and carried money lapses.
 - Each line's share of a bill, an excess or a credit is less than a cent from its exact proportion.
-- No order pays an invoice number twice, in any year, unless it was credited in full between. That only
-  covers a number written in exactly the same way. `INV-7` and `inv-7` are both paid, and so are two
-  numbers that differ by an invisible character.
+- No order pays an invoice number twice, in any year or in either case of its letters, unless it was
+  credited in full between.
 
 **Credits**
 - A credit is accepted exactly when that much is left of its invoice, and takes just that much off it.

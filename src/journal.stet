@@ -33,6 +33,7 @@ pub type BadRow =
   | bad_year(Text)
   | bad_amount(Text)
   | bad_percentage(Text)
+  | bad_invoice(Char)
   | not_positive(Text)
   | negative(Text)
   | repeated_line(LineCode)
@@ -46,6 +47,8 @@ pub fn BadRow.message(self) -> Text {
     :bad_year(word) => "{word} isn't a four-digit year"
     :bad_amount(word) => "{word} isn't an amount such as 1250 or 1,250.75"
     :bad_percentage(word) => "{word} isn't a percentage from 0% to 100%, such as 5% or 2.25%"
+    :bad_invoice(char) => "an invoice number may have only ASCII letters, digits and punctuation, "
+      + "and not U+{Int(char).hex(4).upper_ascii()}"  // The character itself may be invisible.
     :not_positive(word) => "the amount has to be above zero, and {word} isn't"
     :negative(word) => "the amount can't be below zero, as {word} is"
     :repeated_line(code) => "line {code} is named twice"
@@ -79,7 +82,7 @@ pub fn Parser.parse(edit self, row: [u8]) -> Entry? {
       :request(OrderId(order), :final_bill(@amount_or_zero(amount), invoice_of(words)))
     (:cancel, [order]) => :request(OrderId(order), :final_bill(0, none))
     (:credit, [order, amount, invoice]) =>
-      :request(OrderId(order), :credit(@positive_amount(amount), InvoiceId(invoice)))
+      :request(OrderId(order), :credit(@positive_amount(amount), parse_invoice(invoice)))
     (:tolerance, [percent, cap]) =>
       :tolerance(Tolerance { percent: parse_percentage(percent), cap: @amount_or_zero(cap) })
     (:reopen, [order]) => :request(OrderId(order), :reopen)
@@ -87,7 +90,15 @@ pub fn Parser.parse(edit self, row: [u8]) -> Entry? {
   }
 }
 
-fn invoice_of(bill: [Str]) -> InvoiceId? { InvoiceId(try bill.get(3)) }
+fn invoice_of(bill: [Str]) -> InvoiceId? { parse_invoice(try bill.get(3)) }
+
+fn parse_invoice(word: Str) -> InvoiceId {
+  for char in word.chars {
+    if char is not '!'..='~' { fail BadRow.bad_invoice(char) }
+  }
+
+  InvoiceId.of(word) else panic("every character is allowed")
+}
 
 fn parse_year(word: Str) -> Int {
   if word.size == 4 and word.parse_digits(10) is some(year) { return Int(year) }

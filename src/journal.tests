@@ -36,6 +36,18 @@ test "a bill may end with one word, which is its invoice number" {
   expect parse("cancel 1 INV-7") fails :wrong_operands(:cancel)
 }
 
+test "an invoice number has any ASCII letters, digits and punctuation, and nothing else" {
+  keyword = each("bill", "final", "credit")
+  for byte in u8('!')..=u8('~') { expect parse("{keyword} 1 5 7{Char(byte)}") is not none }
+
+  // A no-break space, a zero-width space, a soft hyphen, an en dash, a Cyrillic A and a wide 7.
+  for char in "\u{a0}\u{200b}\u{ad}\u{2013}\u{410}\u{ff17}".chars {
+    for number in ["{char}", "{char}A7", "A{char}7", "A7{char}"] {
+      expect parse("{keyword} 1 5 {number}") fails :bad_invoice(_)
+    }
+  }
+}
+
 test "a credit is a positive amount of an invoice" {
   expect parse("credit 1 30 INV-7") == :request("1", :credit(30, "INV-7"))
   expect parse("credit 1 {each("0", "-5")} INV-7") fails :not_positive(_)

@@ -9,7 +9,7 @@ import ./line {
   keeps_others,
 }
 import ./shares { is_fair_share, share_out }
-import ./terms { InvoiceId, LineCode, OrderId, Request, Tolerance, Usd }
+import ./terms { InvoiceId, InvoiceKey, LineCode, OrderId, Request, Tolerance, Usd }
 
 pub type Refusal =
   | number_in_use
@@ -29,7 +29,7 @@ pub type Ledger {
   // Each order's amount as amended on each line, in the order that it named them.
   pub readonly open_orders: Map<OrderId, Map<LineCode, Usd>> = Map(),
   pub readonly closed_orders: Map<OrderId, ClosedOrder> = Map(),
-  pub readonly invoices: Map<(OrderId, InvoiceId), Invoice> = Map(),  // of every year
+  pub readonly invoices: Map<(OrderId, InvoiceKey), Invoice> = Map(),  // of every year
   pub readonly tolerance: Tolerance = Tolerance {},
 }
   // Only an open order holds money, and it knows every line where it does.
@@ -169,7 +169,7 @@ pub fn Ledger.apply(edit self, order: OrderId, request: Request) -> Refusal? {
       and @lines[code].budget == line.budget
       and @lines[code].balance() - line.balance()
         <= if request is :credit(_, id) {
-          (old @invoices).get((order, id))?.paid_this_year(code).current else 0
+          (old @invoices).get((order, id.key()))?.paid_this_year(code).current else 0
         } else {
           line.commitment(order).current
         }
@@ -182,7 +182,7 @@ pub fn Ledger.apply(edit self, order: OrderId, request: Request) -> Refusal? {
       @lines[code].balance() + @lines[code].commitment(order).current
         <= line.balance()
           + line.commitment(order).current
-          + ((old @invoices).get((order, id))?.paid_this_year(code).current else 0)
+          + ((old @invoices).get((order, id.key()))?.paid_this_year(code).current else 0)
     }
   }
 
@@ -295,7 +295,7 @@ pub fn Ledger.pay(edit self, order: OrderId, amount: Usd, invoice: InvoiceId? = 
   }
 
   if invoice is some(id) {
-    @invoices[(order, id)] = invoice_for(@lines, order, codes, payments)
+    @invoices[(order, id.key())] = invoice_for(@lines, order, codes, payments)
   }
 
   make_payments(edit @lines, order, codes, payments)
@@ -440,7 +440,7 @@ pub fn Ledger.credit(edit self, order: OrderId, amount: Usd, id: InvoiceId) {
 
   if not @has_order(order) { fail Refusal.no_such_order }
   if not @has_paid(order, id) { fail Refusal.not_paid(id) }
-  edit invoice = @invoices[(order, id)]
+  edit invoice = @invoices[(order, id.key())]
   if amount > invoice.left() { fail Refusal.credit_too_large(invoice.left(), id) }
 
   refunds = invoice.credit(amount)
@@ -485,7 +485,7 @@ pub fn Ledger.has_order(self, order: OrderId) -> Bool {
 pub fn Ledger.has_paid(self, order: OrderId, id: InvoiceId) -> Bool {
   claim result == (@unrefunded(order, id) > 0)
 
-  @invoices.get((order, id)) is some(invoice) and invoice.left() > 0
+  @invoices.get((order, id.key())) is some(invoice) and invoice.left() > 0
 }
 
 // Bills and credits are accepted by what's left of their invoice, so that has to be the same
@@ -759,7 +759,7 @@ pub spec fn Ledger.can_bill(self, order: OrderId, invoice: InvoiceId?) -> Bool {
 
 // What the order has paid of an invoice, less its credits.
 pub spec fn Ledger.unrefunded(self, order: OrderId, id: InvoiceId) -> Usd {
-  @invoices.get((order, id))?.unrefunded() else 0
+  @invoices.get((order, id.key()))?.unrefunded() else 0
 }
 
 pub spec fn Ledger.can_settle(self, order: OrderId, bill: Usd) -> Bool {
@@ -1032,7 +1032,7 @@ pub spec fn is_recorded(
   bill: Usd,
 ) -> Bool {
   if bill == 0 { return after.unrefunded(order, id) == 0 }
-  invoice = after.invoices.get((order, id)) else return false
+  invoice = after.invoices.get((order, id.key())) else return false
   invoice.is_this_year and invoice.unrefunded() == bill and every code, line in before {
     after.lines.has(code) and is_payment(invoice.paid_on(code), line, after.lines[code], order)
   }
@@ -1052,8 +1052,8 @@ pub spec fn are_refunded(
   id: InvoiceId,
   amount: Usd,
 ) -> Bool {
-  was = before.invoices.get((order, id)) else return false
-  now = after.invoices.get((order, id)) else return false
+  was = before.invoices.get((order, id.key())) else return false
+  now = after.invoices.get((order, id.key())) else return false
   is_credited(was, now, amount) and every code, line in before.lines {
     after.lines.has(code)
       and is_refunded(
@@ -1156,8 +1156,8 @@ pub spec fn keeps_other_invoices(
   order: OrderId,
   invoice: InvoiceId?,
 ) -> Bool {
-  every other: (OrderId, InvoiceId) {
-    (other.0 == order and invoice == other.1)
+  every other: (OrderId, InvoiceKey) {
+    (other.0 == order and invoice?.key() == other.1)
       or identical(after.invoices.get(other), before.invoices.get(other))
   }
 }

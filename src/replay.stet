@@ -138,7 +138,7 @@ fn Replay.post(edit self, row: Int, order: OrderId, request: Request) {
   has_excess = request is :final_bill(amount, _)
     and amount > codes.sum(code => @ledger.lines[code].commitment(order).open())
   is_late_credit = request is :credit(_, id)
-    and @ledger.invoices.get((order, id)) is some(invoice)
+    and @ledger.invoices.get((order, id.key())) is some(invoice)
     and not invoice.is_this_year
   outcome = Outcome {
     row,

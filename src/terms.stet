@@ -8,6 +8,15 @@ pub type OrderId = distinct Text
 // other characters may be invisible or look the same as those.
 pub type InvoiceId = distinct Text where it.bytes.all(byte => byte is '!'..='~')
 
+// What an invoice is filed under, which is the same for every spelling of its number.
+pub type InvoiceKey = distinct Text
+
+pub fn InvoiceId.key(self) -> InvoiceKey { InvoiceKey(Str(self).lower_ascii()) }
+
+pub proof fn keys_ignore_only_case(a: InvoiceId, b: InvoiceId) {
+  claim (a.key() == b.key()) == Str(a).equals_no_case_ascii(Str(b))
+}
+
 pub type Hundredths = Decimal(2)
 pub type Percent = Hundredths where 0 <= it <= 100
 
