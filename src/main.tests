@@ -1077,6 +1077,14 @@ test "a no-break space after an invoice number is malformed" with scenarios {
   })
 }
 
+test "an order with an accepted order's number ends the replay" with scenarios {
+  rows = "order PO-1 PAVING 100\norder PO-1 MAINS 80\nfinal PO-1 80\n"
+  with_tool(() => {
+    expect run_command(each("compare -", "balances -"), input: two_funds + rows)
+      == stops_with("row 7: there's already an order PO-1")
+  })
+}
+
 test "a mistake in the journal is reported by its row, with no figures" with scenarios {
   (rows, message) = each(
     ("year 2028", "the next year is 2027"),
