@@ -1170,6 +1170,16 @@ test "spending that no bill explains exits with 3, with no figures" with scenari
   })
 }
 
+test "the replay ends at the first order that reuses a number" (steps: List<Step>, seed: u32)
+    with scenarios {
+  entries = each(entries_for(steps), busy_journal(seed), lean_journal(seed))
+  reuse = events_of(entries).first_where(event => event.refusal == :number_in_use) else return
+  with_tool(() => {
+    expect run_command("balances -", input: journal_text(entries))
+      == stops_with("row {reuse.row}: there's already an order {reuse.order}")
+  })
+}
+
 test "balances prints what the model has" (steps: List<Step>, seed: u32) with scenarios {
   entries = each(
     entries_for(steps),

@@ -100,6 +100,10 @@ pub type Replay {
 pub fn Replay.new() -> Replay { Replay { old_budget: OldBudget.open() } }
 
 pub fn Replay.add(edit self, row: Int, entry: Entry) {
+  // The replay never goes on with two orders under one number, as either could get the other's
+  // bills.
+  claim if entry is :request(order, :place(_)) and (old @ledger).has_order(order) { fails }
+
   if @year is none and entry is not :year(_) { fail Mistake.no_year }
   match entry {
     :year(number) => @start_year(number)
