@@ -49,7 +49,6 @@ These bind the command, and not the old module, which keeps the habits that lega
 - The odd cents of a bill, an excess or a credit go to the lines that rounding down cost most, and on
   a tie to the one that the order named first.
 - An order stays open until its final bill, even if it has nothing left.
-- An accepted order's number can never be used again. A refused order's can.
 - A request for an unknown order is refused, and the replay goes on. So is any but a credit or a
   `reopen` for a closed order.
 - A malformed row, an unknown or repeated line, a budget below zero or a year out of sequence ends the

@@ -51,6 +51,9 @@ row, even a comment, has to be UTF-8 with no control character but the tab.
 | `credit PO-1 30 INV-7` | Refunds some or all of a paid invoice, on an open or a closed order. NOTES.md says where the money goes. |
 | `tolerance 2.5% 250` | From here on, a final bill may exceed what its order has left by the smaller of 250 and 2.5% of the order as amended. |
 
+An `order` row with the number of an accepted order, open or closed, from any year, is a mistake that
+ends the replay with no report. A refused order's number can be used again.
+
 An invoice number is one word of ASCII letters, digits and punctuation, which a bill may leave out.
 Numbers that differ only in case are the same, but `INV7` and `INV-7` still differ. An order refuses a
 number that it has paid, unless that invoice has since been credited in full.
@@ -83,6 +86,7 @@ how far a final bill is above what its order has left. Money that *lapses* can't
 
 **Orders**
 - A new order is accepted exactly when its number is unused and every line has its share available.
+- The replay never gets past an order that has an accepted order's number (src/replay.stet).
 - An amendment is accepted exactly when its order is open, each increase is available, and no decrease
   is more than the order has left on that line.
 - Each changes what the order holds by just the amounts given.

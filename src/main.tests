@@ -2,6 +2,7 @@
 import server/scenarios { CommandResult, run_command, start_command }
 import ./both_models { events_of }
 import ./expected as reports
+import ./model { without_reused_numbers }
 import ./old_budget { OldFigures, OldLine, OldModule }
 import ./steps {
   Step, busy_journal, cut_journal, entries_for, invoice_journal, journal_text, lean_journal,
@@ -827,7 +828,6 @@ test "only a closed order is reopened, and it may be closed and reopened again" 
     amend PO-1 MAINS 100
     final PO-1 100
     reopen PO-1
-    order PO-1 PAVING 5
     year 2027
     bill PO-1 40
 
@@ -851,7 +851,6 @@ test "only a closed order is reopened, and it may be closed and reopened again" 
       row 6, PO-1: there's no such order
       row 8, PO-1: the order isn't closed
       row 11, PO-1: the order isn't closed
-      row 15, PO-1: that order number has been used
 
     Balances for 2027
 
@@ -1085,6 +1084,29 @@ test "an order with an accepted order's number ends the replay" with scenarios {
   })
 }
 
+test "a reopened order's number ends the replay too" with scenarios {
+  rows = """
+    reopen PO-1
+    order PO-1 PAVING 300
+    reopen PO-1
+    cancel PO-1
+    reopen PO-1
+    reopen PO-1
+    amend PO-1 MAINS 100
+    final PO-1 100
+    reopen PO-1
+    order PO-1 PAVING 5
+    year 2027
+    bill PO-1 40
+
+    """
+
+  with_tool(() => {
+    expect run_command("balances -", input: two_funds + rows)
+      == stops_with("row 15: there's already an order PO-1")
+  })
+}
+
 test "a mistake in the journal is reported by its row, with no figures" with scenarios {
   (rows, message) = each(
     ("year 2028", "the next year is 2027"),
@@ -1181,12 +1203,14 @@ test "the replay ends at the first order that reuses a number" (steps: List<Step
 }
 
 test "balances prints what the model has" (steps: List<Step>, seed: u32) with scenarios {
-  entries = each(
-    entries_for(steps),
-    busy_journal(seed),
-    cut_journal(seed),
-    invoice_journal(seed),
-    reopen_journal(seed),
+  entries = without_reused_numbers(
+    each(
+      entries_for(steps),
+      busy_journal(seed),
+      cut_journal(seed),
+      invoice_journal(seed),
+      reopen_journal(seed),
+    )
   )
   with_tool(() => {
     outcome = run_command("balances -", input: journal_text(entries))
@@ -1196,12 +1220,14 @@ test "balances prints what the model has" (steps: List<Step>, seed: u32) with sc
 }
 
 test "compare prints what the two models have" (steps: List<Step>, seed: u32) with scenarios {
-  entries = each(
-    entries_for(steps),
-    busy_journal(seed),
-    lean_journal(seed),
-    invoice_journal(seed),
-    reopen_journal(seed),
+  entries = without_reused_numbers(
+    each(
+      entries_for(steps),
+      busy_journal(seed),
+      lean_journal(seed),
+      invoice_journal(seed),
+      reopen_journal(seed),
+    )
   )
   exit_code = if reports.has_differences(entries) { 1 } else { 0 }
   with_tool(() => {
@@ -1214,12 +1240,14 @@ test "compare prints what the two models have" (steps: List<Step>, seed: u32) wi
 // This goes by the money that the models spent, and not by which requests they accepted.
 test "the listed bills are all that differs in spending" (steps: List<Step>, seed: u32)
     with scenarios {
-  entries = each(
-    entries_for(steps),
-    busy_journal(seed),
-    lean_journal(seed),
-    invoice_journal(seed),
-    reopen_journal(seed),
+  entries = without_reused_numbers(
+    each(
+      entries_for(steps),
+      busy_journal(seed),
+      lean_journal(seed),
+      invoice_journal(seed),
+      reopen_journal(seed),
+    )
   )
   uneven = events_of(entries).filter(event => event.extra_spending() != 0)
   with_tool(() => {

@@ -229,6 +229,16 @@ pub fn Model.add(edit self, entry: Entry) -> Refusal? {
   none
 }
 
+// Leaves out each order that would end the replay. One that reuses a refused order's number stays.
+pub fn without_reused_numbers(entries: [Entry]) -> List<Entry> {
+  var model = Model {}, kept = List<Entry>()
+  for entry in entries {
+    if model.add(entry) != :number_in_use { kept.push(entry) }
+  }
+
+  kept
+}
+
 fn set_budget(edit ledger: Ledger, edit model: Model, code: Code, cents: Int) {
   ledger.set_budget(code.code(), Usd.units(cents))
   model.budgets[code.code()] = cents

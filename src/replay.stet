@@ -59,7 +59,11 @@ spec fn passes_overdrafts_on(years: [Year]) -> Bool {
 }
 
 // An error in the journal itself. Unlike a refused request, it ends the replay.
-pub type Mistake = no_year | wrong_year(expected: Int) | bad_line(LineCode, LineProblem)
+pub type Mistake =
+  | no_year
+  | wrong_year(expected: Int)
+  | bad_line(LineCode, LineProblem)
+  | order_exists(OrderId)
 
 pub fn Mistake.message(self) -> Text {
   match self {
@@ -68,6 +72,7 @@ pub fn Mistake.message(self) -> Text {
     :bad_line(code, :no_such_line) => "there's no budget line {code}"
     :bad_line(code, :line_exists) => "there's already a budget line {code}"
     :bad_line(code, :negative_budget) => "the budget of {code} would be below zero"
+    :order_exists(order) => "there's already an order {order}"
   }
 }
 
@@ -144,17 +149,20 @@ fn Replay.post(edit self, row: Int, order: OrderId, request: Request) {
   is_late_credit = request is :credit(_, id)
     and @ledger.invoices.get((order, id.key())) is some(invoice)
     and not invoice.is_this_year
+  refusal = @ledger.apply(order, request)
+  if refusal is some(:number_in_use) { fail Mistake.order_exists(order) }
+
   outcome = Outcome {
     row,
     order,
-    refusal: @ledger.apply(order, request),
+    refusal,
     posting: @old_budget.post(order, request),
     has_excess,
     is_late_credit,
     first_disagreement: history.first_disagreement,
   }
 
-  if outcome.refusal is some(refusal) { @refused.push(Refused { row, order, refusal }) }
+  if refusal is some(reason) { @refused.push(Refused { row, order, refusal: reason }) }
   if outcome.one_sided_bill(request) is some(bill) { @one_sided_bills.push(bill) }
   if outcome.is_disagreement() {
     history.first_disagreement = history.first_disagreement else row

@@ -1,5 +1,6 @@
 import ./both_models { Event, events_of }
 import ./journal { Parser }
+import ./model { without_reused_numbers }
 import ./old_budget { OldModule }
 import ./steps { Step, busy_journal, entries_for, invoice_journal, lean_journal, reopen_journal }
 import ./terms { Usd }
@@ -125,7 +126,7 @@ test "the old module isn't said to keep carried money that it had spent" {
 }
 
 // A crowds B out of the old module, which first hears of B in 2027.
-test "the old module isn't said to keep carried money from an order that it took this year" {
+test "a reused number ends the replay, even if the old module would take it" {
   expect traces_of([
     "order A ROADS 600 WATER 501",
     "order B ROADS 500",
@@ -133,11 +134,20 @@ test "the old module isn't said to keep carried money from an order that it took
     "budget ROADS 800",
     "order B ROADS 300",
     "cancel B",
-  ])
-    == [
-      ("ROADS", 10, "B", :disagreement(:number_in_use, :posted), -300),
-      ("ROADS", 11, "B", :earlier_disagreement(7), 300),
-    ]
+  ]) fails Mistake.order_exists("B")
+}
+
+test "a closed order's number ends the replay in any year, with or without the money" {
+  expect traces_of([
+    "order A ROADS 1",
+    "cancel A",
+    each("budget WATER 1", "year 2027"),
+    "order A WATER 1",
+  ]) fails Mistake.order_exists("A")
+}
+
+test "a refused order's number may be used again, and so may another case of an accepted one's" {
+  expect traces_of(["order A WATER 501", "order A WATER 499", "order a WATER 1"]) == []
 }
 
 test "a difference that no order explains is a failure" {
@@ -148,12 +158,14 @@ test "a difference that no order explains is a failure" {
 }
 
 test "every difference is traced to its request, with a true cause" (steps: List<Step>, seed: u32) {
-  entries = each(
-    entries_for(steps),
-    busy_journal(seed),
-    lean_journal(seed),
-    invoice_journal(seed),
-    reopen_journal(seed),
+  entries = without_reused_numbers(
+    each(
+      entries_for(steps),
+      busy_journal(seed),
+      lean_journal(seed),
+      invoice_journal(seed),
+      reopen_journal(seed),
+    )
   )
   events = events_of(entries)
   var replay = Replay.new()
