@@ -911,7 +911,47 @@ test "reopening leaves credits as they were, and may hold nothing" with scenario
   })
 }
 
-test "a reopened order's tolerance counts the excess that it paid" with scenarios {
+test "an order's excesses share one tolerance, however often it's reopened" with scenarios {
+  rows = """
+    tolerance 10% 10
+    order PO-1 PAVING 100
+    final PO-1 110 INV-1
+    reopen PO-1
+    final PO-1 10 INV-2
+    tolerance 0% 0
+    amend PO-1 PAVING 20
+    final PO-1 20 INV-2
+    tolerance 10% 500
+    order PO-2 MAINS 100
+    final PO-2 106 INV-1
+    reopen PO-2
+    final PO-2 4.01 INV-2
+    final PO-2 4 INV-2
+
+    """
+
+  stdout = """
+    Balances for 2026
+
+    Department and line  Fund       Budget  Carried   Spent  Committed  Available  Lapsed
+    Streets                       1,000.00     0.00  130.00       0.00     870.00    0.00
+      PAVING             General  1,000.00     0.00  130.00       0.00     870.00    0.00
+    Utilities                     1,000.00     0.00  110.00       0.00     890.00    0.00
+      MAINS              Water    1,000.00     0.00  110.00       0.00     890.00    0.00
+    All departments               2,000.00     0.00  240.00       0.00   1,760.00    0.00
+
+    Refused
+      row 10, PO-1: the bill is more than the 0.00 that the order has left
+      row 18, PO-2: the bill is more than the 0.00 that the order has left
+
+    """
+
+  with_tool(() => {
+    expect run_command("balances -", input: two_funds + rows) == CommandResult { stdout }
+  })
+}
+
+test "an excess still counts after it's credited" with scenarios {
   rows = """
     tolerance 10% 500
     order PO-1 PAVING 200 MAINS 100
@@ -926,15 +966,71 @@ test "a reopened order's tolerance counts the excess that it paid" with scenario
   stdout = """
     Balances for 2026
 
-    Department and line  Fund       Budget  Carried   Spent  Committed  Available  Lapsed
-    Streets                       1,000.00     0.00  242.00       0.00     758.00    0.00
-      PAVING             General  1,000.00     0.00  242.00       0.00     758.00    0.00
-    Utilities                     1,000.00     0.00  121.00       0.00     879.00    0.00
-      MAINS              Water    1,000.00     0.00  121.00       0.00     879.00    0.00
-    All departments               2,000.00     0.00  363.00       0.00   1,637.00    0.00
+    Department and line  Fund       Budget  Carried  Spent  Committed  Available  Lapsed
+    Streets                       1,000.00     0.00   0.00     220.00     780.00    0.00
+      PAVING             General  1,000.00     0.00   0.00     220.00     780.00    0.00
+    Utilities                     1,000.00     0.00   0.00     110.00     890.00    0.00
+      MAINS              Water    1,000.00     0.00   0.00     110.00     890.00    0.00
+    All departments               2,000.00     0.00   0.00     330.00   1,670.00    0.00
+
+    Still committed  Order  Amount  Of which carried
+      PAVING         PO-1   220.00              0.00
+      MAINS          PO-1   110.00              0.00
 
     Refused
       row 11, PO-1: the bill is more than the 330.00 that the order has left
+      row 12, PO-1: the bill is more than the 330.00 that the order has left
+
+    """
+
+  with_tool(() => {
+    expect run_command("balances -", input: two_funds + rows) == CommandResult { stdout }
+  })
+}
+
+test "an earlier year's excess counts, and isn't part of what the percentage is of" with scenarios {
+  rows = """
+    tolerance 10% 500
+    order PO-1 PAVING 200 MAINS 100
+    final PO-1 330 INV-1
+    reopen PO-1
+    credit PO-1 30 INV-1
+    year 2027
+    budget PAVING 1,000
+    budget MAINS 1,000
+    final PO-1 30.01 INV-2
+    amend PO-1 PAVING 100 MAINS 50
+    final PO-1 195.01 INV-2
+    final PO-1 195 INV-2
+
+    """
+
+  stdout = """
+    Balances for 2026
+
+    Department and line  Fund       Budget  Carried   Spent  Committed  Available  Lapsed
+    Streets                       1,000.00     0.00  200.00      20.00     780.00    0.00
+      PAVING             General  1,000.00     0.00  200.00      20.00     780.00    0.00
+    Utilities                     1,000.00     0.00  100.00      10.00     890.00    0.00
+      MAINS              Water    1,000.00     0.00  100.00      10.00     890.00    0.00
+    All departments               2,000.00     0.00  300.00      30.00   1,670.00    0.00
+
+    Still committed  Order  Amount  Of which carried
+      PAVING         PO-1    20.00              0.00
+      MAINS          PO-1    10.00              0.00
+
+    Balances for 2027
+
+    Department and line  Fund       Budget  Carried   Spent  Committed  Available  Lapsed
+    Streets                       1,000.00    20.00  130.00       0.00     890.00    0.00
+      PAVING             General  1,000.00    20.00  130.00       0.00     890.00    0.00
+    Utilities                     1,000.00    10.00   65.00       0.00     945.00    0.00
+      MAINS              Water    1,000.00    10.00   65.00       0.00     945.00    0.00
+    All departments               2,000.00    30.00  195.00       0.00   1,835.00    0.00
+
+    Refused
+      row 14, PO-1: the bill is more than the 30.00 that the order has left
+      row 16, PO-1: the bill is more than the 180.00 that the order has left
 
     """
 
