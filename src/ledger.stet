@@ -30,6 +30,7 @@ pub type Ledger {
   pub readonly open_orders: Map<OrderId, Map<LineCode, Usd>> = Map(),
   pub readonly closed_orders: Map<OrderId, ClosedOrder> = Map(),
   pub readonly invoices: Map<(OrderId, InvoiceKey), Invoice> = Map(),  // of every year
+  pub readonly excesses: Map<OrderId, Usd> = Map(),  // each order's total, if it has paid any
   pub readonly tolerance: Tolerance = Tolerance {},
 }
   // Only an open order holds money, and it knows every line where it does.
@@ -132,6 +133,23 @@ pub fn Ledger.apply(edit self, order: OrderId, request: Request) -> Refusal? {
       :final_bill(_, _) => is_remembered(old self, self, order)
       :reopen => identical(@open_orders[order], (old @closed_orders)[order].amounts)
     }
+  }
+
+  // Every excess is counted, and nothing takes one off the count.
+  claim @excess_paid(order) - (old self).excess_paid(order)
+    == if result is none and request is :final_bill(amount, _) {
+      max(amount - total_held(old @lines, order), 0)
+    } else {
+      0
+    }
+
+  // Whenever an order pays an excess, all of its excesses together are within the tolerance.
+  claim if @excess_paid(order) > (old self).excess_paid(order) {
+    (old @open_orders).get(order) is some(amounts)
+      and @tolerance.allows(
+        @excess_paid(order),
+        amounts.values().sum() - (old self).excess_paid(order),
+      )
   }
 
   claim if result is none and request is :partial_bill(amount, _) {
@@ -352,11 +370,19 @@ fn Ledger.add_excess(edit self, order: OrderId, bill: Usd) {
   }
 
   claim if fails or not (old self).tolerates(order, bill) { identical(self, old self) }
-  claim identical(self, Ledger { ..old self, lines: @lines, open_orders: @open_orders })
+  claim identical(self, Ledger {
+    ..old self,
+    lines: @lines,
+    open_orders: @open_orders,
+    excesses: @excesses,
+  })
+
   claim @open_orders.has(order) and keeps_other_orders(old self, self, order)
   claim total_spent(@lines) == total_spent(old @lines)
   claim if succeeds and (old self).tolerates(order, bill) {
     are_raised(old self, @lines, order, bill)
+      and @excess_paid(order)
+        == (old self).excess_paid(order) + bill - total_held(old @lines, order)
   }
 
   // The order's amount on each line rises by just what it now holds more.
@@ -369,6 +395,7 @@ fn Ledger.add_excess(edit self, order: OrderId, bill: Usd) {
   if 0 < excess <= @tolerance.allowance(@open_orders[order].values().sum()) {
     // allow(slow-guard): it only visits the order's own lines.
     @amend(order, share_out(excess, @open_orders[order]))
+    @excesses[order] = @excess_paid(order) + excess
   }
 }
 
@@ -480,6 +507,9 @@ pub fn Ledger.start_next_year(edit self) {
 pub fn Ledger.has_order(self, order: OrderId) -> Bool {
   @open_orders.has(order) or @closed_orders.has(order)
 }
+
+// All the excesses that the order has paid, in any year, credited or not.
+pub fn Ledger.excess_paid(self, order: OrderId) -> Usd { @excesses.get(order) else 0 }
 
 // An invoice that has been credited in full counts as unpaid.
 pub fn Ledger.has_paid(self, order: OrderId, id: InvoiceId) -> Bool {
@@ -1146,7 +1176,8 @@ pub spec fn keeps_other_orders(before: Ledger, after: Ledger, order: OrderId) ->
   every other: OrderId {
     other == order
       or (identical(after.open_orders.get(other), before.open_orders.get(other))
-        and identical(after.closed_orders.get(other), before.closed_orders.get(other)))
+        and identical(after.closed_orders.get(other), before.closed_orders.get(other))
+        and after.excess_paid(other) == before.excess_paid(other))
   }
 }
 

@@ -5,8 +5,8 @@ import ./expected as reports
 import ./model { without_reused_numbers }
 import ./old_budget { OldFigures, OldLine, OldModule }
 import ./steps {
-  Step, busy_journal, cut_journal, entries_for, invoice_journal, journal_text, lean_journal,
-  reopen_journal,
+  Step, busy_journal, cut_journal, entries_for, excess_journal, invoice_journal, journal_text,
+  lean_journal, reopen_journal,
 }
 
 const city_journal: [u8] = embed "../examples/city.journal"
@@ -1304,6 +1304,7 @@ test "balances prints what the model has" (steps: List<Step>, seed: u32) with sc
       entries_for(steps),
       busy_journal(seed),
       cut_journal(seed),
+      excess_journal(seed),
       invoice_journal(seed),
       reopen_journal(seed),
     )

@@ -25,6 +25,7 @@ pub data Model {
   lines_of: Map<OrderId, List<LineCode>> = Map(),
   closed: Map<OrderId, Closing> = Map(),
   ordered: List<(OrderId, LineCode, Int)> = [],  // every order's amounts, amendments and excesses
+  excesses: List<(OrderId, Int)> = [],
   tolerance: Tolerance = Tolerance {},
 }
 
@@ -92,10 +93,14 @@ fn Model.pay_excess(edit self, order: OrderId, excess: Int, invoice: InvoiceId?)
   amounts = lines.map(
     line => @ordered.filter(each => each.0 == order and each.1 == line).sum(each => each.2)
   )
-  if excess > min(@tolerance.cap.units, amounts.sum() * @tolerance.percent.units / 100 / 100) {
+  earlier = @excesses.filter(each => each.0 == order).sum(each => each.1)
+  tolerated =
+    min(@tolerance.cap.units, (amounts.sum() - earlier) * @tolerance.percent.units / 100 / 100)
+  if excess > tolerated - earlier {
     fail Refusal.bill_too_large(Usd.units(lines.sum(line => @held(order, line))))
   }
 
+  @excesses.push((order, excess))
   for at, cents in shared(excess, amounts) {
     for _ in 0..cents {
       if @available(lines[at]) <= 0 { fail Refusal.would_overdraw(lines[at]) }

@@ -214,6 +214,30 @@ pub fn reopen_journal(seed: u32) -> List<Entry> {
   entries
 }
 
+// Six years of small orders that are reopened after every final bill, so that each asks for several
+// excesses, with credits, amendments and other tolerances between them.
+pub fn excess_journal(seed: u32) -> List<Entry> {
+  var rng = random.new(seed), entries: List<Entry> = [:year(2026)]
+  for code in Code.all { entries.push(:line(code.code(), code.fund, code.department)) }
+  for year in 2026..2032 {
+    for code in Code.all { entries.push(:budget(code.code(), Usd.units(rng.below(40)))) }
+    entries.push(:request(OrderId("PO{year}"), :place(some_split(edit rng, 2, 8))))
+    for at in 0..24 {
+      if at % 8 == 0 {
+        entries.push(:tolerance(tolerance_of(Percent.units(rng.below(10_001)), rng.below(20))))
+      }
+
+      (order, request) = (OrderId("PO{year - rng.below(2)}"), some_invoicing(edit rng))
+      entries.push(:request(order, request))
+      if request is :final_bill(_, _) { entries.push(:request(order, :reopen)) }
+    }
+
+    entries.push(:year(year + 1))
+  }
+
+  entries
+}
+
 fn some_invoicing(edit rng: random.Rng) -> Request {
   id = InvoiceNumber.all[rng.below(4)].id()
   invoice = if rng.below(5) > 0 { some(id) } else { none }
