@@ -27,6 +27,7 @@ These bind the command, and not the old module, which keeps the habits that lega
 11. A credit never turns an earlier year's money into this year's.
 12. Reopening changes no line's spending, and every paid invoice stays paid.
 13. An order that has just been reopened holds exactly what its closing released on each line.
+14. Whenever an order pays an excess, all of its excesses together are within the tolerance then in force.
 
 ## Other rules
 - Both sides get each line's budget from the old module, so only an order can make them differ.
@@ -76,11 +77,12 @@ These bind the command, and not the old module, which keeps the habits that lega
 ### Tolerance
 - A final bill goes by the latest `tolerance` row, whenever its order was placed, and in whichever
   year. Before the first, there's no tolerance.
-- The percentage is of the order's whole amount as amended, rounded down to the cent. Bills and credits
-  don't change that amount, except that a reopened order's includes each excess that it has paid.
+- The percentage is of the order's whole amount as amended, without its excesses, rounded down to the
+  cent. Bills and credits don't change that amount. If it's below zero, because a credited excess was
+  amended away, no excess is allowed.
 - With an excess, each line pays all that the order has left there. The excess is shared in proportion
-  to the order's amount as amended on each line, out of this year's available money, even for a carried
-  order.
+  to the order's amount as amended on each line, with its earlier excesses, out of this year's
+  available money, even for a carried order.
 - If a line can't cover its part, the bill is refused whole, giving the first such line that the order
   named. An overdrawn line whose part is 0 doesn't stop it.
 - When both sides pay a final bill with an excess, and haven't disagreed about the order, all of that

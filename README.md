@@ -49,7 +49,7 @@ row, even a comment, has to be UTF-8 with no control character but the tab.
 | `cancel PO-1` | The same as a final bill of 0. |
 | `reopen PO-1` | Opens a closed order again. On each line, it holds what its latest final bill or cancellation released there. Its invoices stay paid. |
 | `credit PO-1 30 INV-7` | Refunds some or all of a paid invoice, on an open or a closed order. NOTES.md says where the money goes. |
-| `tolerance 2.5% 250` | From here on, a final bill may exceed what its order has left by the smaller of 250 and 2.5% of the order as amended. |
+| `tolerance 2.5% 250` | From here on, a final bill may exceed what its order has left by the smaller of 250 and 2.5% of the order as amended, less the order's earlier excesses. |
 
 An `order` row with the number of an accepted order, open or closed, from any year, is a mistake that
 ends the replay with no report. A refused order's number can be used again.
@@ -59,7 +59,9 @@ Numbers that differ only in case are the same, but `INV7` and `INV-7` still diff
 number that it has paid, unless that invoice has since been credited in full.
 
 A tolerance's percentage is 0% to 100%, unsigned, with two decimals at most, and its cap can't be
-negative.
+negative. Every excess that an order has paid counts against it, from any year, credited or not, and
+isn't part of the amount that the percentage is of. A bill within what its order has left needs no
+tolerance.
 
 A `reopen` is refused if it would overdraw a line, as when the released money has since been used.
 Carried money that was released this year comes back from Lapsed. The rest comes out of this year's
@@ -94,8 +96,10 @@ how far a final bill is above what its order has left. Money that *lapses* can't
 **Bills**
 - A bill is accepted exactly when its order is open, hasn't paid its invoice number, and has that much
   left. A final bill may also have an excess within the tolerance, if every line has its part available.
-- The tolerance goes by the order's amount, which only an amendment or a paid excess changes. It limits
-  each final bill, so a reopened order may pay another excess.
+- Whenever an order pays an excess, all of its excesses together are within the tolerance then in force.
+  No reopening, credit or year end takes one off that total.
+- Only an amendment or a paid excess changes an order's amount. The tolerance goes by that amount
+  without the excesses.
 - A bill adds exactly its amount to spending. It's paid from what its order holds, carried money first
   on each line. Only an excess comes out of available money, once the order has paid all that it held.
 - A partial bill leaves its order open. A final bill closes it: of what's left, this year's money is

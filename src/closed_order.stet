@@ -4,7 +4,7 @@ import ./terms { LineCode, Usd }
 
 // Both maps are in the order that it named its lines.
 pub data ClosedOrder {
-  amounts: Map<LineCode, Usd>,          // as amended, with any excess that its final bill paid
+  amounts: Map<LineCode, Usd>,          // as amended, with every excess that it has paid
   released: Map<LineCode, Commitment>,  // by its final bill or cancellation
   is_this_year: Bool = true,            // whether it was closed this year
 }

@@ -26,7 +26,8 @@ pub type Refusal =
 pub type Ledger {
   pub readonly lines: Map<LineCode, Line> = Map(),
 
-  // Each order's amount as amended on each line, in the order that it named them.
+  // Each order's amount as amended on each line, with its excesses, in the order that it named
+  // them.
   pub readonly open_orders: Map<OrderId, Map<LineCode, Usd>> = Map(),
   pub readonly closed_orders: Map<OrderId, ClosedOrder> = Map(),
   pub readonly invoices: Map<(OrderId, InvoiceKey), Invoice> = Map(),  // of every year
@@ -69,6 +70,8 @@ pub type Ledger {
   claim every code, line in @lines {
     @closed_orders.values().sum(each => each.lapsed_this_year(code)) <= line.lapsed
   }
+
+  claim every _, paid in @excesses { paid > 0 }
 
   // No order is both open and closed.
   claim every order, _ in @closed_orders { not @open_orders.has(order) }
@@ -392,11 +395,21 @@ fn Ledger.add_excess(edit self, order: OrderId, bill: Usd) {
   }
 
   excess = bill - @open_shares(order).sum()
-  if 0 < excess <= @tolerance.allowance(@open_orders[order].values().sum()) {
+  if 0 < excess <= @tolerance_left(order) {
     // allow(slow-guard): it only visits the order's own lines.
     @amend(order, share_out(excess, @open_orders[order]))
     @excesses[order] = @excess_paid(order) + excess
   }
+}
+
+// The largest excess that the order may still pay. This is 0 or less if it may pay none.
+fn Ledger.tolerance_left(self, order: OrderId) -> Usd {
+  proved require @open_orders.has(order)
+
+  paid = @excess_paid(order)
+  whole = @open_orders[order].values().sum() - paid
+  if whole < 0 { return 0 }  // A credited excess has been amended away.
+  @tolerance.allowance(whole) - paid
 }
 
 fn Ledger.close(edit self, order: OrderId) {
@@ -447,6 +460,7 @@ pub fn Ledger.reopen(edit self, order: OrderId) {
   claim if fails { identical(self, old self) }
   claim if fails Refusal(refusal) { @is_reason(refusal, order, :reopen) }
   claim if succeeds { is_reopened(old self, self, order) }
+  claim every _, line in @lines { line.lapsed >= 0 }
   claim keeps_other_orders(old self, self, order)
 
   @check_reopenable(order)
@@ -797,12 +811,14 @@ pub spec fn Ledger.can_settle(self, order: OrderId, bill: Usd) -> Bool {
     or (@tolerates(order, bill) and can_change(@lines, order, @excess_shares(order, bill)))
 }
 
-// Whether the bill is above what the order has left, and within the tolerance.
+// Whether the bill is above what the order has left, and within the tolerance along with the
+// order's earlier excesses.
 pub spec fn Ledger.tolerates(self, order: OrderId, bill: Usd) -> Bool {
   excess = bill - total_held(@lines, order)
+  paid = @excess_paid(order)
   excess > 0
     and @open_orders.get(order) is some(amounts)
-    and @tolerance.allows(excess, amounts.values().sum())
+    and @tolerance.allows(paid + excess, amounts.values().sum() - paid)
 }
 
 pub spec fn Ledger.excess_shares(self, order: OrderId, bill: Usd) -> Map<LineCode, Usd> {

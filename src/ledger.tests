@@ -327,3 +327,29 @@ test "a reopened order's amount has each line's part of the excess, once" {
     expect ledger.open_orders["A"] == split(220, 110) and ledger.open_shares("A") == [0, 0]
   }
 }
+
+test "a second excess is shared by amounts that include the first" {
+  var ledger = city()
+  ledger.set_tolerance(Tolerance { percent: 100, cap: 500 })
+  ledger.place("A", split(100, 0))
+  ledger.settle("A", 200)
+  ledger.reopen("A")
+  ledger.amend("A", split(0, 100))
+  ledger.settle("A", 190)
+  expect ledger.spent() == (260, 130)
+}
+
+test "an order that's amended to less than its excesses pays what it has left, and no more" {
+  var ledger = city()
+  ledger.set_tolerance(Tolerance { percent: 100, cap: 500 })
+  ledger.place("A", split(100, 0))
+  ledger.settle("A", 110, "7")
+  ledger.reopen("A")
+  ledger.credit("A", 110, "7")
+  left: Usd = each(0, 9.99, 10, 10.01)
+  ledger.amend("A", split(left - 110, 0))
+  expect ledger.settle("A", left + 0.01) fails :bill_too_large(_)
+
+  ledger.settle("A", left)
+  expect ledger.spent() == (left, 0)
+}

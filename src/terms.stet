@@ -20,10 +20,10 @@ pub proof fn keys_ignore_only_case(a: InvoiceId, b: InvoiceId) {
 pub type Hundredths = Decimal(2)
 pub type Percent = Hundredths where 0 <= it <= 100
 
-// How far a final bill may go above what its order has left.
+// How far an order's final bills, in total, may go above what it has left.
 pub data Tolerance { percent: Percent = 0, cap: Usd = 0 } where cap >= 0
 
-// The largest excess for an order whose whole amount is this.
+// The largest total of excesses for an order whose whole amount is this.
 pub fn Tolerance.allowance(self, whole: Usd) -> Usd {
   require whole >= 0
   claim 0 <= result and @allows(result, whole)
