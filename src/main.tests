@@ -1203,6 +1203,103 @@ test "a reopened order's number ends the replay too" with scenarios {
   })
 }
 
+test "a year differs if the two sides charged a bill to different lines" with scenarios {
+  input = """
+    year 2026
+    line PAVING General Streets
+    line MAINS Water Utilities
+    budget PAVING 1,000
+    order PO-1 PAVING 100
+    amend PO-1 PAVING -100 MAINS 100
+    year 2027
+    final PO-1 100
+
+    """
+
+  stdout = """
+    Available money in 2026
+
+    Department and line  Fund     Old module     New  Difference
+    Streets                         1,000.00  900.00      100.00
+      PAVING             General    1,000.00  900.00      100.00
+    Utilities                        -100.00    0.00     -100.00
+      MAINS              Water       -100.00    0.00     -100.00
+    All departments                   900.00  900.00        0.00
+
+    PAVING differs by 100.00
+      row 6  PO-1  100.00  refused, as it would overdraw MAINS, but the old module posted it
+
+    MAINS differs by -100.00
+      row 6  PO-1  -100.00  refused, as it would overdraw MAINS, but the old module posted it
+
+    Available money in 2027
+
+    Department and line  Fund     Old module   New  Difference
+    Streets                             0.00  0.00        0.00
+      PAVING             General        0.00  0.00        0.00
+    Utilities                           0.00  0.00        0.00
+      MAINS              Water          0.00  0.00        0.00
+    All departments                     0.00  0.00        0.00
+
+    Bills that the two sides charged differently
+      row 8  PO-1  100.00  less charged to PAVING by the old module
+      row 8  PO-1  100.00  more charged to MAINS by the old module
+
+    """
+
+  with_tool(() => {
+    expect run_command("compare -", input: input) == CommandResult { exit_code: 1, stdout }
+  })
+}
+
+test "different charges come last, by row and line, and only after a disagreement" with scenarios {
+  rows = """
+    order PO-1 PAVING 2,000 MAINS 300
+    order PO-1 MAINS 100 PAVING 200
+    order PO-2 PAVING 200 MAINS 100
+    bill PO-2 1 INV-1
+    bill PO-1 150 INV-1
+    bill PO-1 12 inv-1
+    final PO-1 9 INV-2
+
+    """
+
+  stdout = """
+    Available money in 2026
+
+    Department and line  Fund     Old module       New  Difference
+    Streets                           800.00    694.00      106.00
+      PAVING             General      800.00    694.00      106.00
+    Utilities                         729.00    847.00     -118.00
+      MAINS              Water        729.00    847.00     -118.00
+    All departments                 1,529.00  1,541.00      -12.00
+
+    PAVING differs by 106.00
+      row 7   PO-1  200.00  accepted, but the old module already had an order with that number
+      row 12  PO-1  -94.00  the two sides have disagreed about this order since row 6
+
+    MAINS differs by -118.00
+      row 6   PO-1  -300.00  refused, as it would overdraw PAVING, but the old module posted part of it
+      row 7   PO-1   100.00  accepted, but the old module already had an order with that number
+      row 12  PO-1    82.00  the two sides have disagreed about this order since row 6
+
+    Bills that only one side paid
+      row 11  PO-1  12.00  refused, as invoice inv-1 has already been paid, but the old module posted it
+
+    Bills that the two sides charged differently
+      row 10  PO-1  100.00  less charged to PAVING by the old module
+      row 10  PO-1  100.00  more charged to MAINS by the old module
+      row 12  PO-1    6.00  less charged to PAVING by the old module
+      row 12  PO-1    6.00  more charged to MAINS by the old module
+
+    """
+
+  with_tool(() => {
+    expect run_command("compare -", input: two_funds + rows)
+      == CommandResult { exit_code: 1, stdout }
+  })
+}
+
 test "a mistake in the journal is reported by its row, with no figures" with scenarios {
   (rows, message) = each(
     ("year 2028", "the next year is 2027"),
