@@ -109,6 +109,8 @@ pub fn comparison(entries: [Entry]) -> List<Text> {
     }
 
     differences += section("Bills that only one side paid", this_year.filter_map(bill_row))
+    charges = this_year.flat_map(event => charge_rows(event, events))
+    differences += section("Bills that the two sides charged differently", charges)
     if differences.is_empty() {
       rows.extend(["", "The two sides never differed in available money or bills paid."])
     }
@@ -120,8 +122,10 @@ pub fn comparison(entries: [Entry]) -> List<Text> {
 }
 
 pub fn has_differences(entries: [Entry]) -> Bool {
-  events_of(entries).any(event => {
+  events = events_of(entries)
+  events.any(event => {
     event.extra_spending() != 0
+      or not charge_rows(event, events).is_empty()
       or event.effects.any((_, effect) => effect.old_gain != effect.new_gain)
   })
 }
@@ -131,6 +135,29 @@ fn bill_row(event: Event) -> Text? {
     event.request else return none
   if event.is_agreed() or amount == 0 { return none }
   "row {event.row} {event.order} {dollars(amount.units)} {disagreement(event)}"
+}
+
+// This goes by the money that the models spent, and not by which requests they accepted.
+fn charge_rows(event: Event, events: [Event]) -> List<Text> {
+  is_paid_by_both = event.effects.any((_, effect) => effect.old_paid > 0)
+    and event.effects.any((_, effect) => effect.new_paid > 0)
+  if not is_paid_by_both or first_disagreement_before(event, events) is none { return [] }
+
+  var rows = List<Text>()
+  for line, effect in event.effects {
+    cents = effect.old_paid - effect.new_paid
+    if cents == 0 { continue }
+    difference = "{dollars(cents.abs())} {if cents > 0 { "more" } else { "less" }}"
+    rows.push("row {event.row} {event.order} {difference} charged to {line} by the old module")
+  }
+
+  rows
+}
+
+fn first_disagreement_before(event: Event, events: [Event]) -> Int? {
+  events.first_where(
+    each => each.order == event.order and each.row < event.row and not each.is_agreed()
+  )?.row
 }
 
 fn disagreement(event: Event) -> Text {
@@ -150,16 +177,13 @@ fn trace_rows(event: Event, code: Code, events: [Event]) -> List<Text> {
   if difference == 0 { return [] }
 
   lapse = "released from a previous year's order, and the old module added it to this year"
-  earlier = events.first_where(
-    each => each.order == event.order and each.row < event.row and not each.is_agreed()
-  )
   parts: List<(Int, Text)> = if not event.is_agreed() {
     [(difference, disagreement(event))]
-  } else if earlier is some(first) {
+  } else if first_disagreement_before(event, events) is some(row) {
     kept = difference.clamp(0, min(effect.lapsed, effect.old_kept))
     [
       (kept, lapse),
-      (difference - kept, "the two sides have disagreed about this order since row {first.row}"),
+      (difference - kept, "the two sides have disagreed about this order since row {row}"),
     ]
   } else if event.has_excess() {
     [(difference, "the old module shares a bill above its order differently")]

@@ -1460,7 +1460,7 @@ test "the listed bills are all that differs in spending" (steps: List<Step>, see
 // The row and the cents of each bill that a year's comparison lists. The ledger's are negative.
 fn listed_bills(page: Str) -> List<(Int, Int)> {
   section = page.cut_text("Bills that only one side paid\n").1 else return []
-  section.trim().lines().map(text => {
+  section.cut_text("\n\n").0.trim().lines().map(text => {
     ["row", number, _, amount, verdict, ..] = text.words().list() else panic("expected a bill")
     row = number.to_int() else panic("expected a row number")
     cents = amount.replace(".", "").to_int() else panic("expected an amount")
