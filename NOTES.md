@@ -28,6 +28,7 @@ These bind the command, and not the old module, which keeps the habits that lega
 12. Reopening changes no line's spending, and every paid invoice stays paid.
 13. An order that has just been reopened holds exactly what its closing released on each line.
 14. Whenever an order pays an excess, all of its excesses together are within the tolerance then in force.
+15. Each bill's listed differences between lines are exact, and cancel out to the cent.
 
 ## Other rules
 - Both sides get each line's budget from the old module, so only an order can make them differ.
@@ -65,8 +66,10 @@ These bind the command, and not the old module, which keeps the habits that lega
   rules, since it keeps no record of that.
 - A bill that only one side paid is a difference, even if it moves no available money. It's listed
   whole, even if it also has a trace. A cancellation or a final bill of 0 pays nothing, and isn't listed.
-- If both sides pay a bill but share it differently among its lines, that only shows once it moves
-  available money, as when the order releases its remainder.
+- If both sides pay a bill on an order that they disagreed about at an earlier row, in any year, each
+  line whose charge differs is listed, even by a cent, traced or not. Those rows go in journal order,
+  and then in the order that the lines were added. On any other order, a bill that's shared differently
+  only shows once that moves available money, as when the order releases its remainder.
 
 ### Invoice numbers
 - A bill, even a final one of 0, is refused if its order has paid that number in any year. Only an

@@ -16,10 +16,12 @@ difference in available money or spending to an order.
   It ends with any lines that the year before left overdrawn, and how much of each overdraft was
   carried in open orders. That isn't charged to the new year: covering it is the council's decision.
 - `compare` shows the available money on both sides, and the journal rows behind each difference. A
-  positive difference is money that only the old module would let a department spend. Each year ends
-  with any bills that only one side paid, which count as differences too. The old module can't record
+  positive difference is money that only the old module would let a department spend. Each year then
+  lists any bills that only one side paid, which count as differences too. The old module can't record
   a credit, so one for this year's invoice is listed there, as paid by the old module alone. Nor can
   it reopen an order, so an accepted `reopen` is a disagreement, traced where it moves available money.
+  Last come the bills that both sides paid but charged differently, on orders that they had already
+  disagreed about. Each line whose charge differs has a row, and those count as differences as well.
 
 ```
 ENGINES differs by -30,000.00
@@ -141,22 +143,24 @@ positive, or a negative bill. That the journal's checks keep those out is only t
 order's amount as amended is never negative on a line.
 
 ## What's checked on every run
-If either of these fails, nothing is reported.
+If any of these fails, nothing is reported.
 - Each line's traces add up to its difference from the old module. Traces are worked out from the old
   module's own figures, so this only catches a figure that moved outside its order's requests. It
   doesn't show that the C is right, or that a trace's cause is true.
 - In each year, the old module's total spending less the ledger's equals the bills that only the old
   module paid, less those that only the ledger paid. A credit for this year's invoice counts as
   the old module's. The amounts come from the journal.
+- For each bill that's listed as charged differently, the lines' differences cancel out to the cent.
 
 ## What's only tested
 Generated journals, of three lines and small amounts, are compared with two plain models. One follows
 each cent by the ledger's rules, and the other has the old module's five habits.
 - The C module and the calls to it agree with their model after every row, with large amounts too.
 - From a journal's text, both commands print what the models have: each line's figures, the totals,
-  the open orders, the refusals, last year's overdrafts, the traces and the bills that only one side
-  paid. That covers passing budgets, tolerances and years to the ledger, which line gets an odd cent,
-  and which reason is given if several are true.
+  the open orders, the refusals, last year's overdrafts, the traces, the bills that only one side
+  paid, and each line's difference on a bill that they charged differently. That covers passing budgets,
+  tolerances and years to the ledger, which line gets an odd cent, and which reason is given if several
+  are true.
 - Each trace names the request that made the difference, and its cause is true of the models. One
   for rounding is at most a cent, times its own order's bills, times that order's other lines.
 

@@ -6,12 +6,13 @@ import ./line { Line, Overdraft }
 import ./old_budget { LineProblem, OldBudget, OldLine }
 import ./old_share { OldShare }
 import ./terms { LineCode, OrderId, Request }
-import ./trace { Comparison, Outcome, Trace }
+import ./trace { ChargeDifference, Comparison, Outcome, Trace }
 
 pub data Year {
   number: Int,
   lines: List<YearLine>,
   spending: Comparison,  // its traces are the bills that only one side paid
+  charge_differences: List<ChargeDifference>,
   refused: List<Refused>,
   overdrawn_last_year: List<Overdrawn>,
 }
@@ -22,7 +23,9 @@ pub data Overdrawn { code: LineCode, overdraft: Overdraft }
 
 // This is true even if the differences had canceled out by the end of the year.
 pub fn Year.has_differences(self) -> Bool {
-  @lines.any(each => not each.comparison.traces.is_empty()) or not @spending.traces.is_empty()
+  @lines.any(each => not each.comparison.traces.is_empty())
+    or not @spending.traces.is_empty()
+    or not @charge_differences.is_empty()
 }
 
 fn Year.overdrawn(self) -> List<Overdrawn> {
@@ -81,7 +84,8 @@ pub data EmptyJournal {}
 // The old module's figure for a line has moved in a way that no order accounts for.
 pub data Untraced { year: Int, code: LineCode }
 
-// The two sides' total spending differs by something other than the bills that only one side paid.
+// The two sides' total spending differs by something other than the bills that only one side paid,
+// over a year or on one bill.
 pub data UntracedSpending { year: Int }
 
 type OrderHistory {
@@ -94,9 +98,10 @@ pub type Replay {
   old_budget: OldBudget,
   ledger: Ledger = Ledger.new(),
   year: Int? = none,
-  refused: List<Refused> = [],                 // in this year
-  traces: Map<LineCode, List<Trace>> = Map(),  // in this year
-  one_sided_bills: List<Trace> = [],           // in this year
+  refused: List<Refused> = [],                      // in this year
+  traces: Map<LineCode, List<Trace>> = Map(),       // in this year
+  one_sided_bills: List<Trace> = [],                // in this year
+  charge_differences: List<ChargeDifference> = [],  // in this year
   histories: Map<OrderId, OrderHistory> = Map(),
   past_years: List<Year> = [],
 }
@@ -142,7 +147,10 @@ fn Replay.post(edit self, row: Int, order: OrderId, request: Request) {
   for code in request.lines() { _ = history.old_shares.get_or_insert(code, OldShare.new()) }
   codes = history.old_shares.keys()
   old_before = @old_budget.figures(codes)
-  new_before = codes.map(code => (@ledger.lines[code].available(), @ledger.lines[code].lapsed))
+  new_before = codes.map(code => {
+    line = @ledger.lines[code]
+    (line.available(), line.lapsed, line.spent)
+  })
 
   has_excess = request is :final_bill(amount, _)
     and amount > codes.sum(code => @ledger.lines[code].commitment(order).open())
@@ -171,7 +179,7 @@ fn Replay.post(edit self, row: Int, order: OrderId, request: Request) {
   old_after = @old_budget.figures(codes)
   for at, code in codes {
     line = @ledger.lines[code]
-    (available_before, lapsed_before) = new_before[at]
+    (available_before, lapsed_before, spent_before) = new_before[at]
     old_gain = old_after[at].available - old_before[at].available
     traces = outcome.explain(
       difference: old_gain - (line.available() - available_before),
@@ -180,6 +188,11 @@ fn Replay.post(edit self, row: Int, order: OrderId, request: Request) {
     )
 
     @traces.get_or_insert(code, []).append(traces)
+
+    amount = (old_after[at].spent - old_before[at].spent) - (line.spent - spent_before)
+    if amount != 0 and outcome.compares_charges(request) {
+      @charge_differences.push(ChargeDifference { row, order, code, amount })
+    }
   }
 }
 
@@ -214,7 +227,22 @@ fn Replay.record_year(edit self, number: Int) {
     traces: replace(edit @one_sided_bills, []),
   ) else fail UntracedSpending { year: number }
 
+  var charge_differences = replace(edit @charge_differences, [])
+  charge_differences.sort_by(
+    each => (each.row, @ledger.lines.position(each.code) else panic("no line is removed"))
+  )
+  for bill in charge_differences.chunks_by(each => each.row) {
+    if bill.sum(each => each.amount) != 0 { fail UntracedSpending { year: number } }
+  }
+
   refused = replace(edit @refused, [])
   overdrawn_last_year = @past_years.last()?.overdrawn() else []
-  @past_years.push(Year { number, lines, spending, refused, overdrawn_last_year })
+  @past_years.push(Year {
+    number,
+    lines,
+    spending,
+    charge_differences,
+    refused,
+    overdrawn_last_year,
+  })
 }

@@ -1,7 +1,7 @@
 import ./both_models { Event, events_of }
 import ./journal { Parser }
 import ./model { without_reused_numbers }
-import ./old_budget { OldModule }
+import ./old_budget { OldFigures, OldModule }
 import ./steps { Step, busy_journal, entries_for, invoice_journal, lean_journal, reopen_journal }
 import ./terms { Usd }
 import ./trace { Cause }
@@ -155,6 +155,16 @@ test "a difference that no order explains is a failure" {
   stray = OldLine { code: "ROADS", fund: "General", department: "Public Works", available: 1000.01 }
   OldModule.lines.answer_next([stray])
   expect replay.finish() fails Untraced { year: 2026, code: "ROADS" }
+}
+
+test "a bill whose differences between lines don't cancel out is a failure" {
+  var replay = city()
+  replay.add(6, :request("A", :place(Map<LineCode, Usd>.of_pairs([("WATER", 400)]))))
+  replay.add(7, :request("A", :amend(Map<LineCode, Usd>.of_pairs([("WATER", 200)]))))
+  stray = OldFigures { available: -100, spent: each(-0.01, 0.01), committed: 600 }
+  OldModule.figures.answer_next([stray])
+  replay.add(8, :request("A", :partial_bill(10, none)))
+  expect replay.finish() fails UntracedSpending { year: 2026 }
 }
 
 test "every difference is traced to its request, with a true cause" (steps: List<Step>, seed: u32) {

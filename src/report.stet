@@ -3,8 +3,8 @@ import unicode
 import ./ledger { Refusal }
 import ./old_budget { OldLine, Posting }
 import ./replay { Year, YearLine }
-import ./terms { Usd }
-import ./trace { Cause, Trace }
+import ./terms { OrderId, Usd }
+import ./trace { Cause, ChargeDifference, Trace }
 
 pub fn balances(year: Year) -> Text {
   var text = "Balances for {year.number}\n\n"
@@ -78,15 +78,34 @@ pub fn comparison(year: Year) -> Text {
     text += "\nBills that only one side paid\n" + trace_table(bills)
   }
 
+  if not year.charge_differences.is_empty() {
+    text += "\nBills that the two sides charged differently\n"
+      + charge_table(year.charge_differences)
+  }
+
   text
 }
 
 fn trace_table(traces: [Trace]) -> Text {
-  rows: List<List<Text>> = traces.map(trace => [
-    "  row {trace.row}",
-    Text(trace.order),
-    dollars(trace.amount),
-    explanation(trace.cause),
+  difference_table(
+    traces.map(trace => (trace.row, trace.order, trace.amount, explanation(trace.cause)))
+  )
+}
+
+fn charge_table(differences: [ChargeDifference]) -> Text {
+  difference_table(differences.map(each => {
+    direction = if each.amount > 0 { "more" } else { "less" }
+    wording = "{direction} charged to {each.code} by the old module"
+    (each.row, each.order, each.amount.abs(), wording)
+  }))
+}
+
+fn difference_table(differences: [(Int, OrderId, Usd, Text)]) -> Text {
+  rows: List<List<Text>> = differences.map(((row, order, amount, wording)) => [
+    "  row {row}",
+    Text(order),
+    dollars(amount),
+    wording,
   ])
 
   unicode.format_table(rows, [:left, :left, :right])

@@ -2,7 +2,7 @@
 // less the ledger's.
 import ./ledger { Refusal }
 import ./old_budget { Posting }
-import ./terms { OrderId, Request, Usd }
+import ./terms { LineCode, OrderId, Request, Usd }
 
 pub type Cause =
   | disagreement(Refusal?, Posting)  // the two sides did different things with this request
@@ -12,6 +12,9 @@ pub type Cause =
   | excess  // they've divided a final bill differently, which was above what its order had left
 
 pub data Trace { row: Int, order: OrderId, cause: Cause, amount: Usd }
+
+// How much more of a bill the old module charged to a line than the ledger did.
+pub data ChargeDifference { row: Int, order: OrderId, code: LineCode, amount: Usd }
 
 // What the two sides did with one request.
 pub data Outcome {
@@ -92,6 +95,15 @@ pub fn Outcome.one_sided_bill(self, request: Request) -> Trace? {
     (false, true) => @trace(cause, -amount)
     else => none
   }
+}
+
+// Whether both sides paid this bill, after disagreeing about its order. Without a disagreement,
+// their charges only differ by rounding or by an excess.
+pub fn Outcome.compares_charges(self, request: Request) -> Bool {
+  request is :partial_bill(_, _) | :final_bill(_, _)
+    and @refusal is none
+    and @posting is :posted
+    and @first_disagreement is not none
 }
 
 spec fn paid(request: Request, is_accepted: Bool) -> Usd {

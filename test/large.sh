@@ -126,9 +126,26 @@ awk "$cents"'
     }
     last = $2 + 0
   }
-  /^Bills that/ { is_bill = 1; sections++ }
+  /^Bills that only/ { is_bill = 1; sections++ }
   END { if (sections != 2) { print "expected bills in both years"; exit 1 } }
   ' journal balances comparison
+
+# A bill that's charged differently was paid by both sides. Its lines are in order, and cancel out.
+awk "$cents"'
+  FILENAME == "journal" { if (/^(bill|final) /) paid[FNR] = $2; next }
+  FILENAME == "balances" { if (/^  row /) delete paid[$2 + 0]; next }
+  !/^  row / { heading = $0; sections += /charged differently/; next }
+  heading ~ /only one side paid/ { delete paid[$2] }
+  heading ~ /charged differently/ {
+    place = $2 * 2000 + substr($8, 2)
+    if (paid[$2] != $3 || place <= last) { print "wrongly listed: " $0; exit 1 }
+    last = place
+    left[$2] += $5 == "more" ? cents($4) : -cents($4)
+  }
+  END {
+    for (row in left) if (left[row] != 0) { print "uneven charges on row " row; exit 1 }
+    if (sections != 2) { print "expected different charges in both years"; exit 1 }
+  }' journal balances comparison
 
 # Every other line loses all of its budget for 2027, and 2028 names just those, with their overdrafts.
 awk '/^year 2027/ { is_last = 1 } is_last && /^budget/ && ++lines % 2 { print $1, $2, "-" $3 }
