@@ -1300,6 +1300,14 @@ test "different charges come last, by row and line, and only after a disagreemen
   })
 }
 
+test "a remark at the end of a row is malformed" with scenarios {
+  rows = "line SIGNS General Streets # new\nbudget SIGNS 500\n"
+  with_tool(() => {
+    expect run_command("balances -", input: two_funds + rows)
+      == stops_with("row 6: a comment needs its own row")
+  })
+}
+
 test "a mistake in the journal is reported by its row, with no figures" with scenarios {
   (rows, message) = each(
     ("year 2028", "the next year is 2027"),
