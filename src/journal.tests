@@ -105,6 +105,33 @@ test "a # only starts a comment at the start of a row" {
   expect parse("line A General Fire Station #2") == :line("A", "General", "Fire Station #2")
 }
 
+test "a # by itself is never taken as part of an entry" {
+  row = each(
+    "year 2026",
+    "line A General Public Works",
+    "budget A 5",
+    "order 1 A 5 B 5",
+    "amend 1 A 5",
+    "bill 1 5 #7",
+    "final 1 5 #7",
+    "cancel 1",
+    "credit 1 5 #7",
+    "tolerance 5% 5",
+    "reopen 1",
+  )
+  expect parse(row) is not none
+
+  words = row.words().list()
+  for at in 1..=words.size {
+    // It ends the row, comes before a word, or takes that word's place.
+    for rest in at..=words.size {
+      marked = "{words[..at].join(" ")}\t# {words[rest..].join(" ")}"
+      expect parse(marked) fails _
+      expect parse("#{marked}") is none
+    }
+  }
+}
+
 test "an amount is never rounded or guessed at" {
   word = each("1.005", "12,50", "1234,567", "1e3", "$5", ".5", "5.", "-", "-+5", ",500", "1.2.3")
   expect parse("budget A {word}") fails :bad_amount(_)
