@@ -55,7 +55,6 @@ These bind the command, and not the old module, which keeps the habits that lega
   `reopen` for a closed order.
 - A malformed row, an unknown or repeated line, a budget below zero or a year out of sequence ends the
   replay, with no report.
-- A comment takes a whole row. A `#` later in a row is ordinary text, as in `Fire Station #2`.
 - Names other than invoice numbers are compared exactly, including their case.
 - A journal's amounts, without their signs, may add up to 10,000,000,000,000,000 dollars, so that
   cents fit in 64 bits on both sides. Credits and tolerance caps count toward that.

@@ -39,6 +39,9 @@ A journal is a text file with one entry on each row, in the order that things ha
 and rows that start with `#` are skipped. Amounts are in dollars, as in `1250` or `1,250.75`. Every
 row, even a comment, has to be UTF-8 with no control character but the tab.
 
+A comment needs its own row: a word that's just `#` makes any other row malformed. As part of a word,
+it's ordinary text, as in `Fire Station #2` or the invoice `#7`.
+
 | Row | Meaning |
 |-|-|
 | `year 2026` | Comes first. Each later one closes the year before, and carries its open orders forward. |

@@ -28,6 +28,7 @@ pub table Keyword | operands: Str {
 
 pub type BadRow =
   | not_text
+  | trailing_comment
   | unknown_keyword(Text)
   | wrong_operands(Keyword)
   | bad_year(Text)
@@ -42,6 +43,7 @@ pub type BadRow =
 pub fn BadRow.message(self) -> Text {
   match self {
     :not_text => "this isn't UTF-8 text, or it has a control character"
+    :trailing_comment => "a comment needs its own row"
     :unknown_keyword(word) => "{word} isn't one of {Keyword.all.map(each => each.name).join(", ")}"
     :wrong_operands(keyword) => "expected {keyword.name} {keyword.operands}"
     :bad_year(word) => "{word} isn't a four-digit year"
@@ -68,6 +70,7 @@ pub fn Parser.parse(edit self, row: [u8]) -> Entry? {
   words = text.words().list()
   first = try words.first()
   if first.starts_with("#") { return none }
+  if words.has("#") { fail BadRow.trailing_comment }
 
   keyword = Keyword.from_name(first) else fail BadRow.unknown_keyword(first)
   match (keyword, words[1..]) {

@@ -56,7 +56,8 @@ test "a credit is a positive amount of an invoice" {
 
 test "a reopen names just its order" {
   expect parse("reopen PO-1") == :request("PO-1", :reopen)
-  expect parse(each("reopen", "reopen 1 100", "reopen 1 # why")) fails :wrong_operands(:reopen)
+  expect parse(each("reopen", "reopen 1 100")) fails :wrong_operands(:reopen)
+  expect parse("reopen 1 # why") fails :trailing_comment
 }
 
 test "a tolerance is a percentage and a cap" {
@@ -126,7 +127,7 @@ test "a # by itself is never taken as part of an entry" {
     // It ends the row, comes before a word, or takes that word's place.
     for rest in at..=words.size {
       marked = "{words[..at].join(" ")}\t# {words[rest..].join(" ")}"
-      expect parse(marked) fails _
+      expect parse(marked) fails :trailing_comment
       expect parse("#{marked}") is none
     }
   }
