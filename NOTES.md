@@ -1,12 +1,5 @@
 # Notes
 
-## Open questions for the owner
-- Should a `reopen` be refused if the money that its order released has since been used or cut? The
-  ticket gives no such refusal, but rule 2 outranks it. For now it's refused, as `it would overdraw LINE`.
-- Whose money reopens an order that was closed in an earlier year? The ticket doesn't say. What it
-  released has expired or been used, and bringing that back would break rule 3. For now it takes this
-  year's available money, and is refused without it.
-
 ## Rules that must always hold
 These bind the command, and not the old module, which keeps the habits that legacy/budget.h lists.
 1. Available money equals the budget less spending and open commitments, to the cent.
