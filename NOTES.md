@@ -20,7 +20,8 @@ These bind the command, and not the old module, which keeps the habits that lega
 11. A credit never turns an earlier year's money into this year's.
 12. Reopening changes no line's spending, and every paid invoice stays paid.
 13. An order that has just been reopened holds exactly what its closing released on each line.
-14. Whenever an order pays an excess, all of its excesses together are within the tolerance then in force.
+14. Whenever an order pays an excess, all of its excesses together are within the tolerance then in
+    force.
 15. Each bill's listed differences between lines are exact, and cancel out to the cent.
 
 ## Other rules

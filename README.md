@@ -64,9 +64,9 @@ Numbers that differ only in case are the same, but `INV7` and `INV-7` still diff
 number that it has paid, unless that invoice has since been credited in full.
 
 A tolerance's percentage is 0% to 100%, unsigned, with two decimals at most, and its cap can't be
-negative. Every excess that an order has paid counts against it, from any year, credited or not, and
-isn't part of the amount that the percentage is of. A bill within what its order has left needs no
-tolerance.
+negative. How far a final bill is above what its order has left is its *excess*. An order's excesses
+share one tolerance, whichever year they were paid in, credited or not. They aren't part of the amount
+that the percentage is of. A bill within what its order has left needs no tolerance.
 
 A `reopen` is refused if it would overdraw a line, as when the released money has since been used.
 Carried money that was released this year comes back from Lapsed. The rest comes out of this year's
@@ -79,8 +79,8 @@ that's cut short is believed if it still makes sense, as when `final PO-1 850` b
 
 ## What's proved
 These hold for the new ledger, in src/ledger.stet and the modules that it uses, as the command calls it.
-A *request* is an order, an amendment, a bill, a cancellation, a credit or a `reopen`. An *excess* is
-how far a final bill is above what its order has left. Money that *lapses* can't be spent.
+A *request* is an order, an amendment, a bill, a cancellation, a credit or a `reopen`. Money that
+*lapses* can't be spent.
 
 **Available money**
 - A line's available money is its budget plus what was carried, less its spending and what open orders
