@@ -13,28 +13,36 @@ const city_journal: [u8] = embed "../examples/city.journal"
 const city_balances: [u8] = embed "../examples/city.balances"
 const city_comparison: [u8] = embed "../examples/city.comparison"
 
-fn with_tool(scene: fn()) {
-  scenarios.run(main, autostart: false, files: [("city", city_journal.utf8_lossy())], scene)
+// Openings for a journal, of three, five and four rows.
+const two_lines = "year 2026\nline PAVING General Streets\nline MAINS Water Utilities\n"
+const two_funds = two_lines + "budget PAVING 1,000\nbudget MAINS 1,000\n"
+const small_year = "year 2026\nline A General Fire\nbudget A 100\norder 1 A 60\n"
+
+fn run_tool(arguments: Str, input: Str = "", files: [(Str, [u8])] = []) -> CommandResult {
+  var outcome: CommandResult? = none
+  scenarios.run(main, autostart: false, files: files, () => {
+    outcome = run_command(arguments, input)
+  })
+
+  outcome else panic("the command has run")
 }
+
+fn run_balances(input: Str) -> CommandResult { run_tool("balances -", input) }
+fn run_compare(input: Str) -> CommandResult { run_tool("compare -", input) }
 
 fn stops_with(message: Str) -> CommandResult {
   CommandResult { exit_code: 2, stderr: "spoken-for: {message}\n" }
 }
 
 test "the example's balances" with scenarios {
-  with_tool(() => {
-    expect run_command("balances city") == CommandResult { stdout: city_balances.utf8_lossy() }
-  })
+  expect run_tool("balances city", files: [("city", city_journal)])
+    == CommandResult { stdout: city_balances.utf8_lossy() }
 }
 
 test "the example's comparison" with scenarios {
-  with_tool(() => {
-    expect run_command("compare city")
-      == CommandResult { exit_code: 1, stdout: city_comparison.utf8_lossy() }
-  })
+  expect run_tool("compare city", files: [("city", city_journal)])
+    == CommandResult { exit_code: 1, stdout: city_comparison.utf8_lossy() }
 }
-
-const small_year = "year 2026\nline A General Fire\nbudget A 100\norder 1 A 60\n"
 
 test "a comparison that finds nothing exits with 0" with scenarios {
   expected = """
@@ -49,29 +57,21 @@ test "a comparison that finds nothing exits with 0" with scenarios {
 
     """
 
-  with_tool(() => {
-    expect run_command("compare -", input: "{small_year}final 1 45")
-      == CommandResult { stdout: expected }
-  })
+  expect run_compare("{small_year}final 1 45") == CommandResult { stdout: expected }
 }
 
 test "differences that cancel out are still reported" with scenarios {
-  with_tool(() => {
-    outcome = run_command("compare -", input: "{small_year}amend 1 A 50\ncancel 1")
-    expect outcome.exit_code == 1
-    expect outcome.stdout.cut_text("A differs by 0.00\n").1 == """
-        row 5  1  -50.00  refused, as it would overdraw A, but the old module posted it
-        row 6  1   50.00  the two sides have disagreed about this order since row 5
+  outcome = run_compare("{small_year}amend 1 A 50\ncancel 1")
+  expect outcome.exit_code == 1
+  expect outcome.stdout.cut_text("A differs by 0.00\n").1 == """
+      row 5  1  -50.00  refused, as it would overdraw A, but the old module posted it
+      row 6  1   50.00  the two sides have disagreed about this order since row 5
 
-      """
-  })
+    """
 }
 
 test "a payment on an order that the ledger refused last year is listed" with scenarios {
-  input = """
-    year 2026
-    line PAVING General Streets
-    line MAINS Water Utilities
+  rows = """
     budget PAVING 1,000
     order PO-1 PAVING 600 MAINS 50
     year 2027
@@ -106,16 +106,11 @@ test "a payment on an order that the ledger refused last year is listed" with sc
 
     """
 
-  with_tool(() => {
-    expect run_command("compare -", input: input) == CommandResult { exit_code: 1, stdout }
-  })
+  expect run_compare(two_lines + rows) == CommandResult { exit_code: 1, stdout }
 }
 
 test "either side's bills are listed, even with a trace, unless they're for 0" with scenarios {
-  input = """
-    year 2026
-    line PAVING General Streets
-    line MAINS Water Utilities
+  rows = """
     budget PAVING 5,000
     order PO-1 PAVING 4,000 MAINS 50
     order PO-22 PAVING 3,000
@@ -151,16 +146,11 @@ test "either side's bills are listed, even with a trace, unless they're for 0" w
 
     """
 
-  with_tool(() => {
-    expect run_command("compare -", input: input) == CommandResult { exit_code: 1, stdout }
-  })
+  expect run_compare(two_lines + rows) == CommandResult { exit_code: 1, stdout }
 }
 
 test "a listed bill is a difference, even if no year has a trace" with scenarios {
-  input = """
-    year 2026
-    line PAVING General Streets
-    line MAINS Water Utilities
+  rows = """
     budget PAVING 1,000
     budget MAINS 2,000
     order PO-1 PAVING 1,000 MAINS 2,000
@@ -197,9 +187,7 @@ test "a listed bill is a difference, even if no year has a trace" with scenarios
 
     """
 
-  with_tool(() => {
-    expect run_command("compare -", input: input) == CommandResult { exit_code: 1, stdout }
-  })
+  expect run_compare(two_lines + rows) == CommandResult { exit_code: 1, stdout }
 }
 
 test "a bill that both sides paid, or that both refused, isn't listed" with scenarios {
@@ -226,9 +214,7 @@ test "a bill that both sides paid, or that both refused, isn't listed" with scen
 
     """
 
-  with_tool(() => {
-    expect run_command("compare -", input: input) == CommandResult { stdout }
-  })
+  expect run_compare(input) == CommandResult { stdout }
 }
 
 test "last year's overdraft follows the refusals, as it stood at year end" with scenarios {
@@ -272,17 +258,12 @@ test "last year's overdraft follows the refusals, as it stood at year end" with 
 
     """
 
-  with_tool(() => {
-    expect run_command("balances -", input: input) == CommandResult { stdout }
-  })
+  expect run_balances(input) == CommandResult { stdout }
 }
 
 test "just the lines that ended the year overdrawn are named, in the order they were added"
     with scenarios {
-  input = """
-    year 2026
-    line PAVING General Streets
-    line MAINS Water Utilities
+  rows = """
     line SIGNS General Streets
     line BOOKS General Library
     budget PAVING 100
@@ -343,9 +324,7 @@ test "just the lines that ended the year overdrawn are named, in the order they 
 
     """
 
-  with_tool(() => {
-    expect run_command("balances -", input: input) == CommandResult { stdout }
-  })
+  expect run_balances(two_lines + rows) == CommandResult { stdout }
 }
 
 test "an overdraft is named for one year, and earlier years' money isn't part of it"
@@ -412,9 +391,7 @@ test "an overdraft is named for one year, and earlier years' money isn't part of
 
     """
 
-  with_tool(() => {
-    expect run_command("balances -", input: input) == CommandResult { stdout }
-  })
+  expect run_balances(input) == CommandResult { stdout }
 }
 
 test "an invoice number is paid once, unless it's credited in full" with scenarios {
@@ -472,9 +449,7 @@ test "an invoice number is paid once, unless it's credited in full" with scenari
 
     """
 
-  with_tool(() => {
-    expect run_command("balances -", input: input) == CommandResult { stdout }
-  })
+  expect run_balances(input) == CommandResult { stdout }
 }
 
 test "a final bill may be over by the smaller of the percentage and the cap" with scenarios {
@@ -519,16 +494,11 @@ test "a final bill may be over by the smaller of the percentage and the cap" wit
 
     """
 
-  with_tool(() => {
-    expect run_command("balances -", input: input) == CommandResult { stdout }
-  })
+  expect run_balances(input) == CommandResult { stdout }
 }
 
 test "an excess is shared by the order's amounts, out of this year's money" with scenarios {
-  input = """
-    year 2026
-    line PAVING General Streets
-    line MAINS Water Utilities
+  rows = """
     tolerance 10% 500
     budget PAVING 2,000
     budget MAINS 2,000
@@ -573,18 +543,11 @@ test "an excess is shared by the order's amounts, out of this year's money" with
 
     """
 
-  with_tool(() => {
-    expect run_command("balances -", input: input) == CommandResult { stdout }
-  })
+  expect run_balances(two_lines + rows) == CommandResult { stdout }
 }
 
 test "a credit is shared by what each line paid, on an open or a closed order" with scenarios {
-  input = """
-    year 2026
-    line PAVING General Streets
-    line MAINS Water Utilities
-    budget PAVING 1,000
-    budget MAINS 1,000
+  rows = """
     order PO-1 PAVING 600 MAINS 300
     bill PO-1 300 INV-1
     amend PO-1 MAINS +400
@@ -621,9 +584,7 @@ test "a credit is shared by what each line paid, on an open or a closed order" w
 
     """
 
-  with_tool(() => {
-    expect run_command("balances -", input: input) == CommandResult { stdout }
-  })
+  expect run_balances(two_funds + rows) == CommandResult { stdout }
 }
 
 test "a credit gives back this year's money first, and an earlier year's invoice lapses"
@@ -671,16 +632,11 @@ test "a credit gives back this year's money first, and an earlier year's invoice
 
     """
 
-  with_tool(() => {
-    expect run_command("balances -", input: input) == CommandResult { stdout }
-  })
+  expect run_balances(input) == CommandResult { stdout }
 }
 
 test "compare traces a repeated invoice, a credit and an excess" with scenarios {
-  input = """
-    year 2026
-    line PAVING General Streets
-    line MAINS Water Utilities
+  rows = """
     tolerance 10% 100
     budget PAVING 2,000
     budget MAINS 2,000
@@ -725,9 +681,7 @@ test "compare traces a repeated invoice, a credit and an excess" with scenarios 
 
     """
 
-  with_tool(() => {
-    expect run_command("compare -", input: input) == CommandResult { exit_code: 1, stdout }
-  })
+  expect run_compare(two_lines + rows) == CommandResult { exit_code: 1, stdout }
 }
 
 test "a refused credit, or one for an earlier year's invoice, is no disagreement" with scenarios {
@@ -767,19 +721,8 @@ test "a refused credit, or one for an earlier year's invoice, is no disagreement
 
     """
 
-  with_tool(() => {
-    expect run_command("compare -", input: input) == CommandResult { stdout }
-  })
+  expect run_compare(input) == CommandResult { stdout }
 }
-
-const two_funds = """
-  year 2026
-  line PAVING General Streets
-  line MAINS Water Utilities
-  budget PAVING 1,000
-  budget MAINS 1,000
-
-  """
 
 test "a reopened order takes new bills, and refuses an invoice that it has paid" with scenarios {
   rows = """
@@ -812,9 +755,7 @@ test "a reopened order takes new bills, and refuses an invoice that it has paid"
 
     """
 
-  with_tool(() => {
-    expect run_command("balances -", input: two_funds + rows) == CommandResult { stdout }
-  })
+  expect run_balances(two_funds + rows) == CommandResult { stdout }
 }
 
 test "only a closed order is reopened, and it may be closed and reopened again" with scenarios {
@@ -867,9 +808,7 @@ test "only a closed order is reopened, and it may be closed and reopened again" 
 
     """
 
-  with_tool(() => {
-    expect run_command("balances -", input: two_funds + rows) == CommandResult { stdout }
-  })
+  expect run_balances(two_funds + rows) == CommandResult { stdout }
 }
 
 test "reopening leaves credits as they were, and may hold nothing" with scenarios {
@@ -906,9 +845,7 @@ test "reopening leaves credits as they were, and may hold nothing" with scenario
 
     """
 
-  with_tool(() => {
-    expect run_command("balances -", input: two_funds + rows) == CommandResult { stdout }
-  })
+  expect run_balances(two_funds + rows) == CommandResult { stdout }
 }
 
 test "an order's excesses share one tolerance, however often it's reopened" with scenarios {
@@ -946,9 +883,7 @@ test "an order's excesses share one tolerance, however often it's reopened" with
 
     """
 
-  with_tool(() => {
-    expect run_command("balances -", input: two_funds + rows) == CommandResult { stdout }
-  })
+  expect run_balances(two_funds + rows) == CommandResult { stdout }
 }
 
 test "an excess still counts after it's credited" with scenarios {
@@ -983,9 +918,7 @@ test "an excess still counts after it's credited" with scenarios {
 
     """
 
-  with_tool(() => {
-    expect run_command("balances -", input: two_funds + rows) == CommandResult { stdout }
-  })
+  expect run_balances(two_funds + rows) == CommandResult { stdout }
 }
 
 test "an earlier year's excess counts, and isn't part of what the percentage is of" with scenarios {
@@ -1034,9 +967,7 @@ test "an earlier year's excess counts, and isn't part of what the percentage is 
 
     """
 
-  with_tool(() => {
-    expect run_command("balances -", input: two_funds + rows) == CommandResult { stdout }
-  })
+  expect run_balances(two_funds + rows) == CommandResult { stdout }
 }
 
 test "compare traces a reopening, and lists only the bills after it" with scenarios {
@@ -1073,10 +1004,7 @@ test "compare traces a reopening, and lists only the bills after it" with scenar
 
     """
 
-  with_tool(() => {
-    expect run_command("compare -", input: two_funds + rows)
-      == CommandResult { exit_code: 1, stdout }
-  })
+  expect run_compare(two_funds + rows) == CommandResult { exit_code: 1, stdout }
 }
 
 test "a reopen that's refused or moves no money is no difference" with scenarios {
@@ -1103,19 +1031,13 @@ test "a reopen that's refused or moves no money is no difference" with scenarios
 
     """
 
-  with_tool(() => {
-    expect run_command("compare -", input: two_funds + rows) == CommandResult { stdout }
-  })
+  expect run_compare(two_funds + rows) == CommandResult { stdout }
 }
 
 test "a reopen with no order, or with anything after it, is malformed" with scenarios {
   row = each("reopen", "reopen PO-1 100")
-  with_tool(() => {
-    expect run_command(
-      "balances -",
-      input: "{two_funds}order PO-1 PAVING 100\ncancel PO-1\n{row}\n",
-    ) == stops_with("row 8: expected reopen ORDER")
-  })
+  expect run_balances("{two_funds}order PO-1 PAVING 100\ncancel PO-1\n{row}\n")
+    == stops_with("row 8: expected reopen ORDER")
 }
 
 test "an invoice number's case is ignored, and a refusal spells it as its row does" with scenarios {
@@ -1158,26 +1080,20 @@ test "an invoice number's case is ignored, and a refusal spells it as its row do
 
     """
 
-  with_tool(() => {
-    expect run_command("balances -", input: two_funds + rows) == CommandResult { stdout }
-  })
+  expect run_balances(two_funds + rows) == CommandResult { stdout }
 }
 
 test "a no-break space after an invoice number is malformed" with scenarios {
   rows = "order PO-1 PAVING 100\nbill PO-1 40 INV-7\nbill PO-1 40 INV-7\u{a0}\n"
-  with_tool(() => {
-    expect run_command("balances -", input: two_funds + rows) == stops_with(
-      "row 8: an invoice number may have only ASCII letters, digits and punctuation, and not U+00A0"
-    )
-  })
+  expect run_balances(two_funds + rows) == stops_with(
+    "row 8: an invoice number may have only ASCII letters, digits and punctuation, and not U+00A0"
+  )
 }
 
 test "an order with an accepted order's number ends the replay" with scenarios {
   rows = "order PO-1 PAVING 100\norder PO-1 MAINS 80\nfinal PO-1 80\n"
-  with_tool(() => {
-    expect run_command(each("compare -", "balances -"), input: two_funds + rows)
-      == stops_with("row 7: there's already an order PO-1")
-  })
+  expect run_tool(each("compare -", "balances -"), input: two_funds + rows)
+    == stops_with("row 7: there's already an order PO-1")
 }
 
 test "a reopened order's number ends the replay too" with scenarios {
@@ -1197,17 +1113,11 @@ test "a reopened order's number ends the replay too" with scenarios {
 
     """
 
-  with_tool(() => {
-    expect run_command("balances -", input: two_funds + rows)
-      == stops_with("row 15: there's already an order PO-1")
-  })
+  expect run_balances(two_funds + rows) == stops_with("row 15: there's already an order PO-1")
 }
 
 test "a year differs if the two sides charged a bill to different lines" with scenarios {
-  input = """
-    year 2026
-    line PAVING General Streets
-    line MAINS Water Utilities
+  rows = """
     budget PAVING 1,000
     order PO-1 PAVING 100
     amend PO-1 PAVING -100 MAINS 100
@@ -1247,9 +1157,7 @@ test "a year differs if the two sides charged a bill to different lines" with sc
 
     """
 
-  with_tool(() => {
-    expect run_command("compare -", input: input) == CommandResult { exit_code: 1, stdout }
-  })
+  expect run_compare(two_lines + rows) == CommandResult { exit_code: 1, stdout }
 }
 
 test "different charges come last, by row and line, and only after a disagreement" with scenarios {
@@ -1294,18 +1202,12 @@ test "different charges come last, by row and line, and only after a disagreemen
 
     """
 
-  with_tool(() => {
-    expect run_command("compare -", input: two_funds + rows)
-      == CommandResult { exit_code: 1, stdout }
-  })
+  expect run_compare(two_funds + rows) == CommandResult { exit_code: 1, stdout }
 }
 
 test "a remark at the end of a row is malformed" with scenarios {
   rows = "line SIGNS General Streets # new\nbudget SIGNS 500\n"
-  with_tool(() => {
-    expect run_command("balances -", input: two_funds + rows)
-      == stops_with("row 6: a comment needs its own row")
-  })
+  expect run_balances(two_funds + rows) == stops_with("row 6: a comment needs its own row")
 }
 
 test "a mistake in the journal is reported by its row, with no figures" with scenarios {
@@ -1331,31 +1233,24 @@ test "a mistake in the journal is reported by its row, with no figures" with sce
     ("amend 1 A 5 A 6", "line A is named twice"),
   )
 
-  with_tool(() => {
-    expect run_command("balances -", input: "year 2026\r\n\r\nline A General Fire\r\n{rows}")
-      == stops_with("row 4: {message}")
-  })
+  expect run_balances("year 2026\r\n\r\nline A General Fire\r\n{rows}")
+    == stops_with("row 4: {message}")
 }
 
 test "a journal has to exist, and start with a year" with scenarios {
-  with_tool(() => {
-    expect run_command("balances x") == stops_with("\"x\": no such file or folder")
-    expect run_command("balances -", input: "") == stops_with("the journal is empty")
-    expect run_command("balances -", input: "cancel 1")
-      == stops_with("row 1: a row such as year 2026 has to come first")
-  })
+  expect run_tool("balances x") == stops_with("\"x\": no such file or folder")
+  expect run_balances("") == stops_with("the journal is empty")
+  expect run_balances("cancel 1") == stops_with("row 1: a row such as year 2026 has to come first")
 }
 
 test "a mistake in the command line exits with 2" with scenarios {
-  with_tool(() => {
-    outcome = run_command(each("audit city", "compare", "balances city city"))
-    expect (outcome.exit_code, outcome.stdout) == (2, "") and not outcome.stderr.is_empty()
-  })
+  outcome = run_tool(each("audit city", "compare", "balances city city"))
+  expect (outcome.exit_code, outcome.stdout) == (2, "") and not outcome.stderr.is_empty()
 }
 
 // The example has differences, so compare would otherwise exit with 1.
 test "lost output exits with 3" with scenarios {
-  with_tool(() => {
+  scenarios.run(main, autostart: false, () => {
     tool = start_command(each("balances -", "compare -"))
     tool.close_output()
     tool.type_bytes(city_journal)
@@ -1371,12 +1266,10 @@ test "a difference that can't be traced exits with 3, with no figures" with scen
   later_rows = each("", "year 2027")
   stray = OldLine { code: "A", fund: "General", department: "Fire", available: each(39.99, 40.01) }
   OldModule.lines.answer_next([stray])
-  with_tool(() => {
-    expect run_command(command, input: small_year + later_rows) == CommandResult {
-      exit_code: 3,
-      stderr: "spoken-for: no order explains the old module's figure for A in 2026\n",
-    }
-  })
+  expect run_tool(command, input: small_year + later_rows) == CommandResult {
+    exit_code: 3,
+    stderr: "spoken-for: no order explains the old module's figure for A in 2026\n",
+  }
 }
 
 test "spending that no bill explains exits with 3, with no figures" with scenarios {
@@ -1384,23 +1277,18 @@ test "spending that no bill explains exits with 3, with no figures" with scenari
   later_rows = each("", "year 2027")
   stray = OldFigures { available: 0, spent: each(-0.01, 0.01), committed: 0 }
   OldModule.figures.answer_next([stray])
-  with_tool(() => {
-    expect run_command(command, input: "year 2026\nline A General Fire\n{later_rows}")
-      == CommandResult {
-        exit_code: 3,
-        stderr: "spoken-for: no bill explains the old module's spending in 2026\n",
-      }
-  })
+  expect run_tool(command, input: "year 2026\nline A General Fire\n{later_rows}") == CommandResult {
+    exit_code: 3,
+    stderr: "spoken-for: no bill explains the old module's spending in 2026\n",
+  }
 }
 
 test "the replay ends at the first order that reuses a number" (steps: List<Step>, seed: u32)
     with scenarios {
   entries = each(entries_for(steps), busy_journal(seed), lean_journal(seed))
   reuse = events_of(entries).first_where(event => event.refusal == :number_in_use) else return
-  with_tool(() => {
-    expect run_command("balances -", input: journal_text(entries))
-      == stops_with("row {reuse.row}: there's already an order {reuse.order}")
-  })
+  expect run_balances(journal_text(entries))
+    == stops_with("row {reuse.row}: there's already an order {reuse.order}")
 }
 
 test "balances prints what the model has" (steps: List<Step>, seed: u32) with scenarios {
@@ -1414,11 +1302,9 @@ test "balances prints what the model has" (steps: List<Step>, seed: u32) with sc
       reopen_journal(seed),
     )
   )
-  with_tool(() => {
-    outcome = run_command("balances -", input: journal_text(entries))
-    expect (outcome.exit_code, outcome.stderr) == (0, "")
-    expect reports.rows_of(outcome.stdout) == reports.balances(entries)
-  })
+  outcome = run_balances(journal_text(entries))
+  expect (outcome.exit_code, outcome.stderr) == (0, "")
+  expect reports.rows_of(outcome.stdout) == reports.balances(entries)
 }
 
 test "compare prints what the two models have" (steps: List<Step>, seed: u32) with scenarios {
@@ -1432,11 +1318,9 @@ test "compare prints what the two models have" (steps: List<Step>, seed: u32) wi
     )
   )
   exit_code = if reports.has_differences(entries) { 1 } else { 0 }
-  with_tool(() => {
-    outcome = run_command("compare -", input: journal_text(entries))
-    expect (outcome.exit_code, outcome.stderr) == (exit_code, "")
-    expect reports.rows_of(outcome.stdout) == reports.comparison(entries)
-  })
+  outcome = run_compare(journal_text(entries))
+  expect (outcome.exit_code, outcome.stderr) == (exit_code, "")
+  expect reports.rows_of(outcome.stdout) == reports.comparison(entries)
 }
 
 // This goes by the money that the models spent, and not by which requests they accepted.
@@ -1452,17 +1336,15 @@ test "the listed bills are all that differs in spending" (steps: List<Step>, see
     )
   )
   uneven = events_of(entries).filter(event => event.extra_spending() != 0)
-  with_tool(() => {
-    outcome = run_command("compare -", input: journal_text(entries))
-    expect outcome.stderr == ""
-    if not uneven.is_empty() { expect outcome.exit_code == 1 }
+  outcome = run_compare(journal_text(entries))
+  expect outcome.stderr == ""
+  if not uneven.is_empty() { expect outcome.exit_code == 1 }
 
-    for page in outcome.stdout.split_text("Available money in ").list()[1..] {
-      this_year = uneven.filter(event => page.starts_with("{event.year}"))
-      expect listed_bills(page) == this_year.map(event => (event.row, event.extra_spending()))
-      if not this_year.is_empty() { expect not page.contains("never differed") }
-    }
-  })
+  for page in outcome.stdout.split_text("Available money in ").list()[1..] {
+    this_year = uneven.filter(event => page.starts_with("{event.year}"))
+    expect listed_bills(page) == this_year.map(event => (event.row, event.extra_spending()))
+    if not this_year.is_empty() { expect not page.contains("never differed") }
+  }
 }
 
 // The row and the cents of each bill that a year's comparison lists. The ledger's are negative.
