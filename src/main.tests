@@ -1,38 +1,27 @@
 // These tests run the real main, with the real C module, on a simulated machine.
-import server/scenarios { CommandResult, run_command, start_command }
-import ./both_models { events_of }
-import ./expected as reports
-import ./model { without_reused_numbers }
-import ./old_budget { OldFigures, OldLine, OldModule }
-import ./steps {
-  Step, busy_journal, cut_journal, entries_for, excess_journal, invoice_journal, journal_text,
-  lean_journal, reopen_journal,
-}
+import server/scenarios { CommandResult, run_command }
 
-const city_journal: [u8] = embed "../examples/city.journal"
+pub const city_journal: [u8] = embed "../examples/city.journal"
 const city_balances: [u8] = embed "../examples/city.balances"
 const city_comparison: [u8] = embed "../examples/city.comparison"
 
 // Openings for a journal, of three, five and four rows.
-const two_lines = "year 2026\nline PAVING General Streets\nline MAINS Water Utilities\n"
-const two_funds = two_lines + "budget PAVING 1,000\nbudget MAINS 1,000\n"
-const small_year = "year 2026\nline A General Fire\nbudget A 100\norder 1 A 60\n"
+pub const two_lines = "year 2026\nline PAVING General Streets\nline MAINS Water Utilities\n"
+pub const two_funds = two_lines + "budget PAVING 1,000\nbudget MAINS 1,000\n"
+pub const small_year = "year 2026\nline A General Fire\nbudget A 100\norder 1 A 60\n"
 
-fn run_tool(arguments: Str, input: Str = "", files: [(Str, [u8])] = []) -> CommandResult {
+pub fn with_tool(files: [(Str, [u8])] = [], scene: fn()) {
+  scenarios.run(main, autostart: false, files: files, scene)
+}
+
+pub fn run_tool(arguments: Str, input: Str = "", files: [(Str, [u8])] = []) -> CommandResult {
   var outcome: CommandResult? = none
-  scenarios.run(main, autostart: false, files: files, () => {
-    outcome = run_command(arguments, input)
-  })
-
+  with_tool(files, () => { outcome = run_command(arguments, input) })
   outcome else panic("the command has run")
 }
 
-fn run_balances(input: Str) -> CommandResult { run_tool("balances -", input) }
-fn run_compare(input: Str) -> CommandResult { run_tool("compare -", input) }
-
-fn stops_with(message: Str) -> CommandResult {
-  CommandResult { exit_code: 2, stderr: "spoken-for: {message}\n" }
-}
+pub fn run_balances(input: Str) -> CommandResult { run_tool("balances -", input) }
+pub fn run_compare(input: Str) -> CommandResult { run_tool("compare -", input) }
 
 test "the example's balances" with scenarios {
   expect run_tool("balances city", files: [("city", city_journal)])
@@ -1034,12 +1023,6 @@ test "a reopen that's refused or moves no money is no difference" with scenarios
   expect run_compare(two_funds + rows) == CommandResult { stdout }
 }
 
-test "a reopen with no order, or with anything after it, is malformed" with scenarios {
-  row = each("reopen", "reopen PO-1 100")
-  expect run_balances("{two_funds}order PO-1 PAVING 100\ncancel PO-1\n{row}\n")
-    == stops_with("row 8: expected reopen ORDER")
-}
-
 test "an invoice number's case is ignored, and a refusal spells it as its row does" with scenarios {
   rows = """
     line ENGINES General Fire Station #2
@@ -1081,39 +1064,6 @@ test "an invoice number's case is ignored, and a refusal spells it as its row do
     """
 
   expect run_balances(two_funds + rows) == CommandResult { stdout }
-}
-
-test "a no-break space after an invoice number is malformed" with scenarios {
-  rows = "order PO-1 PAVING 100\nbill PO-1 40 INV-7\nbill PO-1 40 INV-7\u{a0}\n"
-  expect run_balances(two_funds + rows) == stops_with(
-    "row 8: an invoice number may have only ASCII letters, digits and punctuation, and not U+00A0"
-  )
-}
-
-test "an order with an accepted order's number ends the replay" with scenarios {
-  rows = "order PO-1 PAVING 100\norder PO-1 MAINS 80\nfinal PO-1 80\n"
-  expect run_tool(each("compare -", "balances -"), input: two_funds + rows)
-    == stops_with("row 7: there's already an order PO-1")
-}
-
-test "a reopened order's number ends the replay too" with scenarios {
-  rows = """
-    reopen PO-1
-    order PO-1 PAVING 300
-    reopen PO-1
-    cancel PO-1
-    reopen PO-1
-    reopen PO-1
-    amend PO-1 MAINS 100
-    final PO-1 100
-    reopen PO-1
-    order PO-1 PAVING 5
-    year 2027
-    bill PO-1 40
-
-    """
-
-  expect run_balances(two_funds + rows) == stops_with("row 15: there's already an order PO-1")
 }
 
 test "a year differs if the two sides charged a bill to different lines" with scenarios {
@@ -1203,157 +1153,4 @@ test "different charges come last, by row and line, and only after a disagreemen
     """
 
   expect run_compare(two_funds + rows) == CommandResult { exit_code: 1, stdout }
-}
-
-test "a remark at the end of a row is malformed" with scenarios {
-  rows = "line SIGNS General Streets # new\nbudget SIGNS 500\n"
-  expect run_balances(two_funds + rows) == stops_with("row 6: a comment needs its own row")
-}
-
-test "a mistake in the journal is reported by its row, with no figures" with scenarios {
-  (rows, message) = each(
-    ("year 2028", "the next year is 2027"),
-    ("year 2026", "the next year is 2027"),
-    ("line A Water Utilities", "there's already a budget line A"),
-    ("budget B 5", "there's no budget line B"),
-    ("order 1 A 5 B 5", "there's no budget line B"),
-    ("amend 1 B 5", "there's no budget line B"),
-    ("budget A -0.01", "the budget of A would be below zero"),
-    ("bill 1", "expected bill ORDER AMOUNT [INVOICE]"),
-    ("cancel 1\0", "this isn't UTF-8 text, or it has a control character"),
-    (
-      "pay 1 5",
-      "pay isn't one of year, line, budget, order, amend, bill, final, cancel, credit, tolerance, reopen",
-    ),
-    ("tolerance 5 250", "5 isn't a percentage from 0% to 100%, such as 5% or 2.25%"),
-    ("year 27", "27 isn't a four-digit year"),
-    ("budget A 12,50", "12,50 isn't an amount such as 1250 or 1,250.75"),
-    ("order 1 A 0", "the amount has to be above zero, and 0 isn't"),
-    ("final 1 -5", "the amount can't be below zero, as -5 is"),
-    ("amend 1 A 5 A 6", "line A is named twice"),
-  )
-
-  expect run_balances("year 2026\r\n\r\nline A General Fire\r\n{rows}")
-    == stops_with("row 4: {message}")
-}
-
-test "a journal has to exist, and start with a year" with scenarios {
-  expect run_tool("balances x") == stops_with("\"x\": no such file or folder")
-  expect run_balances("") == stops_with("the journal is empty")
-  expect run_balances("cancel 1") == stops_with("row 1: a row such as year 2026 has to come first")
-}
-
-test "a mistake in the command line exits with 2" with scenarios {
-  outcome = run_tool(each("audit city", "compare", "balances city city"))
-  expect (outcome.exit_code, outcome.stdout) == (2, "") and not outcome.stderr.is_empty()
-}
-
-// The example has differences, so compare would otherwise exit with 1.
-test "lost output exits with 3" with scenarios {
-  scenarios.run(main, autostart: false, () => {
-    tool = start_command(each("balances -", "compare -"))
-    tool.close_output()
-    tool.type_bytes(city_journal)
-    tool.close_input()
-    expect tool.wait_for_exit(10s) == 3
-    expect tool.stderr()
-      == "spoken-for: the output is incomplete: \"standard output\": it's closed\n"
-  })
-}
-
-test "a difference that can't be traced exits with 3, with no figures" with scenarios {
-  command = each("balances -", "compare -")
-  later_rows = each("", "year 2027")
-  stray = OldLine { code: "A", fund: "General", department: "Fire", available: each(39.99, 40.01) }
-  OldModule.lines.answer_next([stray])
-  expect run_tool(command, input: small_year + later_rows) == CommandResult {
-    exit_code: 3,
-    stderr: "spoken-for: no order explains the old module's figure for A in 2026\n",
-  }
-}
-
-test "spending that no bill explains exits with 3, with no figures" with scenarios {
-  command = each("balances -", "compare -")
-  later_rows = each("", "year 2027")
-  stray = OldFigures { available: 0, spent: each(-0.01, 0.01), committed: 0 }
-  OldModule.figures.answer_next([stray])
-  expect run_tool(command, input: "year 2026\nline A General Fire\n{later_rows}") == CommandResult {
-    exit_code: 3,
-    stderr: "spoken-for: no bill explains the old module's spending in 2026\n",
-  }
-}
-
-test "the replay ends at the first order that reuses a number" (steps: List<Step>, seed: u32)
-    with scenarios {
-  entries = each(entries_for(steps), busy_journal(seed), lean_journal(seed))
-  reuse = events_of(entries).first_where(event => event.refusal == :number_in_use) else return
-  expect run_balances(journal_text(entries))
-    == stops_with("row {reuse.row}: there's already an order {reuse.order}")
-}
-
-test "balances prints what the model has" (steps: List<Step>, seed: u32) with scenarios {
-  entries = without_reused_numbers(
-    each(
-      entries_for(steps),
-      busy_journal(seed),
-      cut_journal(seed),
-      excess_journal(seed),
-      invoice_journal(seed),
-      reopen_journal(seed),
-    )
-  )
-  outcome = run_balances(journal_text(entries))
-  expect (outcome.exit_code, outcome.stderr) == (0, "")
-  expect reports.rows_of(outcome.stdout) == reports.balances(entries)
-}
-
-test "compare prints what the two models have" (steps: List<Step>, seed: u32) with scenarios {
-  entries = without_reused_numbers(
-    each(
-      entries_for(steps),
-      busy_journal(seed),
-      lean_journal(seed),
-      invoice_journal(seed),
-      reopen_journal(seed),
-    )
-  )
-  exit_code = if reports.has_differences(entries) { 1 } else { 0 }
-  outcome = run_compare(journal_text(entries))
-  expect (outcome.exit_code, outcome.stderr) == (exit_code, "")
-  expect reports.rows_of(outcome.stdout) == reports.comparison(entries)
-}
-
-// This goes by the money that the models spent, and not by which requests they accepted.
-test "the listed bills are all that differs in spending" (steps: List<Step>, seed: u32)
-    with scenarios {
-  entries = without_reused_numbers(
-    each(
-      entries_for(steps),
-      busy_journal(seed),
-      lean_journal(seed),
-      invoice_journal(seed),
-      reopen_journal(seed),
-    )
-  )
-  uneven = events_of(entries).filter(event => event.extra_spending() != 0)
-  outcome = run_compare(journal_text(entries))
-  expect outcome.stderr == ""
-  if not uneven.is_empty() { expect outcome.exit_code == 1 }
-
-  for page in outcome.stdout.split_text("Available money in ").list()[1..] {
-    this_year = uneven.filter(event => page.starts_with("{event.year}"))
-    expect listed_bills(page) == this_year.map(event => (event.row, event.extra_spending()))
-    if not this_year.is_empty() { expect not page.contains("never differed") }
-  }
-}
-
-// The row and the cents of each bill that a year's comparison lists. The ledger's are negative.
-fn listed_bills(page: Str) -> List<(Int, Int)> {
-  section = page.cut_text("Bills that only one side paid\n").1 else return []
-  section.cut_text("\n\n").0.trim().lines().map(text => {
-    ["row", number, _, amount, verdict, ..] = text.words().list() else panic("expected a bill")
-    row = number.to_int() else panic("expected a row number")
-    cents = amount.replace(".", "").to_int() else panic("expected an amount")
-    (row, if verdict == "refused," or text.ends_with("a credit") { cents } else { -cents })
-  })
 }
