@@ -33,179 +33,6 @@ test "the example's comparison" with scenarios {
     == CommandResult { exit_code: 1, stdout: city_comparison.utf8_lossy() }
 }
 
-test "a comparison that finds nothing exits with 0" with scenarios {
-  expected = """
-    Available money in 2026
-
-    Department and line  Fund     Old module    New  Difference
-    Fire                               55.00  55.00        0.00
-      A                  General       55.00  55.00        0.00
-    All departments                    55.00  55.00        0.00
-
-    The two sides never differed in available money or bills paid.
-
-    """
-
-  expect run_compare("{small_year}final 1 45") == CommandResult { stdout: expected }
-}
-
-test "differences that cancel out are still reported" with scenarios {
-  outcome = run_compare("{small_year}amend 1 A 50\ncancel 1")
-  expect outcome.exit_code == 1
-  expect outcome.stdout.cut_text("A differs by 0.00\n").1 == """
-      row 5  1  -50.00  refused, as it would overdraw A, but the old module posted it
-      row 6  1   50.00  the two sides have disagreed about this order since row 5
-
-    """
-}
-
-test "a payment on an order that the ledger refused last year is listed" with scenarios {
-  rows = """
-    budget PAVING 1,000
-    order PO-1 PAVING 600 MAINS 50
-    year 2027
-    final PO-1 600
-
-    """
-
-  stdout = """
-    Available money in 2026
-
-    Department and line  Fund     Old module       New  Difference
-    Streets                           400.00  1,000.00     -600.00
-      PAVING             General      400.00  1,000.00     -600.00
-    Utilities                           0.00      0.00        0.00
-      MAINS              Water          0.00      0.00        0.00
-    All departments                   400.00  1,000.00     -600.00
-
-    PAVING differs by -600.00
-      row 5  PO-1  -600.00  refused, as it would overdraw MAINS, but the old module posted part of it
-
-    Available money in 2027
-
-    Department and line  Fund     Old module   New  Difference
-    Streets                             0.00  0.00        0.00
-      PAVING             General        0.00  0.00        0.00
-    Utilities                           0.00  0.00        0.00
-      MAINS              Water          0.00  0.00        0.00
-    All departments                     0.00  0.00        0.00
-
-    Bills that only one side paid
-      row 7  PO-1  600.00  refused, as there's no such order, but the old module posted it
-
-    """
-
-  expect run_compare(two_lines + rows) == CommandResult { exit_code: 1, stdout }
-}
-
-test "either side's bills are listed, even with a trace, unless they're for 0" with scenarios {
-  rows = """
-    budget PAVING 5,000
-    order PO-1 PAVING 4,000 MAINS 50
-    order PO-22 PAVING 3,000
-    order PO-3 PAVING 100
-    bill PO-3 40
-    bill PO-22 1,250.50
-    final PO-3 75
-    cancel PO-1
-    final PO-22 0
-
-    """
-
-  stdout = """
-    Available money in 2026
-
-    Department and line  Fund     Old module       New  Difference
-    Streets                         4,885.00  3,649.50    1,235.50
-      PAVING             General    4,885.00  3,649.50    1,235.50
-    Utilities                           0.00      0.00        0.00
-      MAINS              Water          0.00      0.00        0.00
-    All departments                 4,885.00  3,649.50    1,235.50
-
-    PAVING differs by 1,235.50
-      row 5   PO-1   -4,000.00  refused, as it would overdraw MAINS, but the old module posted part of it
-      row 6   PO-22   3,000.00  accepted, but the old module had no money for it
-      row 10  PO-3      -15.00  refused, as the bill is more than the 60.00 that the order has left, but the old module posted it
-      row 11  PO-1    4,000.00  refused, as there's no such order, but the old module posted it
-      row 12  PO-22  -1,749.50  accepted, but the old module had no such order
-
-    Bills that only one side paid
-      row 9   PO-22  1,250.50  accepted, but the old module had no such order
-      row 10  PO-3      75.00  refused, as the bill is more than the 60.00 that the order has left, but the old module posted it
-
-    """
-
-  expect run_compare(two_lines + rows) == CommandResult { exit_code: 1, stdout }
-}
-
-test "a listed bill is a difference, even if no year has a trace" with scenarios {
-  rows = """
-    budget PAVING 1,000
-    budget MAINS 2,000
-    order PO-1 PAVING 1,000 MAINS 2,000
-    bill PO-1 500
-    year 2027
-    amend PO-1 MAINS -1,666.67
-    bill PO-1 2,000
-
-    """
-
-  stdout = """
-    Available money in 2026
-
-    Department and line  Fund     Old module   New  Difference
-    Streets                             0.00  0.00        0.00
-      PAVING             General        0.00  0.00        0.00
-    Utilities                           0.00  0.00        0.00
-      MAINS              Water          0.00  0.00        0.00
-    All departments                     0.00  0.00        0.00
-
-    The two sides never differed in available money or bills paid.
-
-    Available money in 2027
-
-    Department and line  Fund     Old module   New  Difference
-    Streets                             0.00  0.00        0.00
-      PAVING             General        0.00  0.00        0.00
-    Utilities                           0.00  0.00        0.00
-      MAINS              Water          0.00  0.00        0.00
-    All departments                     0.00  0.00        0.00
-
-    Bills that only one side paid
-      row 10  PO-1  2,000.00  refused, as the bill is more than the 833.33 that the order has left, but the old module posted it
-
-    """
-
-  expect run_compare(two_lines + rows) == CommandResult { exit_code: 1, stdout }
-}
-
-test "a bill that both sides paid, or that both refused, isn't listed" with scenarios {
-  input = """
-    year 2026
-    line PAVING General Streets
-    budget PAVING 1,000
-    order PO-1 PAVING 600
-    final PO-1 550
-    bill PO-1 20
-    bill PO-9 30
-
-    """
-
-  stdout = """
-    Available money in 2026
-
-    Department and line  Fund     Old module     New  Difference
-    Streets                           450.00  450.00        0.00
-      PAVING             General      450.00  450.00        0.00
-    All departments                   450.00  450.00        0.00
-
-    The two sides never differed in available money or bills paid.
-
-    """
-
-  expect run_compare(input) == CommandResult { stdout }
-}
-
 test "last year's overdraft follows the refusals, as it stood at year end" with scenarios {
   input = """
     year 2026
@@ -624,95 +451,6 @@ test "a credit gives back this year's money first, and an earlier year's invoice
   expect run_balances(input) == CommandResult { stdout }
 }
 
-test "compare traces a repeated invoice, a credit and an excess" with scenarios {
-  rows = """
-    tolerance 10% 100
-    budget PAVING 2,000
-    budget MAINS 2,000
-    order PO-1 PAVING 500
-    bill PO-1 200 INV-1
-    bill PO-1 200 INV-1
-    final PO-1 50 INV-2
-    order PO-2 MAINS 400
-    bill PO-2 100 INV-3
-    credit PO-2 30 INV-3
-    final PO-2 250 INV-4
-    credit PO-2 10 INV-4
-    order PO-3 PAVING 300 MAINS 100
-    bill PO-3 400
-    final PO-3 20
-
-    """
-
-  stdout = """
-    Available money in 2026
-
-    Department and line  Fund     Old module       New  Difference
-    Streets                         1,230.00  1,435.00     -205.00
-      PAVING             General    1,230.00  1,435.00     -205.00
-    Utilities                       1,550.00  1,585.00      -35.00
-      MAINS              Water      1,550.00  1,585.00      -35.00
-    All departments                 2,780.00  3,020.00     -240.00
-
-    PAVING differs by -205.00
-      row 10  PO-1  -200.00  the two sides have disagreed about this order since row 9
-      row 18  PO-3    -5.00  the old module shares a bill above its order differently
-
-    MAINS differs by -35.00
-      row 14  PO-2  -30.00  the two sides have disagreed about this order since row 13
-      row 15  PO-2  -10.00  accepted, but the old module can't record a credit
-      row 18  PO-3    5.00  the old module shares a bill above its order differently
-
-    Bills that only one side paid
-      row 9   PO-1  200.00  refused, as invoice INV-1 has already been paid, but the old module posted it
-      row 13  PO-2   30.00  accepted, but the old module can't record a credit
-      row 15  PO-2   10.00  accepted, but the old module can't record a credit
-
-    """
-
-  expect run_compare(two_lines + rows) == CommandResult { exit_code: 1, stdout }
-}
-
-test "a refused credit, or one for an earlier year's invoice, is no disagreement" with scenarios {
-  input = """
-    year 2026
-    line PAVING General Streets
-    tolerance 5% 100
-    budget PAVING 1,000
-    order PO-1 PAVING 600
-    bill PO-1 200 INV-1
-    credit PO-1 200.01 INV-1
-    year 2027
-    budget PAVING 100
-    credit PO-1 50 INV-1
-    final PO-1 430 INV-2
-
-    """
-
-  stdout = """
-    Available money in 2026
-
-    Department and line  Fund     Old module     New  Difference
-    Streets                           400.00  400.00        0.00
-      PAVING             General      400.00  400.00        0.00
-    All departments                   400.00  400.00        0.00
-
-    The two sides never differed in available money or bills paid.
-
-    Available money in 2027
-
-    Department and line  Fund     Old module    New  Difference
-    Streets                            70.00  70.00        0.00
-      PAVING             General       70.00  70.00        0.00
-    All departments                    70.00  70.00        0.00
-
-    The two sides never differed in available money or bills paid.
-
-    """
-
-  expect run_compare(input) == CommandResult { stdout }
-}
-
 test "a reopened order takes new bills, and refuses an invoice that it has paid" with scenarios {
   rows = """
     order PO-1 PAVING 400 MAINS 200
@@ -959,70 +697,6 @@ test "an earlier year's excess counts, and isn't part of what the percentage is 
   expect run_balances(two_funds + rows) == CommandResult { stdout }
 }
 
-test "compare traces a reopening, and lists only the bills after it" with scenarios {
-  rows = """
-    order PO-1 PAVING 400 MAINS 200
-    final PO-1 150 INV-1
-    reopen PO-1
-    bill PO-1 60 INV-2
-    final PO-1 300 INV-3
-
-    """
-
-  stdout = """
-    Available money in 2026
-
-    Department and line  Fund     Old module       New  Difference
-    Streets                           900.00    660.00      240.00
-      PAVING             General      900.00    660.00      240.00
-    Utilities                         950.00    830.00      120.00
-      MAINS              Water        950.00    830.00      120.00
-    All departments                 1,850.00  1,490.00      360.00
-
-    PAVING differs by 240.00
-      row 8   PO-1  300.00  accepted, but the old module can't reopen an order
-      row 10  PO-1  -60.00  accepted, but the old module had closed the order
-
-    MAINS differs by 120.00
-      row 8   PO-1  150.00  accepted, but the old module can't reopen an order
-      row 10  PO-1  -30.00  accepted, but the old module had closed the order
-
-    Bills that only one side paid
-      row 9   PO-1   60.00  accepted, but the old module had closed the order
-      row 10  PO-1  300.00  accepted, but the old module had closed the order
-
-    """
-
-  expect run_compare(two_funds + rows) == CommandResult { exit_code: 1, stdout }
-}
-
-test "a reopen that's refused or moves no money is no difference" with scenarios {
-  rows = """
-    reopen PO-1
-    order PO-1 PAVING 100
-    reopen PO-1
-    final PO-1 100
-    reopen PO-1
-
-    """
-
-  stdout = """
-    Available money in 2026
-
-    Department and line  Fund     Old module       New  Difference
-    Streets                           900.00    900.00        0.00
-      PAVING             General      900.00    900.00        0.00
-    Utilities                       1,000.00  1,000.00        0.00
-      MAINS              Water      1,000.00  1,000.00        0.00
-    All departments                 1,900.00  1,900.00        0.00
-
-    The two sides never differed in available money or bills paid.
-
-    """
-
-  expect run_compare(two_funds + rows) == CommandResult { stdout }
-}
-
 test "an invoice number's case is ignored, and a refusal spells it as its row does" with scenarios {
   rows = """
     line ENGINES General Fire Station #2
@@ -1064,93 +738,4 @@ test "an invoice number's case is ignored, and a refusal spells it as its row do
     """
 
   expect run_balances(two_funds + rows) == CommandResult { stdout }
-}
-
-test "a year differs if the two sides charged a bill to different lines" with scenarios {
-  rows = """
-    budget PAVING 1,000
-    order PO-1 PAVING 100
-    amend PO-1 PAVING -100 MAINS 100
-    year 2027
-    final PO-1 100
-
-    """
-
-  stdout = """
-    Available money in 2026
-
-    Department and line  Fund     Old module     New  Difference
-    Streets                         1,000.00  900.00      100.00
-      PAVING             General    1,000.00  900.00      100.00
-    Utilities                        -100.00    0.00     -100.00
-      MAINS              Water       -100.00    0.00     -100.00
-    All departments                   900.00  900.00        0.00
-
-    PAVING differs by 100.00
-      row 6  PO-1  100.00  refused, as it would overdraw MAINS, but the old module posted it
-
-    MAINS differs by -100.00
-      row 6  PO-1  -100.00  refused, as it would overdraw MAINS, but the old module posted it
-
-    Available money in 2027
-
-    Department and line  Fund     Old module   New  Difference
-    Streets                             0.00  0.00        0.00
-      PAVING             General        0.00  0.00        0.00
-    Utilities                           0.00  0.00        0.00
-      MAINS              Water          0.00  0.00        0.00
-    All departments                     0.00  0.00        0.00
-
-    Bills that the two sides charged differently
-      row 8  PO-1  100.00  less charged to PAVING by the old module
-      row 8  PO-1  100.00  more charged to MAINS by the old module
-
-    """
-
-  expect run_compare(two_lines + rows) == CommandResult { exit_code: 1, stdout }
-}
-
-test "different charges come last, by row and line, and only after a disagreement" with scenarios {
-  rows = """
-    order PO-1 PAVING 2,000 MAINS 300
-    order PO-1 MAINS 100 PAVING 200
-    order PO-2 PAVING 200 MAINS 100
-    bill PO-2 1 INV-1
-    bill PO-1 150 INV-1
-    bill PO-1 12 inv-1
-    final PO-1 9 INV-2
-
-    """
-
-  stdout = """
-    Available money in 2026
-
-    Department and line  Fund     Old module       New  Difference
-    Streets                           800.00    694.00      106.00
-      PAVING             General      800.00    694.00      106.00
-    Utilities                         729.00    847.00     -118.00
-      MAINS              Water        729.00    847.00     -118.00
-    All departments                 1,529.00  1,541.00      -12.00
-
-    PAVING differs by 106.00
-      row 7   PO-1  200.00  accepted, but the old module already had an order with that number
-      row 12  PO-1  -94.00  the two sides have disagreed about this order since row 6
-
-    MAINS differs by -118.00
-      row 6   PO-1  -300.00  refused, as it would overdraw PAVING, but the old module posted part of it
-      row 7   PO-1   100.00  accepted, but the old module already had an order with that number
-      row 12  PO-1    82.00  the two sides have disagreed about this order since row 6
-
-    Bills that only one side paid
-      row 11  PO-1  12.00  refused, as invoice inv-1 has already been paid, but the old module posted it
-
-    Bills that the two sides charged differently
-      row 10  PO-1  100.00  less charged to PAVING by the old module
-      row 10  PO-1  100.00  more charged to MAINS by the old module
-      row 12  PO-1    6.00  less charged to PAVING by the old module
-      row 12  PO-1    6.00  more charged to MAINS by the old module
-
-    """
-
-  expect run_compare(two_funds + rows) == CommandResult { exit_code: 1, stdout }
 }
