@@ -33,3 +33,38 @@ test "the example's comparison" with scenarios {
   expect run_tool("compare city", files: [("city", city_journal)])
     == CommandResult { exit_code: 1, stdout: city_comparison.utf8_lossy() }
 }
+
+test "a journal may have CRLF, tabs, extra spaces and no last line ending" with scenarios {
+  rows = [
+    "# Saved on another kind of machine.",
+    "",
+    "year 2026",
+    "line\tPAVING\tGeneral\tPublic   Works",
+    "budget PAVING 1,250.5",
+    "  order PO-9 PAVING 200",
+    "order PO-10 PAVING 50",
+    "amend PO-9 PAVING -200.01",
+    "bill PO-9 75.25 INV-1",
+  ]
+
+  stdout = """
+    Balances for 2026
+
+    Department and line  Fund       Budget  Carried  Spent  Committed  Available  Lapsed
+    Public Works                  1,250.50     0.00  75.25     174.75   1,000.50    0.00
+      PAVING             General  1,250.50     0.00  75.25     174.75   1,000.50    0.00
+    All departments               1,250.50     0.00  75.25     174.75   1,000.50    0.00
+
+    Still committed  Order  Amount  Of which carried
+      PAVING         PO-10   50.00              0.00
+      PAVING         PO-9   124.75              0.00
+
+    Refused
+      row 8, PO-9: the decrease is more than the order has left on PAVING
+
+    """
+
+  input = rows.join("\r\n")
+  expect run_tool("balances city.journal", files: [("city.journal", input)])
+    == CommandResult { stdout }
+}

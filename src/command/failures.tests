@@ -71,6 +71,11 @@ test "an order with an accepted order's number ends the replay" {
     == stops_with("row 7: there's already an order PO-1")
 }
 
+test "the number of an order that was closed in an earlier year ends the replay" {
+  rows = "order PO-1 PAVING 100\nfinal PO-1 100\nyear 2027\norder PO-1 MAINS 80\n"
+  expect run_balances(two_funds + rows) == stops_with("row 9: there's already an order PO-1")
+}
+
 test "a reopened order's number ends the replay too" {
   rows = """
     reopen PO-1

@@ -240,3 +240,34 @@ test "different charges come last, by row and line, and only after a disagreemen
 
   expect run_compare(two_funds + rows) == CommandResult { exit_code: 1, stdout }
 }
+
+test "after a credit, even an odd cent of a bill is listed as charged differently" {
+  rows = """
+    order PO-1 MAINS 200 PAVING 100
+    bill PO-1 30 INV-1
+    credit PO-1 30 INV-1
+    bill PO-1 100 INV-2
+
+    """
+
+  stdout = """
+    Available money in 2026
+
+    Department and line  Fund     Old module       New  Difference
+    Streets                           900.00    900.00        0.00
+      PAVING             General      900.00    900.00        0.00
+    Utilities                         800.00    800.00        0.00
+      MAINS              Water        800.00    800.00        0.00
+    All departments                 1,700.00  1,700.00        0.00
+
+    Bills that only one side paid
+      row 8  PO-1  30.00  accepted, but the old module can't record a credit
+
+    Bills that the two sides charged differently
+      row 9  PO-1  0.01  more charged to PAVING by the old module
+      row 9  PO-1  0.01  less charged to MAINS by the old module
+
+    """
+
+  expect run_compare(two_funds + rows) == CommandResult { exit_code: 1, stdout }
+}

@@ -127,3 +127,92 @@ test "reopening leaves credits as they were, and may hold nothing" {
 
   expect run_balances(two_funds + rows) == CommandResult { stdout }
 }
+
+test "a reopening is refused until every line has its part available" {
+  rows = """
+    order PO-1 MAINS 300 PAVING 600
+    cancel PO-1
+    order PO-2 PAVING 400.01 MAINS 700.01
+    reopen PO-1
+    amend PO-2 MAINS -0.01
+    reopen PO-1
+    amend PO-2 PAVING -0.01
+    reopen PO-1
+
+    """
+
+  stdout = """
+    Balances for 2026
+
+    Department and line  Fund       Budget  Carried  Spent  Committed  Available  Lapsed
+    Streets                       1,000.00     0.00   0.00   1,000.00       0.00    0.00
+      PAVING             General  1,000.00     0.00   0.00   1,000.00       0.00    0.00
+    Utilities                     1,000.00     0.00   0.00   1,000.00       0.00    0.00
+      MAINS              Water    1,000.00     0.00   0.00   1,000.00       0.00    0.00
+    All departments               2,000.00     0.00   0.00   2,000.00       0.00    0.00
+
+    Still committed  Order  Amount  Of which carried
+      PAVING         PO-1   600.00              0.00
+      PAVING         PO-2   400.00              0.00
+      MAINS          PO-1   300.00              0.00
+      MAINS          PO-2   700.00              0.00
+
+    Refused
+      row 9, PO-1: it would overdraw MAINS
+      row 11, PO-1: it would overdraw PAVING
+
+    """
+
+  expect run_balances(two_funds + rows) == CommandResult { stdout }
+}
+
+test "a reopening takes back what lapsed this year, and otherwise needs this year's money" {
+  rows = """
+    order PO-1 PAVING 600
+    order PO-2 MAINS 200
+    final PO-2 50
+    year 2027
+    budget PAVING 100
+    amend PO-1 PAVING 40
+    final PO-1 250
+    reopen PO-1
+    budget MAINS 149.99
+    reopen PO-2
+    budget MAINS 0.01
+    reopen PO-2
+
+    """
+
+  stdout = """
+    Balances for 2026
+
+    Department and line  Fund       Budget  Carried  Spent  Committed  Available  Lapsed
+    Streets                       1,000.00     0.00   0.00     600.00     400.00    0.00
+      PAVING             General  1,000.00     0.00   0.00     600.00     400.00    0.00
+    Utilities                     1,000.00     0.00  50.00       0.00     950.00    0.00
+      MAINS              Water    1,000.00     0.00  50.00       0.00     950.00    0.00
+    All departments               2,000.00     0.00  50.00     600.00   1,350.00    0.00
+
+    Still committed  Order  Amount  Of which carried
+      PAVING         PO-1   600.00              0.00
+
+    Balances for 2027
+
+    Department and line  Fund     Budget  Carried   Spent  Committed  Available  Lapsed
+    Streets                       100.00   600.00  250.00     390.00      60.00    0.00
+      PAVING             General  100.00   600.00  250.00     390.00      60.00    0.00
+    Utilities                     150.00     0.00    0.00     150.00       0.00    0.00
+      MAINS              Water    150.00     0.00    0.00     150.00       0.00    0.00
+    All departments               250.00   600.00  250.00     540.00      60.00    0.00
+
+    Still committed  Order  Amount  Of which carried
+      PAVING         PO-1   390.00            350.00
+      MAINS          PO-2   150.00              0.00
+
+    Refused
+      row 15, PO-2: it would overdraw MAINS
+
+    """
+
+  expect run_balances(two_funds + rows) == CommandResult { stdout }
+}

@@ -219,3 +219,39 @@ test "an earlier year's excess counts, and isn't part of what the percentage is 
 
   expect run_balances(two_funds + rows) == CommandResult { stdout }
 }
+
+test "a second excess is shared with the first, and an order amended below its excess has none" {
+  rows = """
+    tolerance 100% 500
+    order PO-1 PAVING 100
+    final PO-1 200
+    reopen PO-1
+    amend PO-1 MAINS 100
+    final PO-1 190
+    order PO-2 MAINS 100
+    final PO-2 110 INV-1
+    reopen PO-2
+    credit PO-2 110 INV-1
+    amend PO-2 MAINS -105
+    final PO-2 5.01
+    final PO-2 5
+
+    """
+
+  stdout = """
+    Balances for 2026
+
+    Department and line  Fund       Budget  Carried   Spent  Committed  Available  Lapsed
+    Streets                       1,000.00     0.00  260.00       0.00     740.00    0.00
+      PAVING             General  1,000.00     0.00  260.00       0.00     740.00    0.00
+    Utilities                     1,000.00     0.00  135.00       0.00     865.00    0.00
+      MAINS              Water    1,000.00     0.00  135.00       0.00     865.00    0.00
+    All departments               2,000.00     0.00  395.00       0.00   1,605.00    0.00
+
+    Refused
+      row 17, PO-2: the bill is more than the 5.00 that the order has left
+
+    """
+
+  expect run_balances(two_funds + rows) == CommandResult { stdout }
+}

@@ -30,6 +30,89 @@ test "differences that cancel out are still reported" {
     """
 }
 
+test "a carried order's final bill is traced to both a lapse and rounding" {
+  rows = """
+    order PO-1 PAVING 200 MAINS 100
+    year 2027
+    final PO-1 100
+
+    """
+
+  stdout = """
+    Available money in 2026
+
+    Department and line  Fund     Old module       New  Difference
+    Streets                           800.00    800.00        0.00
+      PAVING             General      800.00    800.00        0.00
+    Utilities                         900.00    900.00        0.00
+      MAINS              Water        900.00    900.00        0.00
+    All departments                 1,700.00  1,700.00        0.00
+
+    The two sides never differed in available money or bills paid.
+
+    Available money in 2027
+
+    Department and line  Fund     Old module   New  Difference
+    Streets                           133.34  0.00      133.34
+      PAVING             General      133.34  0.00      133.34
+    Utilities                          66.66  0.00       66.66
+      MAINS              Water         66.66  0.00       66.66
+    All departments                   200.00  0.00      200.00
+
+    PAVING differs by 133.34
+      row 8  PO-1  133.33  released from a previous year's order, and the old module added it to this year
+      row 8  PO-1    0.01  the old module rounds the shares of a bill differently
+
+    MAINS differs by 66.66
+      row 8  PO-1  66.67  released from a previous year's order, and the old module added it to this year
+      row 8  PO-1  -0.01  the old module rounds the shares of a bill differently
+
+    """
+
+  expect run_compare(two_funds + rows) == CommandResult { exit_code: 1, stdout }
+}
+
+test "after a disagreement, a lapse is traced only as far as the old module released it" {
+  rows = """
+    order PO-1 PAVING 400
+    bill PO-1 150 INV-1
+    bill PO-1 150 INV-1
+    year 2027
+    amend PO-1 PAVING -120
+    cancel PO-1
+
+    """
+
+  stdout = """
+    Available money in 2026
+
+    Department and line  Fund     Old module       New  Difference
+    Streets                           600.00    600.00        0.00
+      PAVING             General      600.00    600.00        0.00
+    Utilities                       1,000.00  1,000.00        0.00
+      MAINS              Water      1,000.00  1,000.00        0.00
+    All departments                 1,600.00  1,600.00        0.00
+
+    Bills that only one side paid
+      row 8  PO-1  150.00  refused, as invoice INV-1 has already been paid, but the old module posted it
+
+    Available money in 2027
+
+    Department and line  Fund     Old module   New  Difference
+    Streets                           100.00  0.00      100.00
+      PAVING             General      100.00  0.00      100.00
+    Utilities                           0.00  0.00        0.00
+      MAINS              Water          0.00  0.00        0.00
+    All departments                   100.00  0.00      100.00
+
+    PAVING differs by 100.00
+      row 11  PO-1  100.00  released from a previous year's order, and the old module added it to this year
+
+    """
+
+  expect run_compare(two_funds + rows) == CommandResult { exit_code: 1, stdout }
+}
+
 test "compare traces a repeated invoice, a credit and an excess" {
   rows = """
     tolerance 10% 100
