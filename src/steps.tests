@@ -63,15 +63,17 @@ pub fn Step.request(self) -> (OrderId, Request)? {
   }
 }
 
-// A journal that opens the three lines and then takes the steps. An entry's row is its index + 1.
-pub fn entries_for(steps: [Step]) -> List<Entry> {
-  var year = 2026, budgets = List.filled(Code.all.size, opening_cents)
-  var entries: List<Entry> = [:year(year)]
-  for code in Code.all {
-    entries.push(:line(code.code(), code.fund, code.department))
-    entries.push(:budget(code.code(), Usd.units(opening_cents)))
-  }
+// Every journal starts with its year and the three lines. An entry's row is its index + 1.
+fn opening() -> List<Entry> {
+  var entries: List<Entry> = [:year(2026)]
+  for code in Code.all { entries.push(:line(code.code(), code.fund, code.department)) }
+  entries
+}
 
+// A journal that gives each line the same budget, and then takes the steps.
+pub fn entries_for(steps: [Step]) -> List<Entry> {
+  var entries = opening(), year = 2026, budgets = List.filled(Code.all.size, opening_cents)
+  for code in Code.all { entries.push(:budget(code.code(), Usd.units(opening_cents))) }
   for step in steps {
     match step {
       :budget(code, cents) => {
@@ -102,14 +104,10 @@ pub fn entries_for(steps: [Step]) -> List<Entry> {
 // Three years in which most requests are for a recent order. Drawn steps seldom go as far as this
 // does, with an order that's billed several times, carried over, increased and then released.
 pub fn busy_journal(seed: u32) -> List<Entry> {
-  var rng = random.new(seed), entries: List<Entry> = [:year(2026)], newest = 0
-  for code in Code.all { entries.push(:line(code.code(), code.fund, code.department)) }
+  var rng = random.new(seed), entries = opening(), newest = 0
   for year in 2026..=2028 {
     if year > 2026 { entries.push(:year(year)) }
-    for code in Code.all {
-      entries.push(:budget(code.code(), Usd.units(10 + rng.below(70))))
-    }
-
+    entries += some_budgets(edit rng, 10, 79)
     for at in 0..30 {
       if at == 15 {
         entries.push(:budget(Code.all[rng.below(3)].code(), Usd.units(-10)))
@@ -149,10 +147,9 @@ pub fn cut_journal(seed: u32) -> List<Entry> {
 // Twenty short years with little money, in which the two sides often disagree about an order that's
 // carried over, and so hold different years' money for it.
 pub fn lean_journal(seed: u32) -> List<Entry> {
-  var rng = random.new(seed), entries: List<Entry> = [:year(2026)]
-  for code in Code.all { entries.push(:line(code.code(), code.fund, code.department)) }
+  var rng = random.new(seed), entries = opening()
   for year in 2026..2046 {
-    for code in Code.all { entries.push(:budget(code.code(), Usd.units(rng.below(12)))) }
+    entries += some_budgets(edit rng, 0, 11)
     for _ in 0..6 {
       entries.push(:request(OrderId("PO{year - 1}"), some_request(edit rng)))
     }
@@ -167,13 +164,10 @@ pub fn lean_journal(seed: u32) -> List<Entry> {
 // Eight years, each with two new orders, in which bills often repeat an invoice number, go above
 // their order or are credited.
 pub fn invoice_journal(seed: u32) -> List<Entry> {
-  var rng = random.new(seed), entries: List<Entry> = [:year(2026)], newest = 0
-  for code in Code.all { entries.push(:line(code.code(), code.fund, code.department)) }
+  var rng = random.new(seed), entries = opening(), newest = 0
   for year in 2027..2035 {
-    for code in Code.all { entries.push(:budget(code.code(), Usd.units(rng.below(30)))) }
-    if rng.below(2) == 0 {
-      entries.push(:tolerance(tolerance_of(Percent.units(rng.below(10_001)), rng.below(12))))
-    }
+    entries += some_budgets(edit rng, 0, 29)
+    if rng.below(2) == 0 { entries.push(some_tolerance(edit rng, 11)) }
 
     for _ in 0..2 {
       newest += 1
@@ -217,15 +211,12 @@ pub fn reopen_journal(seed: u32) -> List<Entry> {
 // Six years of small orders that are reopened after every final bill, so that each asks for several
 // excesses, with credits, amendments and other tolerances between them.
 pub fn excess_journal(seed: u32) -> List<Entry> {
-  var rng = random.new(seed), entries: List<Entry> = [:year(2026)]
-  for code in Code.all { entries.push(:line(code.code(), code.fund, code.department)) }
+  var rng = random.new(seed), entries = opening()
   for year in 2026..2032 {
-    for code in Code.all { entries.push(:budget(code.code(), Usd.units(rng.below(40)))) }
+    entries += some_budgets(edit rng, 0, 39)
     entries.push(:request(OrderId("PO{year}"), :place(some_split(edit rng, 2, 8))))
     for at in 0..24 {
-      if at % 8 == 0 {
-        entries.push(:tolerance(tolerance_of(Percent.units(rng.below(10_001)), rng.below(20))))
-      }
+      if at % 8 == 0 { entries.push(some_tolerance(edit rng, 19)) }
 
       (order, request) = (OrderId("PO{year - rng.below(2)}"), some_invoicing(edit rng))
       entries.push(:request(order, request))
@@ -236,6 +227,15 @@ pub fn excess_journal(seed: u32) -> List<Entry> {
   }
 
   entries
+}
+
+fn some_budgets(edit rng: random.Rng, least: Int, most: Int) -> List<Entry> {
+  Code.all.map(code => :budget(code.code(), Usd.units(some_cents(edit rng, least, most))))
+}
+
+fn some_tolerance(edit rng: random.Rng, largest_cap: Int) -> Entry {
+  percent = Percent.units(rng.below(10_001))
+  :tolerance(tolerance_of(percent, some_cents(edit rng, 0, largest_cap)))
 }
 
 fn some_invoicing(edit rng: random.Rng) -> Request {
@@ -260,8 +260,12 @@ fn some_request(edit rng: random.Rng) -> Request {
 
 fn some_split(edit rng: random.Rng, least: Int, most: Int) -> Map<LineCode, Usd> {
   var amounts = List<Int?>()
-  for _ in 0..=rng.below(3) { amounts.push(least + rng.below(most - least + 1)) }
+  for _ in 0..=rng.below(3) { amounts.push(some_cents(edit rng, least, most)) }
   spread(Code.all[rng.below(3)], amounts)
+}
+
+fn some_cents(edit rng: random.Rng, least: Int, most: Int) -> Int {
+  least + rng.below(most - least + 1)
 }
 
 pub fn journal_text(entries: [Entry]) -> Text { entries.map(row_text).join("\n") }
