@@ -1,7 +1,7 @@
 // These tests call the real C module.
 import ./journal { Entry }
 import ./old_model { OldModel }
-import ./steps { Step, busy_journal, entries_for, invoice_journal, reopen_journal }
+import ./steps { Step, each_journal }
 
 // Two lines, with budgets of 1,000 and 500.
 fn city() -> OldBudget {
@@ -126,8 +126,7 @@ fn scaled_split(amounts: Map<LineCode, Usd>, factor: Int) -> Map<LineCode, Usd> 
 
 // With the larger factor, a bill times a share doesn't fit in 64 bits.
 test "the C agrees with a model of its habits" (steps: List<Step>, seed: u32) {
-  entries =
-    each(entries_for(steps), busy_journal(seed), invoice_journal(seed), reopen_journal(seed))
+  entries = each_journal(steps, seed)
   factor = each(1, 1_000_000_000_039)
   var budget = OldBudget.open(), model = OldModel {}
   for entry in entries.map(small => scaled(small, factor)) {

@@ -2,7 +2,7 @@ import ./both_models { Event, events_of }
 import ./journal { Parser }
 import ./model { without_reused_numbers }
 import ./old_budget { OldFigures, OldModule }
-import ./steps { Step, busy_journal, entries_for, invoice_journal, lean_journal, reopen_journal }
+import ./steps { Step, each_journal }
 import ./terms { Usd }
 import ./trace { Cause }
 
@@ -168,15 +168,7 @@ test "a bill whose differences between lines don't cancel out is a failure" {
 }
 
 test "every difference is traced to its request, with a true cause" (steps: List<Step>, seed: u32) {
-  entries = without_reused_numbers(
-    each(
-      entries_for(steps),
-      busy_journal(seed),
-      lean_journal(seed),
-      invoice_journal(seed),
-      reopen_journal(seed),
-    )
-  )
+  entries = without_reused_numbers(each_journal(steps, seed))
   events = events_of(entries)
   var replay = Replay.new()
   for at, entry in entries { replay.add(at + 1, entry) }

@@ -63,6 +63,20 @@ pub fn Step.request(self) -> (OrderId, Request)? {
   }
 }
 
+// Runs the test that calls it once for each kind of journal. Any of them may reuse an order's
+// number.
+pub fn each_journal(steps: [Step], seed: u32) -> List<Entry> {
+  each(
+    entries_for(steps),
+    busy_journal(seed),
+    cut_journal(seed),
+    lean_journal(seed),
+    invoice_journal(seed),
+    reopen_journal(seed),
+    excess_journal(seed),
+  )
+}
+
 // Every journal starts with its year and the three lines. An entry's row is its index + 1.
 fn opening() -> List<Entry> {
   var entries: List<Entry> = [:year(2026)]
@@ -103,7 +117,7 @@ pub fn entries_for(steps: [Step]) -> List<Entry> {
 
 // Three years in which most requests are for a recent order. Drawn steps seldom go as far as this
 // does, with an order that's billed several times, carried over, increased and then released.
-pub fn busy_journal(seed: u32) -> List<Entry> {
+fn busy_journal(seed: u32) -> List<Entry> {
   var rng = random.new(seed), entries = opening(), newest = 0
   for year in 2026..=2028 {
     if year > 2026 { entries.push(:year(year)) }
@@ -126,7 +140,7 @@ pub fn busy_journal(seed: u32) -> List<Entry> {
 
 // A busy journal in which each year ends by cutting any part of every budget, so that lines are
 // often overdrawn while their orders hold several years' money.
-pub fn cut_journal(seed: u32) -> List<Entry> {
+fn cut_journal(seed: u32) -> List<Entry> {
   var rng = random.new(seed), entries = List<Entry>(), budgets = Map<LineCode, Int>()
   for entry in busy_journal(seed) + [:year(2029), :year(2030)] {
     if entry is :budget(code, change) { budgets.get_or_insert(code, 0) += change.units }
@@ -146,7 +160,7 @@ pub fn cut_journal(seed: u32) -> List<Entry> {
 
 // Twenty short years with little money, in which the two sides often disagree about an order that's
 // carried over, and so hold different years' money for it.
-pub fn lean_journal(seed: u32) -> List<Entry> {
+fn lean_journal(seed: u32) -> List<Entry> {
   var rng = random.new(seed), entries = opening()
   for year in 2026..2046 {
     entries += some_budgets(edit rng, 0, 11)
@@ -163,7 +177,7 @@ pub fn lean_journal(seed: u32) -> List<Entry> {
 
 // Eight years, each with two new orders, in which bills often repeat an invoice number, go above
 // their order or are credited.
-pub fn invoice_journal(seed: u32) -> List<Entry> {
+fn invoice_journal(seed: u32) -> List<Entry> {
   var rng = random.new(seed), entries = opening(), newest = 0
   for year in 2027..2035 {
     entries += some_budgets(edit rng, 0, 29)
@@ -185,7 +199,7 @@ pub fn invoice_journal(seed: u32) -> List<Entry> {
 
 // An invoice journal in which recent orders are often canceled or reopened, and budgets are
 // sometimes cut to nothing, so that what an order released may have been used, lapsed or expired.
-pub fn reopen_journal(seed: u32) -> List<Entry> {
+fn reopen_journal(seed: u32) -> List<Entry> {
   var rng = random.new(seed), entries = List<Entry>(), budgets = Map<LineCode, Usd>(), newest = 0
   for entry in invoice_journal(seed) {
     entries.push(entry)
@@ -210,7 +224,7 @@ pub fn reopen_journal(seed: u32) -> List<Entry> {
 
 // Six years of small orders that are reopened after every final bill, so that each asks for several
 // excesses, with credits, amendments and other tolerances between them.
-pub fn excess_journal(seed: u32) -> List<Entry> {
+fn excess_journal(seed: u32) -> List<Entry> {
   var rng = random.new(seed), entries = opening()
   for year in 2026..2032 {
     entries += some_budgets(edit rng, 0, 39)

@@ -4,40 +4,20 @@ import ../both_models { events_of }
 import ../expected as reports
 import ../main { run_balances, run_compare }
 import ../model { without_reused_numbers }
-import ../steps {
-  Step, busy_journal, cut_journal, entries_for, excess_journal, invoice_journal, journal_text,
-  lean_journal, reopen_journal,
-}
+import ../steps { Step, each_journal, journal_text }
 import ./failures { stops_with }
 
 with scenarios
 
 test "balances prints what the model has" (steps: List<Step>, seed: u32) {
-  entries = without_reused_numbers(
-    each(
-      entries_for(steps),
-      busy_journal(seed),
-      cut_journal(seed),
-      excess_journal(seed),
-      invoice_journal(seed),
-      reopen_journal(seed),
-    )
-  )
+  entries = without_reused_numbers(each_journal(steps, seed))
   outcome = run_balances(journal_text(entries))
   expect (outcome.exit_code, outcome.stderr) == (0, "")
   expect reports.rows_of(outcome.stdout) == reports.balances(entries)
 }
 
 test "compare prints what the two models have" (steps: List<Step>, seed: u32) {
-  entries = without_reused_numbers(
-    each(
-      entries_for(steps),
-      busy_journal(seed),
-      lean_journal(seed),
-      invoice_journal(seed),
-      reopen_journal(seed),
-    )
-  )
+  entries = without_reused_numbers(each_journal(steps, seed))
   exit_code = if reports.has_differences(entries) { 1 } else { 0 }
   outcome = run_compare(journal_text(entries))
   expect (outcome.exit_code, outcome.stderr) == (exit_code, "")
@@ -46,15 +26,7 @@ test "compare prints what the two models have" (steps: List<Step>, seed: u32) {
 
 // This goes by the money that the models spent, and not by which requests they accepted.
 test "the listed bills are all that differs in spending" (steps: List<Step>, seed: u32) {
-  entries = without_reused_numbers(
-    each(
-      entries_for(steps),
-      busy_journal(seed),
-      lean_journal(seed),
-      invoice_journal(seed),
-      reopen_journal(seed),
-    )
-  )
+  entries = without_reused_numbers(each_journal(steps, seed))
   uneven = events_of(entries).filter(event => event.extra_spending() != 0)
   outcome = run_compare(journal_text(entries))
   expect outcome.stderr == ""
@@ -79,7 +51,7 @@ fn listed_bills(page: Str) -> List<(Int, Int)> {
 }
 
 test "the replay ends at the first order that reuses a number" (steps: List<Step>, seed: u32) {
-  entries = each(entries_for(steps), busy_journal(seed), lean_journal(seed))
+  entries = each_journal(steps, seed)
   reuse = events_of(entries).first_where(event => event.refusal == :number_in_use) else return
   expect run_balances(journal_text(entries))
     == stops_with("row {reuse.row}: there's already an order {reuse.order}")
