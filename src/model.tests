@@ -1,7 +1,7 @@
 // Compares the ledger with a slow model that follows each cent by itself, and keeps no totals.
 import ./journal { Entry }
 import ./ledger { Ledger, Refusal }
-import ./steps { Code, Step, opening_cents, tolerance_of }
+import ./steps { Step, each_journal }
 import ./terms { InvoiceId, LineCode, OrderId, Request, Tolerance, Usd }
 
 // One cent that an order has set aside or spent, with the year whose budget it came from.
@@ -244,30 +244,16 @@ pub fn without_reused_numbers(entries: [Entry]) -> List<Entry> {
   kept
 }
 
-fn set_budget(edit ledger: Ledger, edit model: Model, code: Code, cents: Int) {
-  ledger.set_budget(code.code(), Usd.units(cents))
-  model.budgets[code.code()] = cents
-}
-
-test "the ledger agrees with a model that follows every cent" (steps: List<Step>) {
+test "the ledger agrees with a model that follows every cent" (steps: List<Step>, seed: u32) {
   var ledger = Ledger.new(), model = Model {}
-  for code in Code.all { set_budget(edit ledger, edit model, code, opening_cents) }
-  for step in steps {
-    match step {
-      :budget(code, cents) => set_budget(edit ledger, edit model, code, opening_cents + cents)
-      :cut(code, cents) => set_budget(edit ledger, edit model, code, cents)
-      :next_year => {
-        ledger.start_next_year()
-        model.start_next_year()
-      }
-      :tolerance(percent, cap) => {
-        ledger.set_tolerance(tolerance_of(percent, cap))
-        model.tolerance = tolerance_of(percent, cap)
-      }
-      else => {
-        (order, request) = step.request() else panic("the other steps are requests")
-        expect ledger.apply(order, request) == model.apply(order, request)
-      }
+  for entry in each_journal(steps, seed) {
+    refusal = model.add(entry)
+    match entry {
+      :year(_) => ledger.start_next_year()
+      :line(code, _, _) => ledger.set_budget(code, 0)
+      :budget(code, change) => ledger.set_budget(code, ledger.lines[code].budget + change)
+      :request(order, request) => expect ledger.apply(order, request) == refusal
+      :tolerance(tolerance) => ledger.set_tolerance(tolerance)
     }
 
     for code, line in ledger.lines {

@@ -24,8 +24,8 @@ pub type Share = Int where 1 <= it <= 20
 pub type Change = Int where -10 <= it <= 10
 
 pub type Step =
-  | budget(Code, Share)
-  | cut(Code, Share)
+  | budget(Code, Share)  // adds to the line's budget
+  | cut(Code, Share)     // takes that much off it, or all that there is
   | next_year
   | tolerance(Percent, cap: Share)
   | place(Number, Code, Share, Share?, Share?)
@@ -35,32 +35,15 @@ pub type Step =
   | credit(Number, Share, InvoiceNumber)
   | reopen(Number)
 
-pub const opening_cents = 40
+const opening_cents = 40
 
 pub fn Code.code(self) -> LineCode { LineCode(@name) }
 
+fn Number.id(self) -> OrderId { OrderId(@name) }
 fn InvoiceNumber.id(self) -> InvoiceId { InvoiceId(@spelling) }
 
-pub fn tolerance_of(percent: Percent, cap_cents: Int) -> Tolerance {
+fn tolerance_of(percent: Percent, cap_cents: Int) -> Tolerance {
   Tolerance { percent, cap: Usd.units(cap_cents) }
-}
-
-// Returns none for a step that isn't about an order.
-pub fn Step.request(self) -> (OrderId, Request)? {
-  match self {
-    :budget(_, _) | :cut(_, _) | :next_year | :tolerance(_, _) => none
-    :place(number, first, share, second, third) =>
-      (OrderId(number.name), :place(spread(first, [share, second, third])))
-    :amend(number, first, change, second) =>
-      (OrderId(number.name), :amend(spread(first, [change, second])))
-    :partial_bill(number, cents, invoice) =>
-      (OrderId(number.name), :partial_bill(Usd.units(cents), invoice?.id()))
-    :final_bill(number, cents, invoice) =>
-      (OrderId(number.name), :final_bill(Usd.units(cents else 0), invoice?.id()))
-    :credit(number, cents, invoice) =>
-      (OrderId(number.name), :credit(Usd.units(cents), invoice.id()))
-    :reopen(number) => (OrderId(number.name), :reopen)
-  }
 }
 
 // Runs the test that calls it once for each kind of journal. Any of them may reuse an order's
@@ -85,31 +68,38 @@ fn opening() -> List<Entry> {
 }
 
 // A journal that gives each line the same budget, and then takes the steps.
-pub fn entries_for(steps: [Step]) -> List<Entry> {
+fn entries_for(steps: [Step]) -> List<Entry> {
   var entries = opening(), year = 2026, budgets = List.filled(Code.all.size, opening_cents)
   for code in Code.all { entries.push(:budget(code.code(), Usd.units(opening_cents))) }
   for step in steps {
-    match step {
+    entries.push(match step {
       :budget(code, cents) => {
         budgets[Int(code)] += cents
-        entries.push(:budget(code.code(), Usd.units(cents)))
+        :budget(code.code(), Usd.units(cents))
       }
       :cut(code, cents) => {
         cut = min(cents, budgets[Int(code)])  // A larger one would end the replay.
         budgets[Int(code)] -= cut
-        entries.push(:budget(code.code(), Usd.units(-cut)))
+        :budget(code.code(), Usd.units(-cut))
       }
       :next_year => {
         year += 1
         budgets = List.filled(Code.all.size, 0)
-        entries.push(:year(year))
+        :year(year)
       }
-      :tolerance(percent, cap) => entries.push(:tolerance(tolerance_of(percent, cap)))
-      else => {
-        (order, request) = step.request() else panic("the other steps are requests")
-        entries.push(:request(order, request))
-      }
-    }
+      :tolerance(percent, cap) => :tolerance(tolerance_of(percent, cap))
+      :place(order, first, share, second, third) =>
+        :request(order.id(), :place(spread(first, [share, second, third])))
+      :amend(order, first, change, second) =>
+        :request(order.id(), :amend(spread(first, [change, second])))
+      :partial_bill(order, cents, invoice) =>
+        :request(order.id(), :partial_bill(Usd.units(cents), invoice?.id()))
+      :final_bill(order, cents, invoice) =>
+        :request(order.id(), :final_bill(Usd.units(cents else 0), invoice?.id()))
+      :credit(order, cents, invoice) =>
+        :request(order.id(), :credit(Usd.units(cents), invoice.id()))
+      :reopen(order) => :request(order.id(), :reopen)
+    })
   }
 
   entries
