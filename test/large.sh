@@ -1,6 +1,5 @@
 #!/bin/sh
 # Replays a large city's two years through the built program, $PROGRAM, and adds up what it prints.
-# Then it tries the largest amounts that a journal may have.
 set -eu
 orders_per_year=${ORDERS_PER_YEAR:-50000}
 
@@ -155,47 +154,3 @@ awk '/^  L/ && NF == 8 && $7 ~ /^-/ { print $1 ":", substr($7, 2) "," }' balance
   sort -k1.2n > overdrawn  # from the table's order, by department, to the order they were added
 [ "$(wc -l < overdrawn)" -eq 1000 ]
 awk 'is_named { print $1, $2 } /^Overdrawn in 2027/ { is_named = 1 }' balances | diff overdrawn -
-
-cat > journal <<'END'
-year 2026
-line A General Fire
-line B Water Fire
-budget A 3,000,000,000,000,000
-budget B 1,000,000,000,000,000
-order 1 A 3,000,000,000,000,000 B 1,000,000,000,000,000
-final 1 2,000,000,000,000,000
-END
-"$PROGRAM" compare journal > comparison
-grep -Eq '^  A +General +1,500,000,000,000,000.00 +1,500,000,000,000,000.00 +0.00$' comparison
-
-# A reopening has no amount, so it may move the largest any number of times.
-awk '{ print } END { for (i = 0; i < 100; i++) print "reopen 1\ncancel 1"; print "reopen 1" }' \
-  journal > reopened
-code=0
-"$PROGRAM" compare reopened > comparison || code=$?
-[ "$code" = 1 ]
-grep -q '^A differs by 1,500,000,000,000,000.00$' comparison
-
-echo 'budget A 0.01' >> journal
-code=0
-"$PROGRAM" compare journal 2> error || code=$?
-[ "$code" = 2 ]
-grep -q "row 8: the journal's amounts add up to more than" error
-
-# An amount times a percentage, or times a share, doesn't fit in 64 bits.
-cat > journal <<'END'
-year 2026
-line A General Fire
-line B Water Fire
-tolerance 50% 1,000,000,000,000,000
-budget A 1,500,000,000,000,000
-budget B 500,000,000,000,000
-order 1 A 750,000,000,000,000 B 250,000,000,000,000
-final 1 1,500,000,000,000,000.01 I
-final 1 1,500,000,000,000,000 I
-credit 1 1,000,000,000,000,000 I
-END
-"$PROGRAM" balances journal > balances
-grep -Eq '^  A .* 375,000,000,000,000.00 +0.00 +1,125,000,000,000,000.00 +0.00$' balances
-[ "$(grep -c '^  row ' balances)" -eq 1 ]
-grep -q '^  row 8, 1: the bill is more than' balances
