@@ -4,36 +4,59 @@ set -eu
 orders_per_year=${ORDERS_PER_YEAR:-50000}
 
 awk -v orders="$orders_per_year" '
-  function below(n) { seed = (seed * 16807) % 2147483647; return seed % n }
-  function money(limit) { return sprintf("%d.%02d", 1 + below(limit), below(100)) }
-  function some_order() { return "PO" (placed - below(placed < 9000 ? placed : 9000)) }
-  # Invoices have their own random numbers, so that they change none of the budgets or orders.
-  function pick(n) { invoice_seed = (invoice_seed * 48271) % 2147483647; return invoice_seed % n }
-  function invoice_money(limit) { return sprintf("%d.%02d", 1 + pick(limit), pick(100)) }
-  function some_invoice() { return pick(4) == 0 ? "" : "I" pick(2) }
-  function chance(n) { reopen_seed = (reopen_seed * 69621) % 2147483647; return reopen_seed % n }
+  # Each stream has its own numbers, so that a change to one kind of row redraws none of the others.
+  function below(stream, n) {
+    seed[stream] = (seed[stream] * multiplier[stream]) % 2147483647
+    return seed[stream] % n
+  }
+  function money(stream, limit) {
+    return sprintf("%d.%02d", 1 + below(stream, limit), below(stream, 100))
+  }
+  function some_order() { return "PO" (placed - below("orders", placed < 9000 ? placed : 9000)) }
+  function same_or_other(stream, order) {
+    return below(stream, 2) ? order : "PO" (placed - below(stream, 9000))
+  }
+  function some_invoice() { return below("invoices", 4) == 0 ? "" : "I" below("invoices", 2) }
+
+  function place_and_amend() {
+    row = "order PO" ++placed
+    first = below("orders", 1990)
+    for (share = below("orders", 4); share >= 0; share--)
+      row = row " L" (first + share) " " money("orders", 3000)
+    print row
+    if (below("orders", 4) == 0)
+      print "amend", some_order(), "L" below("orders", 2000), money("orders", 500)
+    if (below("orders", 8) == 0) print "amend PO" placed, "L" first, "-" money("orders", 1500)
+  }
+  function bill_and_credit() {
+    print "bill", (billed = some_order()), money("orders", 900), some_invoice()
+    if (below("invoices", 4) == 0) print "bill", billed, money("invoices", 900), some_invoice()
+    credited = same_or_other("invoices", billed)
+    if (below("invoices", 2) == 0)
+      print "credit", credited, money("invoices", 300), "I" below("invoices", 2)
+  }
+  function close_and_reopen() {
+    print "final", (closed = some_order()), money("orders", 900), some_invoice()
+    if (below("reopenings", 4) == 0) print "reopen", same_or_other("reopenings", closed)
+  }
+
   BEGIN {
-    seed = invoice_seed = reopen_seed = 1
+    multiplier["orders"] = 16807
+    multiplier["invoices"] = 48271
+    multiplier["reopenings"] = 69621
+    for (name in multiplier) seed[name] = 1
+
     for (year = 2026; year <= 2027; year++) {
       print "year", year
       print "tolerance", (year == 2026 ? "12.5% 250" : "50% 400")
       for (line = 0; line < 2000; line++) {
         if (year == 2026) print "line L" line, "F" line % 7, "D" line % 40
-        print "budget L" line, money(orders * 2)
+        print "budget L" line, money("orders", orders * 2)
       }
       for (i = 0; i < orders; i++) {
-        row = "order PO" ++placed
-        first = below(1990)
-        for (share = below(4); share >= 0; share--) row = row " L" (first + share) " " money(3000)
-        print row
-        if (below(4) == 0) print "amend", some_order(), "L" below(2000), money(500)
-        if (below(8) == 0) print "amend PO" placed, "L" first, "-" money(1500)
-        print "bill", (billed = some_order()), money(900), some_invoice()
-        if (pick(4) == 0) print "bill", billed, invoice_money(900), some_invoice()
-        credited = pick(2) ? billed : "PO" (placed - pick(9000))
-        if (pick(2) == 0) print "credit", credited, invoice_money(300), "I" pick(2)
-        print "final", (closed = some_order()), money(900), some_invoice()
-        if (chance(4) == 0) print "reopen", (chance(2) ? closed : "PO" (placed - chance(9000)))
+        place_and_amend()
+        bill_and_credit()
+        close_and_reopen()
       }
     }
   }' > journal
