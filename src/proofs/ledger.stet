@@ -1,6 +1,13 @@
 // Lemmas for the ledger's claims.
 part of ledger
 
+// Bills and credits are accepted by what's left of their invoice, so that has to be the same
+// however they spell its number.
+pub proof fn invoice_case_is_ignored(ledger: Ledger, order: OrderId, a: InvoiceId, b: InvoiceId) {
+  require Str(a).equals_no_case_ascii(Str(b))
+  claim ledger.unrefunded(order, a) == ledger.unrefunded(order, b)
+}
+
 // Adding up an order's own lines misses nothing, since it holds nothing on the others.
 proof fn held_only_on(lines: Map<LineCode, Line>, order: OrderId, codes: [LineCode]) {
   require every code in codes { lines.has(code) }
