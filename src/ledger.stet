@@ -3,6 +3,8 @@
 part ledger/changes
 part ledger/bills
 part ledger/final_bills
+part ledger/credits
+part ledger/reopening
 part proofs/ledger
 
 import ./closed_order { ClosedOrder }
@@ -241,40 +243,6 @@ pub fn Ledger.apply(edit self, order: OrderId, request: Request) -> Refusal? {
   none
 }
 
-// Opens a closed order again, with just what its closing released on each line.
-pub fn Ledger.reopen(edit self, order: OrderId) {
-  claim succeeds == (old self).can_reopen(order)
-  claim if fails { identical(self, old self) }
-  claim if fails Refusal(refusal) { @is_reason(refusal, order, :reopen) }
-  claim if succeeds { is_reopened(old self, self, order) }
-  claim every _, line in @lines { line.lapsed >= 0 }
-  claim keeps_other_orders(old self, self, order)
-
-  @check_reopenable(order)
-  closed = @closed_orders.swap_remove(order) else panic("the order is closed")
-  restore_commitments(edit @lines, order, closed)
-  @open_orders[order] = closed.amounts
-}
-
-// Refunds some or all of a paid invoice, on an open or a closed order.
-pub fn Ledger.credit(edit self, order: OrderId, amount: Usd, id: InvoiceId) {
-  require amount > 0
-  claim succeeds == old (amount <= @unrefunded(order, id))
-  claim if fails { identical(self, old self) }
-  claim if fails Refusal(refusal) { @is_reason(refusal, order, :credit(amount, id)) }
-  claim identical(self, Ledger { ..old self, lines: @lines, invoices: @invoices })
-  claim keeps_other_invoices(old self, self, order, id)
-  claim if succeeds { are_refunded(old self, self, order, id, amount) }
-
-  if not @has_order(order) { fail Refusal.no_such_order }
-  if not @has_paid(order, id) { fail Refusal.not_paid(id) }
-  edit invoice = @invoices[(order, id.key())]
-  if amount > invoice.left() { fail Refusal.credit_too_large(invoice.left(), id) }
-
-  refunds = invoice.credit(amount)
-  make_refunds(edit @lines, order, refunds, invoice.is_this_year, is_open: @open_orders.has(order))
-}
-
 // Carries every open order forward. Each line starts with no budget of its own.
 pub fn Ledger.start_next_year(edit self) {
   claim identical(self, Ledger {
@@ -317,108 +285,6 @@ fn Ledger.check_open(self, order: OrderId) {
   fail if @closed_orders.has(order) { Refusal.already_closed } else { Refusal.no_such_order }
 }
 
-fn Ledger.check_reopenable(self, order: OrderId) {
-  claim succeeds == @can_reopen(order)
-  claim if fails Refusal(refusal) { @is_reason(refusal, order, :reopen) }
-
-  if @open_orders.has(order) { fail Refusal.not_closed }
-  closed = @closed_orders.get(order) else fail Refusal.no_such_order
-  for code, _ in closed.released {
-    cost = closed.to_restore(code).current
-    if cost > 0 and cost > @lines[code].available() { fail Refusal.would_overdraw(code) }
-  }
-}
-
-fn make_refunds(
-  edit lines: Map<LineCode, Line>,
-  order: OrderId,
-  refunds: Map<LineCode, Payment>,
-  is_this_year: Bool,
-  is_open: Bool,
-) {
-  proved require every code, _ in refunds {
-    lines.has(code) and (is_open or not lines[code].commitments.has(order))
-  }
-
-  proved require every code, refund in refunds {
-    not is_this_year
-      or (refund.carried <= lines[code].spent_carried
-        and refund.current <= lines[code].spent - lines[code].spent_carried)
-  }
-
-  claim every code: LineCode {
-    if refunds.get(code) is some(refund) {
-      lines.has(code)
-        and is_refunded(
-          (old lines)[code],
-          lines[code],
-          order,
-          refund.carried,
-          refund.current,
-          is_this_year,
-          is_open,
-        )
-    } else {
-      identical(lines.get(code), (old lines).get(code))
-    }
-  }
-
-  for code, refund in refunds {
-    invariant every each: LineCode {
-      if refunds.get(each) is some(done) and not _rest.has(each) {
-        lines.has(each)
-          and is_refunded(
-            (old lines)[each],
-            lines[each],
-            order,
-            done.carried,
-            done.current,
-            is_this_year,
-            is_open,
-          )
-      } else {
-        identical(lines.get(each), (old lines).get(each))
-      }
-    }
-
-    edit line = lines[code]
-    if is_this_year {
-      line.refund(order, refund)
-      if not is_open { line.release(order, refund.total()) }
-    } else {
-      line.lapse(refund.total())
-    }
-  }
-}
-
-fn restore_commitments(edit lines: Map<LineCode, Line>, order: OrderId, closed: ClosedOrder) {
-  proved require every code, _ in closed.released { lines.has(code) }
-  proved require every code, line in lines {
-    not line.commitments.has(order)
-      and closed.cost(code) <= max(line.balance(), 0)
-      and closed.lapsed_this_year(code) <= line.lapsed
-  }
-
-  claim every code, _ in lines { (old lines).has(code) }
-  claim every code, line in old lines {
-    lines.has(code)
-      and is_restored(line, lines[code], order, closed, code)
-      and (closed.released.has(code) or identical(lines[code], line))
-  }
-
-  for code, _ in closed.released {
-    invariant every each: LineCode {
-      if closed.released.has(each) and not _rest.has(each) {
-        lines.has(each) and is_restored((old lines)[each], lines[each], order, closed, each)
-      } else {
-        identical(lines.get(each), (old lines).get(each))
-      }
-    }
-
-    lines[code].restore(order, closed.to_restore(code))
-  }
-}
-
 // When a request is accepted.
 pub spec fn Ledger.can_apply(self, order: OrderId, request: Request) -> Bool {
   match request {
@@ -432,16 +298,6 @@ pub spec fn Ledger.can_apply(self, order: OrderId, request: Request) -> Bool {
     :credit(amount, id) => amount <= @unrefunded(order, id)
     :reopen => @can_reopen(order)
   }
-}
-
-// What the order has paid of an invoice, less its credits.
-pub spec fn Ledger.unrefunded(self, order: OrderId, id: InvoiceId) -> Usd {
-  @invoices.get((order, id.key()))?.unrefunded() else 0
-}
-
-pub spec fn Ledger.can_reopen(self, order: OrderId) -> Bool {
-  @closed_orders.get(order) is some(closed)
-    and every code, line in @lines { closed.cost(code) <= max(line.balance(), 0) }
 }
 
 // Whether what the refusal says about the request is true.
@@ -492,90 +348,6 @@ pub spec fn total_held(lines: Map<LineCode, Line>, order: OrderId) -> Usd {
 
 pub spec fn held_on(line: Line, order: OrderId) -> Usd {
   line.commitment(order).carried + line.commitment(order).current
-}
-
-// What a credit does to its invoice, and to each line.
-pub spec fn are_refunded(
-  before: Ledger,
-  after: Ledger,
-  order: OrderId,
-  id: InvoiceId,
-  amount: Usd,
-) -> Bool {
-  was = before.invoices.get((order, id.key())) else return false
-  now = after.invoices.get((order, id.key())) else return false
-  is_credited(was, now, amount) and every code, line in before.lines {
-    after.lines.has(code)
-      and is_refunded(
-        line,
-        after.lines[code],
-        order,
-        carried: was.paid_on(code).carried - now.paid_on(code).carried,
-        current: was.paid_on(code).current - now.paid_on(code).current,
-        is_this_year: was.is_this_year,
-        is_open: before.open_orders.has(order),
-      )
-  }
-}
-
-pub spec fn is_refunded(
-  before: Line,
-  after: Line,
-  order: OrderId,
-  carried: Usd,
-  current: Usd,
-  is_this_year: Bool,
-  is_open: Bool,
-) -> Bool {
-  if not is_this_year { return is_lapsed(before, after, carried + current) }
-  after.spent == before.spent - carried - current
-    and after.spent_carried == before.spent_carried - carried
-    and after.budget == before.budget
-    and keeps_others(before, after, order)
-    and if is_open {
-      // The order holds the money again, carried money as carried.
-      after.commitment(order).carried == before.commitment(order).carried + carried
-        and after.commitment(order).current == before.commitment(order).current + current
-        and after.balance() == before.balance()
-        and after.lapsed == before.lapsed
-    } else {
-      // This year's money is available again, and carried money lapses.
-      not after.commitments.has(order)
-        and after.balance() == before.balance() + current
-        and after.lapsed == before.lapsed + carried
-    }
-}
-
-// The order is open, with the amounts that it was closed with, and no invoice has changed.
-pub spec fn is_reopened(before: Ledger, after: Ledger, order: OrderId) -> Bool {
-  closed = before.closed_orders.get(order) else return false
-  after.open_orders.has(order)
-    and identical(after.open_orders[order], closed.amounts)
-    and identical(after.invoices, before.invoices)
-    and every code, line in before.lines {
-      after.lines.has(code) and is_restored(line, after.lines[code], order, closed, code)
-    }
-}
-
-// The order holds just what it released on the line, and spending hasn't changed. Whatever wasn't
-// taken from this year's available money has come back from what had lapsed.
-pub spec fn is_restored(
-  before: Line,
-  after: Line,
-  order: OrderId,
-  closed: ClosedOrder,
-  code: LineCode,
-) -> Bool {
-  released = closed.released_on(code)
-  held_on(after, order) == released.carried + released.current
-    and after.commitment(order).current == closed.cost(code)
-    and after.balance() == before.balance() - closed.cost(code)
-    and after.carried == before.carried + after.commitment(order).carried
-    and after.lapsed == before.lapsed - after.commitment(order).carried
-    and after.spent == before.spent
-    and after.spent_carried == before.spent_carried
-    and after.budget == before.budget
-    and keeps_others(before, after, order)
 }
 
 pub spec fn keeps_other_orders(before: Ledger, after: Ledger, order: OrderId) -> Bool {
