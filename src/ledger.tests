@@ -174,7 +174,7 @@ test "a credit goes by what each line paid of its invoice, and an open order hol
   expect ledger.pay("A", 1, "7") fails :already_paid("7")
 
   ledger.credit("A", 200, "7")
-  expect ledger.spent() == (0, 0) and ledger.open_shares("A") == [600, 500]
+  expect ledger.spent() == (0, 0) and ledger.open_shares("A").values() == [600, 500]
   expect ledger.credit("A", 1, "7") fails :not_paid("7")
   expect ledger.credit("B", 1, "7") fails :no_such_order
   ledger.pay("A", 1, "7")
@@ -212,7 +212,7 @@ test "a credit for an earlier year's invoice only lapses, and in full it frees t
   ledger.credit("A", 300, "7")
   expect (ledger.lines["ROADS"].lapsed, ledger.lines["WATER"].lapsed) == (200, 100)
   expect ledger.spent() == (0, 0) and ledger.available() == (0, 0)
-  expect ledger.open_shares("A") == [400, 200]
+  expect ledger.open_shares("A").values() == [400, 200]
 
   ledger.pay("A", 30, "7")
   ledger.credit("A", 30, "7")
@@ -242,7 +242,7 @@ test "a reopened order holds what its latest closing released, and its invoices 
 
   ledger.settle("A", 300, "7")
   ledger.reopen("A")
-  expect ledger.open_shares("A") == [400, 200]
+  expect ledger.open_shares("A").values() == [400, 200]
   expect ledger.spent() == (200, 100) and ledger.available() == (400, 200)
   expect ledger.pay("A", 1, "7") fails :already_paid("7")
 
@@ -250,7 +250,7 @@ test "a reopened order holds what its latest closing released, and its invoices 
   ledger.settle("A", 0)
   ledger.credit("A", 30, "7")
   ledger.reopen("A")
-  expect ledger.open_shares("A") == [250, 0] and ledger.spent() == (180, 90)
+  expect ledger.open_shares("A").values() == [250, 0] and ledger.spent() == (180, 90)
 }
 
 test "a reopening that would overdraw a line is refused whole, and names the order's first" {
@@ -281,7 +281,7 @@ test "an overdrawn line doesn't stop a reopening that takes none of this year's 
   for code in ledger.lines.keys() { ledger.set_budget(code, 0) }
   ledger.settle("A", 0)
   ledger.reopen("A")
-  expect ledger.open_shares("A") == [600, 0] and ledger.available() == (-10, -10)
+  expect ledger.open_shares("A").values() == [600, 0] and ledger.available() == (-10, -10)
 }
 
 test "carried money that lapsed this year is held again as carried, and lapses again" {
@@ -324,7 +324,7 @@ test "a reopened order's amount has each line's part of the excess, once" {
   for bill in [Usd(330), 0] {
     ledger.settle("A", bill)
     ledger.reopen("A")
-    expect ledger.open_orders["A"] == split(220, 110) and ledger.open_shares("A") == [0, 0]
+    expect ledger.open_orders["A"] == split(220, 110) and ledger.open_shares("A").values() == [0, 0]
   }
 }
 

@@ -117,9 +117,11 @@ pub fn Line.commit(edit self, order: OrderId, amount: Usd) {
   @committed += amount
 }
 
-// Turns part of the order's commitment into spending.
-pub fn Line.pay(edit self, order: OrderId, amount: Usd) {
+// Turns part of the order's commitment into spending, and returns which money that was.
+pub fn Line.pay(edit self, order: OrderId, amount: Usd) -> ignorable Payment {
   require 0 <= amount <= @commitment(order).open()
+  claim result.carried + result.current == amount
+  claim result.carried == @spent_carried - old @spent_carried
   claim @spent == old @spent + amount
   claim @spent_carried == old @spent_carried + min(amount, (old self).commitment(order).carried)
   claim @commitment(order).open() == (old self).commitment(order).open() - amount
@@ -134,6 +136,7 @@ pub fn Line.pay(edit self, order: OrderId, amount: Usd) {
   @committed -= amount
   @spent += amount
   @spent_carried += paid.carried
+  paid
 }
 
 // Turns this year's spending back into the order's commitment, carried money as carried.

@@ -15,30 +15,13 @@ pub fn Ledger.pay(edit self, order: OrderId, amount: Usd, invoice: InvoiceId? = 
   claim every code, line in old @lines { @lines.has(code) and is_paid(line, @lines[code], order) }
 
   @check_billable(order, invoice)
-  open_shares = @open_shares(order)
-  left = open_shares.sum()
+  held = @open_shares(order)
+  left = held.values().sum()
   if amount > left { fail Refusal.bill_too_large(left) }
   if amount == 0 { return }
 
-  payments = amount.split_by_weights(open_shares.map(share => share.units))
-    else panic("something is left of the order")
-  codes = @open_orders[order].keys()
-  prove every code: LineCode { codes.has(code) == @open_orders[order].has(code) }
-  prove every code, line in @lines { codes.has(code) or not line.commitments.has(order) }
-  prove open_shares.map(share => share.units).sum() == left.units
-  prove every i in 0..codes.size {
-    is_fair_share(payments[i], amount, held_on(@lines[codes[i]], order), left)
-  }
-
-  if invoice is some(id) {
-    @invoices[(order, id.key())] = invoice_for(@lines, order, codes, payments)
-  }
-
-  make_payments(edit @lines, order, codes, payments)
-  proof paid_in_proportion(old @lines, @lines, order, amount, codes, payments)
-  prove every code, line in @lines {
-    (old @lines).has(code) and keeps_others((old @lines)[code], line, order)
-  }
+  payments = make_payments(edit @lines, order, share_out(amount, held))
+  if invoice is some(id) { @invoices[(order, id.key())] = Invoice { payments } }
 }
 
 fn Ledger.check_billable(self, order: OrderId, invoice: InvoiceId?) {
@@ -54,79 +37,58 @@ pub fn Ledger.has_paid(self, order: OrderId, id: InvoiceId) -> Bool {
 }
 
 // What's left of an open order on each of its lines.
-pub fn Ledger.open_shares(self, order: OrderId) -> List<Usd> {
+pub fn Ledger.open_shares(self, order: OrderId) -> Map<LineCode, Usd> {
   require @open_orders.has(order)
-  claim result.sum() == total_held(@lines, order)
+  claim every code: LineCode { result.has(code) == @open_orders[order].has(code) }
+  claim every code, share in result { share == held_on(@lines[code], order) }
+  claim result.values().sum() == total_held(@lines, order)
 
-  proof held_only_on(@lines, order, @open_orders[order].keys())
-  @open_orders[order].keys().map(code => @lines[code].commitment(order).open())
+  own_lines = @open_orders[order]
+  var shares = Map<LineCode, Usd>()
+  for code, _ in own_lines {
+    invariant every each: LineCode {
+      shares.has(each) == (own_lines.has(each) and not _rest.has(each))
+    }
+
+    invariant every each, share in shares { share == held_on(@lines[each], order) }
+
+    shares[code] = @lines[code].commitment(order).open()
+  }
+
+  proof held_only_on(@lines, order, shares)
+  shares
 }
 
+// Returns which money each line paid its share with.
 fn make_payments(
   edit lines: Map<LineCode, Line>,
   order: OrderId,
-  codes: [LineCode],
-  payments: [Usd],
-) {
-  proved require payments.size == codes.size and are_distinct_lines(lines, codes)
-  claim total_spent(lines) == total_spent(old lines) + payments.sum()
-  claim every code: LineCode {
-    codes.has(code) or identical(lines.get(code), (old lines).get(code))
-  }
+  shares: Map<LineCode, Usd>,
+) -> Map<LineCode, Payment> {
+  proved require every code, _ in shares { lines.has(code) }
+  claim total_spent(lines) == total_spent(old lines) + shares.values().sum()
+  claim result.values().sum(paid => paid.carried + paid.current) == shares.values().sum()
+  claim every code: LineCode { result.has(code) == shares.has(code) }
+  claim every code, paid in result { paid.carried + paid.current == shares[code] }
+  claim are_paid(old lines, lines, order, result)
 
-  claim every code, line in old lines { lines.has(code) and is_paid(line, lines[code], order) }
-  claim every i in 0..codes.size {
-    lines[codes[i]].spent == (old lines)[codes[i]].spent + payments[i]
-  }
-
-  for at, code in codes {
-    invariant every each, line in old lines {
-      lines.has(each) and is_paid(line, lines[each], order)
-    }
-
+  var payments = Map<LineCode, Payment>()
+  for code, share in shares {
+    invariant total_spent(lines) + _rest.entry_list().sum(entry => entry.value)
+      == total_spent(old lines) + shares.values().sum()
+    invariant payments.values().sum(paid => paid.carried + paid.current)
+      == total_spent(lines) - total_spent(old lines)
     invariant every each: LineCode {
-      codes[..at].has(each) or identical(lines.get(each), (old lines).get(each))
+      payments.has(each) == (shares.has(each) and not _rest.has(each))
     }
 
-    invariant every i in 0..codes.size {
-      lines[codes[i]].spent == (old lines)[codes[i]].spent + if i < at { payments[i] } else { 0 }
-    }
+    invariant every each, paid in payments { paid.carried + paid.current == shares[each] }
+    invariant are_paid(old lines, lines, order, payments)
 
-    invariant total_spent(lines) == total_spent(old lines) + payments[..at].sum()
-
-    lines[code].pay(order, payments[at])
-  }
-}
-
-// Records which money the lines are about to pay with.
-fn invoice_for(
-  lines: Map<LineCode, Line>,
-  order: OrderId,
-  codes: [LineCode],
-  payments: [Usd],
-) -> Invoice {
-  proved require payments.size == codes.size and are_distinct_lines(lines, codes)
-  claim result.is_this_year and result.unrefunded() == payments.sum()
-  claim every code: LineCode { result.payments.has(code) == codes.has(code) }
-  claim every i in 0..codes.size {
-    paid = result.payments[codes[i]]
-    paid.carried + paid.current == payments[i]
-      and paid.carried == min(payments[i], lines[codes[i]].commitment(order).carried)
+    payments[code] = lines[code].pay(order, share)
   }
 
-  var paid = Map<LineCode, Payment>()
-  for at, code in codes {
-    invariant every each: LineCode { paid.has(each) == codes[..at].has(each) }
-    invariant paid.values().sum(each => each.carried + each.current) == payments[..at].sum()
-    invariant every i in 0..at {
-      paid[codes[i]].carried + paid[codes[i]].current == payments[i]
-        and paid[codes[i]].carried == min(payments[i], lines[codes[i]].commitment(order).carried)
-    }
-
-    paid[code] = lines[code].commitment(order).payment(payments[at])
-  }
-
-  Invoice { payments: paid }
+  payments
 }
 
 pub spec fn Ledger.can_bill(self, order: OrderId, invoice: InvoiceId?) -> Bool {
@@ -148,6 +110,25 @@ pub spec fn is_in_proportion(
         held_on(line, order),
         total_held(before, order),
       )
+  }
+}
+
+// Each line has made just its payment, and no other line is touched.
+spec fn are_paid(
+  before: Map<LineCode, Line>,
+  after: Map<LineCode, Line>,
+  order: OrderId,
+  payments: Map<LineCode, Payment>,
+) -> Bool {
+  every code: LineCode {
+    if payments.get(code) is some(paid) {
+      before.has(code)
+        and after.has(code)
+        and is_paid(before[code], after[code], order)
+        and is_payment(paid, before[code], after[code], order)
+    } else {
+      identical(after.get(code), before.get(code))
+    }
   }
 }
 
@@ -186,10 +167,4 @@ pub spec fn is_payment(paid: Payment, before: Line, after: Line, order: OrderId)
   paid.carried + paid.current == after.spent - before.spent
     and paid.carried == after.spent_carried - before.spent_carried
     and paid.carried == min(paid.carried + paid.current, before.commitment(order).carried)
-}
-
-spec fn are_distinct_lines(lines: Map<LineCode, Line>, codes: [LineCode]) -> Bool {
-  every i in 0..codes.size {
-    lines.has(codes[i]) and every j in 0..i { codes[i] != codes[j] }
-  }
 }

@@ -69,7 +69,7 @@ fn Ledger.add_excess(edit self, order: OrderId, bill: Usd) {
       == held_on(@lines[code], order) - held_on(line, order)
   }
 
-  excess = bill - @open_shares(order).sum()
+  excess = bill - @open_shares(order).values().sum()
   if 0 < excess <= @tolerance_left(order) {
     // allow(slow-guard): it only visits the order's own lines.
     @amend(order, share_out(excess, @open_orders[order]))

@@ -9,16 +9,12 @@ pub proof fn invoice_case_is_ignored(ledger: Ledger, order: OrderId, a: InvoiceI
 }
 
 // Adding up an order's own lines misses nothing, since it holds nothing on the others.
-proof fn held_only_on(lines: Map<LineCode, Line>, order: OrderId, codes: [LineCode]) {
-  require every code in codes { lines.has(code) }
-  require every i in 0..codes.size {
-    every j in 0..i { codes[i] != codes[j] }
-  }
+proof fn held_only_on(lines: Map<LineCode, Line>, order: OrderId, shares: Map<LineCode, Usd>) {
+  require every code, share in shares { lines.has(code) and share == held_on(lines[code], order) }
+  require every code, line in lines { shares.has(code) or not line.commitments.has(order) }
+  claim shares.values().sum() == total_held(lines, order)
 
-  require every code, line in lines { codes.has(code) or not line.commitments.has(order) }
-  claim codes.sum(code => held_on(lines[code], order)) == total_held(lines, order)
-
-  sum_of_listed_lines(lines, order, codes)
+  sum_of_listed_lines(lines, order, shares.keys())
 }
 
 spec fn held_if_listed(entry: MapEntry<LineCode, Line>, order: OrderId, codes: [LineCode]) -> Usd {
@@ -40,36 +36,6 @@ proof fn sum_of_listed_lines(lines: Map<LineCode, Line>, order: OrderId, codes: 
     sum_of_listed_lines(lines, order, earlier)
     prove not earlier.has(last)
   }
-}
-
-// An order's own lines pay their fair shares, and the others hold nothing and pay nothing.
-proof fn paid_in_proportion(
-  before: Map<LineCode, Line>,
-  after: Map<LineCode, Line>,
-  order: OrderId,
-  bill: Usd,
-  codes: [LineCode],
-  payments: [Usd],
-) {
-  require payments.size == codes.size and total_held(before, order) > 0
-  require every i in 0..codes.size {
-    before.has(codes[i])
-      and after.has(codes[i])
-      and after[codes[i]].spent == before[codes[i]].spent + payments[i]
-      and is_fair_share(
-        payments[i],
-        bill,
-        held_on(before[codes[i]], order),
-        total_held(before, order),
-      )
-  }
-
-  require every code, line in before {
-    after.has(code)
-      and (codes.has(code) or (after[code].spent == line.spent and held_on(line, order) == 0))
-  }
-
-  claim is_in_proportion(before, after, order, bill)
 }
 
 // A bill for all that's left has no odd cents.
