@@ -1,18 +1,14 @@
 // Orders, each of which may be split among several budget lines. This replaces the old module's
 // encumbrances. A request is either carried out on all of its lines, or refused with none changed.
-part ledger/changes
-part ledger/bills
-part ledger/final_bills
-part ledger/credits
-part ledger/reopening
+part ledger/changes, ledger/bills, ledger/final_bills, ledger/credits, ledger/reopening
 part proofs/ledger
 
-import ./closed_order { ClosedOrder }
 import ./invoice { Invoice, is_credited }
 import ./line {
   Commitment, Line, Payment, is_carried_over, is_lapsed, is_same_but_for_budget, is_unused,
   keeps_others,
 }
+import ./order { Order, OrderLine, is_increased }
 import ./shares { is_fair_share, share_out }
 import ./terms { InvoiceId, InvoiceKey, LineCode, OrderId, Request, Tolerance, Usd }
 
@@ -30,38 +26,24 @@ pub type Refusal =
 
 pub type Ledger {
   pub readonly lines: Map<LineCode, Line> = Map(),
-
-  // Each order's amount as amended on each line, with its excesses, in the order that it named
-  // them.
-  pub readonly open_orders: Map<OrderId, Map<LineCode, Usd>> = Map(),
-  pub readonly closed_orders: Map<OrderId, ClosedOrder> = Map(),
+  pub readonly orders: Map<OrderId, Order> = Map(),
   pub readonly invoices: Map<(OrderId, InvoiceKey), Invoice> = Map(),  // of every year
-  pub readonly excesses: Map<OrderId, Usd> = Map(),  // each order's total, if it has paid any
   pub readonly tolerance: Tolerance = Tolerance {},
 }
   // Only an open order holds money, and it knows every line where it does.
   claim every code, line in @lines {
-    every order, _ in line.commitments { @open_orders.has(order) and @open_orders[order].has(code) }
+    every order, _ in line.commitments { @is_open(order) and @orders[order].lines.has(code) }
   }
 
-  // An order's lines all exist, so a bill always finds them.
-  claim every _, amounts in @open_orders {
-    every code, _ in amounts { @lines.has(code) }
-  }
-
-  // So do a closed order's, and it released money on no others.
-  claim every _, closed in @closed_orders {
-    (every code, _ in closed.amounts { @lines.has(code) })
-      and every code, _ in closed.released { closed.amounts.has(code) }
+  // An order's lines all exist, so a bill or a reopening always finds them.
+  claim every _, record in @orders {
+    every code, _ in record.lines { @lines.has(code) }
   }
 
   // An invoice was paid by one of the orders, on that order's own lines.
   claim every key, invoice in @invoices {
-    (@open_orders.has(key.0) or @closed_orders.has(key.0)) and every code, _ in invoice.payments {
-      @lines.has(code)
-        and (not @open_orders.has(key.0) or @open_orders[key.0].has(code))
-        and (not @closed_orders.has(key.0) or @closed_orders[key.0].amounts.has(code))
-    }
+    @orders.has(key.0)
+      and every code, _ in invoice.payments { @lines.has(code) and @orders[key.0].lines.has(code) }
   }
 
   // A line has really spent what this year's invoices could still give back, of each kind of money.
@@ -73,13 +55,8 @@ pub type Ledger {
 
   // The carried money that reopening orders could take back really has lapsed this year.
   claim every code, line in @lines {
-    @closed_orders.values().sum(each => each.lapsed_this_year(code)) <= line.lapsed
+    @orders.values().sum(each => each.lapsed_this_year(code)) <= line.lapsed
   }
-
-  claim every _, paid in @excesses { paid > 0 }
-
-  // No order is both open and closed.
-  claim every order, _ in @closed_orders { not @open_orders.has(order) }
 
   // An order's number is never forgotten, so it can't be used twice.
   claim every method {
@@ -137,9 +114,9 @@ pub fn Ledger.apply(edit self, order: OrderId, request: Request) -> Refusal? {
   claim if result is none {
     match request {
       :place(changes) | :amend(changes) => is_amended(old self, self, order, changes)
-      :partial_bill(_, _) | :credit(_, _) => identical(@open_orders, old @open_orders)
+      :partial_bill(_, _) | :credit(_, _) => identical(@orders, old @orders)
       :final_bill(_, _) => is_remembered(old self, self, order)
-      :reopen => identical(@open_orders[order], (old @closed_orders)[order].amounts)
+      :reopen => identical(@orders[order].lines, (old @orders)[order].lines)
     }
   }
 
@@ -153,11 +130,8 @@ pub fn Ledger.apply(edit self, order: OrderId, request: Request) -> Refusal? {
 
   // Whenever an order pays an excess, all of its excesses together are within the tolerance.
   claim if @excess_paid(order) > (old self).excess_paid(order) {
-    (old @open_orders).get(order) is some(amounts)
-      and @tolerance.allows(
-        @excess_paid(order),
-        amounts.values().sum() - (old self).excess_paid(order),
-      )
+    (old self).is_open(order)
+      and @tolerance.allows(@excess_paid(order), (old @orders)[order].amount())
   }
 
   claim if result is none and request is :partial_bill(amount, _) {
@@ -168,9 +142,9 @@ pub fn Ledger.apply(edit self, order: OrderId, request: Request) -> Refusal? {
   // open.
   claim if result is none {
     match request {
-      :final_bill(_, _) => @closed_orders.has(order)
-      :credit(_, _) => identical(@closed_orders, old @closed_orders)
-      else => @open_orders.has(order)
+      :final_bill(_, _) => @is_closed(order)
+      :credit(_, _) => identical(@orders, old @orders)
+      else => @is_open(order)
     }
   }
 
@@ -245,12 +219,7 @@ pub fn Ledger.apply(edit self, order: OrderId, request: Request) -> Refusal? {
 
 // Carries every open order forward. Each line starts with no budget of its own.
 pub fn Ledger.start_next_year(edit self) {
-  claim identical(self, Ledger {
-    ..old self,
-    lines: @lines,
-    invoices: @invoices,
-    closed_orders: @closed_orders,
-  })
+  claim identical(self, Ledger { ..old self, lines: @lines, invoices: @invoices, orders: @orders })
 
   claim every code, _ in @lines { (old @lines).has(code) }
   claim every code, line in old @lines { @lines.has(code) and is_carried_over(line, @lines[code]) }
@@ -261,37 +230,31 @@ pub fn Ledger.start_next_year(edit self) {
     @invoices.has(key) and identical(@invoices[key], Invoice { ..invoice, is_this_year: false })
   }
 
-  // So is every closed order.
-  claim every order, _ in @closed_orders { (old @closed_orders).has(order) }
-  claim every order, closed in old @closed_orders {
-    @closed_orders.has(order)
-      and identical(@closed_orders[order], ClosedOrder { ..closed, is_this_year: false })
+  // So is every order. An open one stays open, and any other was now closed in an earlier year.
+  claim every order, _ in @orders { (old @orders).has(order) }
+  claim every order, record in old @orders {
+    @orders.has(order)
+      and identical(@orders[order].lines, record.lines)
+      and @orders[order].status == if record.status is :open { :open } else { :closed_earlier }
   }
 
   for _, edit line in @lines { line.start_next_year() }
   for _, edit invoice in @invoices { invoice.is_this_year = false }
-  for _, edit closed in @closed_orders { closed.is_this_year = false }
+  for _, edit record in @orders { record.start_next_year() }
 }
 
-pub fn Ledger.has_order(self, order: OrderId) -> Bool {
-  @open_orders.has(order) or @closed_orders.has(order)
-}
-
-// All the excesses that the order has paid, in any year, credited or not.
-pub fn Ledger.excess_paid(self, order: OrderId) -> Usd { @excesses.get(order) else 0 }
+pub fn Ledger.has_order(self, order: OrderId) -> Bool { @orders.has(order) }
 
 fn Ledger.check_open(self, order: OrderId) {
-  if @open_orders.has(order) { return }
-  fail if @closed_orders.has(order) { Refusal.already_closed } else { Refusal.no_such_order }
+  record = @orders.get(order) else fail Refusal.no_such_order
+  if record.status is not :open { fail Refusal.already_closed }
 }
 
 // When a request is accepted.
 pub spec fn Ledger.can_apply(self, order: OrderId, request: Request) -> Bool {
   match request {
-    :place(shares) => not @open_orders.has(order)
-      and not @closed_orders.has(order)
-      and can_change(@lines, order, shares)
-    :amend(changes) => @open_orders.has(order) and can_change(@lines, order, changes)
+    :place(shares) => not @orders.has(order) and can_change(@lines, order, shares)
+    :amend(changes) => @is_open(order) and can_change(@lines, order, changes)
     :partial_bill(amount, invoice) =>
       @can_bill(order, invoice) and amount <= total_held(@lines, order)
     :final_bill(amount, invoice) => @can_bill(order, invoice) and @can_settle(order, amount)
@@ -303,22 +266,22 @@ pub spec fn Ledger.can_apply(self, order: OrderId, request: Request) -> Bool {
 // Whether what the refusal says about the request is true.
 pub spec fn Ledger.is_reason(self, refusal: Refusal, order: OrderId, request: Request) -> Bool {
   match (refusal, request) {
-    (:number_in_use, :place(_)) => @open_orders.has(order) or @closed_orders.has(order)
+    (:number_in_use, :place(_)) => @orders.has(order)
     (:no_such_order | :already_closed, :place(_)) => false
-    (:no_such_order, _) => not @open_orders.has(order) and not @closed_orders.has(order)
+    (:no_such_order, _) => not @orders.has(order)
     (:not_paid(id), :credit(_, invoice)) =>
       @has_order(order) and id == invoice and @unrefunded(order, id) == 0
     (:credit_too_large(left, id), :credit(amount, invoice)) =>
       id == invoice and left == @unrefunded(order, id) and 0 < left < amount
-    (:not_closed, :reopen) => @open_orders.has(order)
-    (:would_overdraw(code), :reopen) => @closed_orders.get(order) is some(closed)
+    (:not_closed, :reopen) => @is_open(order)
+    (:would_overdraw(code), :reopen) => @is_closed(order)
       and @lines.has(code)
-      and closed.cost(code) > max(@lines[code].balance(), 0)
+      and @orders[order].reopening_cost(code) > max(@lines[code].balance(), 0)
     (_, :credit(_, _) | :reopen) => false
-    (:already_closed, _) => @closed_orders.has(order)
+    (:already_closed, _) => @is_closed(order)
     (_, :place(changes) | :amend(changes)) => prevents_change(refusal, @lines, order, changes)
     (:already_paid(id), :partial_bill(_, invoice) | :final_bill(_, invoice)) =>
-      @open_orders.has(order) and invoice == id and @unrefunded(order, id) > 0
+      @is_open(order) and invoice == id and @unrefunded(order, id) > 0
     (:bill_too_large(left), :partial_bill(amount, invoice) | :final_bill(amount, invoice)) =>
       @can_bill(order, invoice)
         and left == total_held(@lines, order)
@@ -331,10 +294,21 @@ pub spec fn Ledger.is_reason(self, refusal: Refusal, order: OrderId, request: Re
   }
 }
 
-// An open order's amount as amended on one line.
-pub spec fn Ledger.ordered(self, order: OrderId, code: LineCode) -> Usd {
-  amounts = @open_orders.get(order) else return 0
-  amounts.get(code) else 0
+pub spec fn Ledger.is_open(self, order: OrderId) -> Bool {
+  @orders.has(order) and @orders[order].status is :open
+}
+
+pub spec fn Ledger.is_closed(self, order: OrderId) -> Bool {
+  @orders.has(order) and @orders[order].status is not :open
+}
+
+// These two are all zeros for an order that hasn't been placed.
+pub spec fn Ledger.order_line(self, order: OrderId, code: LineCode) -> OrderLine {
+  @orders.get(order)?.on(code) else OrderLine {}
+}
+
+pub spec fn Ledger.excess_paid(self, order: OrderId) -> Usd {
+  @orders.get(order)?.excess_paid() else 0
 }
 
 pub spec fn total_spent(lines: Map<LineCode, Line>) -> Usd {
@@ -352,10 +326,7 @@ pub spec fn held_on(line: Line, order: OrderId) -> Usd {
 
 pub spec fn keeps_other_orders(before: Ledger, after: Ledger, order: OrderId) -> Bool {
   every other: OrderId {
-    other == order
-      or (identical(after.open_orders.get(other), before.open_orders.get(other))
-        and identical(after.closed_orders.get(other), before.closed_orders.get(other))
-        and after.excess_paid(other) == before.excess_paid(other))
+    other == order or identical(after.orders.get(other), before.orders.get(other))
   }
 }
 

@@ -226,12 +226,13 @@ test "a closed order remembers its amounts, and which year's money it released" 
   ledger.set_budget("ROADS", 100)
   ledger.amend("A", split(100, 0))
   ledger.settle("A", 250)
-  closed = ledger.closed_orders["A"]
-  expect closed.amounts == split(700, 0) and closed.is_this_year
-  expect closed.released["ROADS"] == Commitment { carried: 350, current: 100 }
+  closed = ledger.orders["A"]
+  expect closed.lines.keys() == ["ROADS"] and closed.status is :closed_this_year
+  expect closed.lines["ROADS"]
+    == OrderLine { amount: 700, released: Commitment { carried: 350, current: 100 } }
 
   ledger.start_next_year()
-  expect ledger.closed_orders["A"] == ClosedOrder { ..closed, is_this_year: false }
+  expect ledger.orders["A"] == Order { ..closed, status: :closed_earlier }
 }
 
 test "a reopened order holds what its latest closing released, and its invoices stay paid" {
@@ -324,7 +325,9 @@ test "a reopened order's amount has each line's part of the excess, once" {
   for bill in [Usd(330), 0] {
     ledger.settle("A", bill)
     ledger.reopen("A")
-    expect ledger.open_orders["A"] == split(220, 110) and ledger.open_shares("A").values() == [0, 0]
+    expect ledger.orders["A"].lines.map((code, line) => (code, line.amount, line.excess))
+      == [("ROADS", 200, 20), ("WATER", 100, 10)]
+    expect ledger.orders["A"].status is :open and ledger.open_shares("A").values() == [0, 0]
   }
 }
 

@@ -38,12 +38,12 @@ pub fn Ledger.has_paid(self, order: OrderId, id: InvoiceId) -> Bool {
 
 // What's left of an open order on each of its lines.
 pub fn Ledger.open_shares(self, order: OrderId) -> Map<LineCode, Usd> {
-  require @open_orders.has(order)
-  claim every code: LineCode { result.has(code) == @open_orders[order].has(code) }
+  require @has_order(order)
+  claim every code: LineCode { result.has(code) == @orders[order].lines.has(code) }
   claim every code, share in result { share == held_on(@lines[code], order) }
   claim result.values().sum() == total_held(@lines, order)
 
-  own_lines = @open_orders[order]
+  own_lines = @orders[order].lines
   var shares = Map<LineCode, Usd>()
   for code, _ in own_lines {
     invariant every each: LineCode {
@@ -92,7 +92,7 @@ fn make_payments(
 }
 
 pub spec fn Ledger.can_bill(self, order: OrderId, invoice: InvoiceId?) -> Bool {
-  @open_orders.has(order) and not (invoice is some(id) and @unrefunded(order, id) > 0)
+  @is_open(order) and not (invoice is some(id) and @unrefunded(order, id) > 0)
 }
 
 // Each line has paid for as much of the bill as it held of the order.

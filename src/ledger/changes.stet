@@ -10,7 +10,7 @@ pub fn Ledger.place(edit self, order: OrderId, shares: Map<LineCode, Usd>) {
 
   claim if fails { identical(self, old self) }
   claim if succeeds {
-    @open_orders.has(order) and are_changed(old @lines, @lines, order, shares)
+    @is_open(order) and are_changed(old @lines, @lines, order, shares)
   }
 
   // No order leaves one of its lines overdrawn.
@@ -20,14 +20,16 @@ pub fn Ledger.place(edit self, order: OrderId, shares: Map<LineCode, Usd>) {
 
   if @has_order(order) { fail Refusal.number_in_use }
   check_changes(@lines, order, shares)
-  @open_orders[order] = Map()
-  make_changes(edit @lines, edit @open_orders[order], order, shares)
+  make_changes(edit @lines, order, shares)
+  var record = Order {}
+  record.amend(shares)
+  @orders[order] = record
 }
 
 // Raises or lowers an open order on each of these lines, which needn't be among its own yet.
 pub fn Ledger.amend(edit self, order: OrderId, changes: Map<LineCode, Usd>) {
   require every code, _ in changes { @lines.has(code) }
-  claim succeeds == old (@open_orders.has(order) and can_change(@lines, order, changes))
+  claim succeeds == old (@is_open(order) and can_change(@lines, order, changes))
   claim if fails { identical(self, old self) }
   claim if succeeds { are_changed(old @lines, @lines, order, changes) }
   claim if succeeds { is_amended(old self, self, order, changes) }
@@ -37,7 +39,7 @@ pub fn Ledger.amend(edit self, order: OrderId, changes: Map<LineCode, Usd>) {
 
   claim total_spent(@lines) == total_spent(old @lines)
   claim keeps_other_orders(old self, self, order)
-  claim identical(self, Ledger { ..old self, lines: @lines, open_orders: @open_orders })
+  claim identical(self, Ledger { ..old self, lines: @lines, orders: @orders })
 
   // No increase leaves its line overdrawn.
   claim if succeeds {
@@ -46,7 +48,8 @@ pub fn Ledger.amend(edit self, order: OrderId, changes: Map<LineCode, Usd>) {
 
   @check_open(order)
   check_changes(@lines, order, changes)
-  make_changes(edit @lines, edit @open_orders[order], order, changes)
+  make_changes(edit @lines, order, changes)
+  @orders[order].amend(changes)
 }
 
 fn check_changes(lines: Map<LineCode, Line>, order: OrderId, changes: Map<LineCode, Usd>) {
@@ -63,21 +66,11 @@ fn check_changes(lines: Map<LineCode, Line>, order: OrderId, changes: Map<LineCo
   }
 }
 
-fn make_changes(
-  edit lines: Map<LineCode, Line>,
-  edit amounts: Map<LineCode, Usd>,
-  order: OrderId,
-  changes: Map<LineCode, Usd>,
-) {
+fn make_changes(edit lines: Map<LineCode, Line>, order: OrderId, changes: Map<LineCode, Usd>) {
   proved require every code, _ in changes { lines.has(code) }
   claim are_changed(old lines, lines, order, changes)
   claim total_spent(lines) == total_spent(old lines)
   claim total_held(lines, order) == total_held(old lines, order) + changes.values().sum()
-  claim every code: LineCode {
-    amounts.has(code) == ((old amounts).has(code) or changes.has(code))
-      and (amounts.get(code) else 0)
-        == ((old amounts).get(code) else 0) + (changes.get(code) else 0)
-  }
 
   for code, change in changes {
     invariant every each: LineCode {
@@ -88,18 +81,10 @@ fn make_changes(
       }
     }
 
-    invariant every each: LineCode {
-      is_done = changes.has(each) and not _rest.has(each)
-      amounts.has(each) == ((old amounts).has(each) or is_done)
-        and (amounts.get(each) else 0)
-          == ((old amounts).get(each) else 0) + if is_done { changes[each] } else { 0 }
-    }
-
     invariant total_spent(lines) == total_spent(old lines)
     invariant total_held(lines, order) + _rest.entry_list().sum(entry => entry.value)
       == total_held(old lines, order) + changes.values().sum()
 
-    amounts.get_or_insert(code, 0) += change
     if change > 0 { lines[code].commit(order, change) } else { lines[code].release(order, -change) }
   }
 }
@@ -173,6 +158,7 @@ pub spec fn is_amended(
   changes: Map<LineCode, Usd>,
 ) -> Bool {
   every code: LineCode {
-    after.ordered(order, code) == before.ordered(order, code) + (changes.get(code) else 0)
+    (was, now) = (before.order_line(order, code), after.order_line(order, code))
+    is_increased(was, now, amount: changes.get(code) else 0, excess: 0)
   }
 }

@@ -17,7 +17,8 @@ pub fn Ledger.credit(edit self, order: OrderId, amount: Usd, id: InvoiceId) {
   if amount > invoice.left() { fail Refusal.credit_too_large(invoice.left(), id) }
 
   refunds = invoice.credit(amount)
-  make_refunds(edit @lines, order, refunds, invoice.is_this_year, is_open: @open_orders.has(order))
+  is_open = @orders[order].status is :open
+  make_refunds(edit @lines, order, refunds, invoice.is_this_year, is_open)
 }
 
 fn make_refunds(
@@ -106,7 +107,7 @@ pub spec fn are_refunded(
         carried: was.paid_on(code).carried - now.paid_on(code).carried,
         current: was.paid_on(code).current - now.paid_on(code).current,
         is_this_year: was.is_this_year,
-        is_open: before.open_orders.has(order),
+        is_open: before.is_open(order),
       )
   }
 }

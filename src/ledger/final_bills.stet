@@ -11,7 +11,7 @@ pub fn Ledger.settle(edit self, order: OrderId, amount: Usd, invoice: InvoiceId?
   claim if succeeds { total_spent(@lines) == total_spent(old @lines) + amount }
   claim if succeeds { are_settled(old self, @lines, order, amount) }
   claim if succeeds and invoice is some(id) { is_recorded(old @lines, self, order, id, amount) }
-  claim if succeeds { not @open_orders.has(order) and @closed_orders.has(order) }
+  claim if succeeds { @is_closed(order) }
   claim if succeeds { is_remembered(old self, self, order) }
   claim keeps_other_orders(old self, self, order)
 
@@ -40,7 +40,7 @@ pub fn Ledger.settle(edit self, order: OrderId, amount: Usd, invoice: InvoiceId?
 
 // Raises the order to a final bill that's above it, if the tolerance allows that.
 fn Ledger.add_excess(edit self, order: OrderId, bill: Usd) {
-  proved require @open_orders.has(order)
+  proved require @is_open(order)
   claim fails == old (@tolerates(order, bill) and not @can_settle(order, bill))
   claim if fails Refusal(refusal) {
     refusal is :would_overdraw(_)
@@ -48,14 +48,8 @@ fn Ledger.add_excess(edit self, order: OrderId, bill: Usd) {
   }
 
   claim if fails or not (old self).tolerates(order, bill) { identical(self, old self) }
-  claim identical(self, Ledger {
-    ..old self,
-    lines: @lines,
-    open_orders: @open_orders,
-    excesses: @excesses,
-  })
-
-  claim @open_orders.has(order) and keeps_other_orders(old self, self, order)
+  claim identical(self, Ledger { ..old self, lines: @lines, orders: @orders })
+  claim @is_open(order) and keeps_other_orders(old self, self, order)
   claim total_spent(@lines) == total_spent(old @lines)
   claim if succeeds and (old self).tolerates(order, bill) {
     are_raised(old self, @lines, order, bill)
@@ -63,70 +57,86 @@ fn Ledger.add_excess(edit self, order: OrderId, bill: Usd) {
         == (old self).excess_paid(order) + bill - total_held(old @lines, order)
   }
 
-  // The order's amount on each line rises by just what it now holds more.
+  // The order's excess on each line rises by just what it now holds more.
   claim every code, line in old @lines {
-    @ordered(order, code) - (old self).ordered(order, code)
-      == held_on(@lines[code], order) - held_on(line, order)
+    is_increased(
+      (old self).order_line(order, code),
+      @order_line(order, code),
+      amount: 0,
+      excess: held_on(@lines[code], order) - held_on(line, order),
+    )
   }
 
   excess = bill - @open_shares(order).values().sum()
-  if 0 < excess <= @tolerance_left(order) {
-    // allow(slow-guard): it only visits the order's own lines.
-    @amend(order, share_out(excess, @open_orders[order]))
-    @excesses[order] = @excess_paid(order) + excess
+  if 0 < excess <= @orders[order].tolerance_left(@tolerance) {
+    shares = share_out(excess, @orders[order].excess_weights())
+    check_changes(@lines, order, shares)
+    make_changes(edit @lines, order, shares)
+    @orders[order].add_excess(shares)
   }
-}
-
-// The largest excess that the order may still pay. This is 0 or less if it may pay none.
-fn Ledger.tolerance_left(self, order: OrderId) -> Usd {
-  proved require @open_orders.has(order)
-
-  paid = @excess_paid(order)
-  whole = @open_orders[order].values().sum() - paid
-  if whole < 0 { return 0 }  // A credited excess has been amended away.
-  @tolerance.allowance(whole) - paid
 }
 
 fn Ledger.close(edit self, order: OrderId) {
-  require @open_orders.has(order)
-  claim not @open_orders.has(order) and @closed_orders.has(order)
+  proved require @is_open(order)
+  claim @is_closed(order) and @orders[order].status is :closed_this_year
   claim keeps_other_orders(old self, self, order)
   claim total_spent(@lines) == total_spent(old @lines)
+  claim @excess_paid(order) == (old self).excess_paid(order)
   claim every code, line in old @lines {
-    @lines.has(code) and is_released(line, @lines[code], order)
+    @lines.has(code)
+      and is_released(line, @lines[code], order)
+      and @order_line(order, code)
+        == OrderLine { ..(old self).order_line(order, code), released: line.commitment(order) }
   }
 
-  claim @closed_orders[order].is_this_year
-  claim identical(@closed_orders[order].amounts, (old @open_orders)[order])
-  claim every code, line in old @lines {
-    @closed_orders[order].released_on(code) == line.commitment(order)
-  }
+  claim @orders[order].lines.keys() == (old @orders)[order].lines.keys()
 
-  amounts = @open_orders.swap_remove(order) else panic("the order is open")
-  var released = Map<LineCode, Commitment>()
-  for code, _ in amounts {
-    invariant every each, before in old @lines {
-      @lines.has(each)
-        and if _rest.has(each) {
-          identical(@lines[each], before)
-        } else {
-          is_released(before, @lines[each], order)
-        }
+  edit record = @orders[order]
+  release_commitments(edit @lines, order, edit record.lines)
+  record.status = :closed_this_year
+}
+
+fn release_commitments(
+  edit lines: Map<LineCode, Line>,
+  order: OrderId,
+  edit own_lines: Map<LineCode, OrderLine>,
+) {
+  proved require every code, _ in own_lines { lines.has(code) }
+  claim own_lines.keys() == (old own_lines).keys()
+  claim total_spent(lines) == total_spent(old lines)
+  claim own_lines.values().sum(each => each.excess)
+    == (old own_lines).values().sum(each => each.excess)
+  claim every code: LineCode {
+    if (old own_lines).get(code) is some(before) {
+      lines.has(code)
+        and is_released((old lines)[code], lines[code], order)
+        and own_lines.get(code)
+          == OrderLine { ..before, released: (old lines)[code].commitment(order) }
+    } else {
+      not own_lines.has(code) and identical(lines.get(code), (old lines).get(code))
     }
+  }
 
+  for code, edit own in own_lines {
+    invariant total_spent(lines) == total_spent(old lines)
+    invariant own_lines.values().sum(each => each.excess)
+      == (old own_lines).values().sum(each => each.excess)
     invariant every each: LineCode {
-      released.has(each) == (amounts.has(each) and not _rest.has(each))
+      if (old own_lines).get(each) is some(before) and not _rest.has(each) {
+        lines.has(each)
+          and is_released((old lines)[each], lines[each], order)
+          and own_lines.get(each)
+            == OrderLine { ..before, released: (old lines)[each].commitment(order) }
+      } else {
+        own_lines.get(each) == (old own_lines).get(each)
+          and identical(lines.get(each), (old lines).get(each))
+      }
     }
 
-    invariant every each, held in released { held == (old @lines)[each].commitment(order) }
-
-    edit line = @lines[code]
-    remainder = line.commitment(order)
-    line.release(order, remainder.open())
-    released[code] = remainder
+    edit line = lines[code]
+    own.released = line.commitment(order)
+    line.release(order, own.released.open())
   }
-
-  @closed_orders[order] = ClosedOrder { amounts, released }
 }
 
 pub spec fn Ledger.can_settle(self, order: OrderId, bill: Usd) -> Bool {
@@ -138,14 +148,13 @@ pub spec fn Ledger.can_settle(self, order: OrderId, bill: Usd) -> Bool {
 // order's earlier excesses.
 pub spec fn Ledger.tolerates(self, order: OrderId, bill: Usd) -> Bool {
   excess = bill - total_held(@lines, order)
-  paid = @excess_paid(order)
   excess > 0
-    and @open_orders.get(order) is some(amounts)
-    and @tolerance.allows(paid + excess, amounts.values().sum() - paid)
+    and @is_open(order)
+    and @tolerance.allows(@excess_paid(order) + excess, @orders[order].amount())
 }
 
 pub spec fn Ledger.excess_shares(self, order: OrderId, bill: Usd) -> Map<LineCode, Usd> {
-  share_out(bill - total_held(@lines, order), @open_orders[order])
+  share_out(bill - total_held(@lines, order), @orders[order].excess_weights())
 }
 
 // What a final bill does to each line.
@@ -164,14 +173,15 @@ pub spec fn are_settled(
   every code, line in before.lines {
     after.has(code)
       and is_exceeded(line, after[code], order)
-      and before.open_orders.get(order) is some(amounts)
-      and is_fair_share(
-        line.balance() - after[code].balance(),
-        excess,
-        before.ordered(order, code),
-        amounts.values().sum(),
-      )
+      and before.is_open(order)
+      and is_fair_excess(line.balance() - after[code].balance(), excess, before.orders[order], code)
   }
+}
+
+// A line's part of an excess goes by the order's amount there, with its earlier excesses.
+pub spec fn is_fair_excess(part: Usd, excess: Usd, record: Order, code: LineCode) -> Bool {
+  own = record.on(code)
+  is_fair_share(part, excess, own.amount + own.excess, record.amount() + record.excess_paid())
 }
 
 // Whatever was spent came out of this order's commitment, its carried money first, and the order
@@ -201,29 +211,30 @@ pub spec fn is_exceeded(before: Line, after: Line, order: OrderId) -> Bool {
 }
 
 // On each line, the closed order has a record of just what it didn't pay, and how much of that
-// lapsed. Its amount there is as it was, plus whatever the line paid above what it held.
+// lapsed. Its amount there is as it was, and whatever the line paid above what it held is excess.
 pub spec fn is_remembered(before: Ledger, after: Ledger, order: OrderId) -> Bool {
-  closed = after.closed_orders.get(order) else return false
-  closed.is_this_year and every code, line in before.lines {
+  closed = after.orders.get(order) else return false
+  closed.status is :closed_this_year and every code, line in before.lines {
     now = after.lines.get(code) else line
     remainder = held_on(line, order) - (now.spent - line.spent)
-    released = closed.released_on(code)
+    (was, released) = (before.order_line(order, code), closed.on(code).released)
     released.carried + released.current == max(remainder, 0)
       and released.carried == now.lapsed - line.lapsed
-      and (closed.amounts.get(code) else 0) == before.ordered(order, code) + max(-remainder, 0)
+      and closed.on(code).amount == was.amount
+      and closed.on(code).excess == was.excess + max(-remainder, 0)
   }
 }
 
 // The order now holds just the bill, and each line has added its share out of what was available.
 spec fn are_raised(before: Ledger, after: Map<LineCode, Line>, order: OrderId, bill: Usd) -> Bool {
-  amounts = before.open_orders.get(order) else return false
+  record = before.orders.get(order) else return false
   excess = bill - total_held(before.lines, order)
   total_held(after, order) == bill and every code, line in before.lines {
     part = line.balance() - (after.get(code) else line).balance()
     after.has(code)
       and is_changed(line, after[code], order, part)
       and 0 <= part <= max(line.balance(), 0)
-      and is_fair_share(part, excess, before.ordered(order, code), amounts.values().sum())
+      and is_fair_excess(part, excess, record, code)
   }
 }
 

@@ -11,28 +11,27 @@ pub fn Ledger.reopen(edit self, order: OrderId) {
   claim keeps_other_orders(old self, self, order)
 
   @check_reopenable(order)
-  closed = @closed_orders.swap_remove(order) else panic("the order is closed")
-  restore_commitments(edit @lines, order, closed)
-  @open_orders[order] = closed.amounts
+  restore_commitments(edit @lines, order, @orders[order])
+  @orders[order].status = :open
 }
 
 fn Ledger.check_reopenable(self, order: OrderId) {
   claim succeeds == @can_reopen(order)
   claim if fails Refusal(refusal) { @is_reason(refusal, order, :reopen) }
 
-  if @open_orders.has(order) { fail Refusal.not_closed }
-  closed = @closed_orders.get(order) else fail Refusal.no_such_order
-  for code, _ in closed.released {
+  closed = @orders.get(order) else fail Refusal.no_such_order
+  if closed.status is :open { fail Refusal.not_closed }
+  for code, _ in closed.lines {
     cost = closed.to_restore(code).current
     if cost > 0 and cost > @lines[code].available() { fail Refusal.would_overdraw(code) }
   }
 }
 
-fn restore_commitments(edit lines: Map<LineCode, Line>, order: OrderId, closed: ClosedOrder) {
-  proved require every code, _ in closed.released { lines.has(code) }
+fn restore_commitments(edit lines: Map<LineCode, Line>, order: OrderId, closed: Order) {
+  proved require every code, _ in closed.lines { lines.has(code) }
   proved require every code, line in lines {
     not line.commitments.has(order)
-      and closed.cost(code) <= max(line.balance(), 0)
+      and closed.reopening_cost(code) <= max(line.balance(), 0)
       and closed.lapsed_this_year(code) <= line.lapsed
   }
 
@@ -40,12 +39,12 @@ fn restore_commitments(edit lines: Map<LineCode, Line>, order: OrderId, closed: 
   claim every code, line in old lines {
     lines.has(code)
       and is_restored(line, lines[code], order, closed, code)
-      and (closed.released.has(code) or identical(lines[code], line))
+      and (closed.lines.has(code) or identical(lines[code], line))
   }
 
-  for code, _ in closed.released {
+  for code, _ in closed.lines {
     invariant every each: LineCode {
-      if closed.released.has(each) and not _rest.has(each) {
+      if closed.lines.has(each) and not _rest.has(each) {
         lines.has(each) and is_restored((old lines)[each], lines[each], order, closed, each)
       } else {
         identical(lines.get(each), (old lines).get(each))
@@ -57,15 +56,17 @@ fn restore_commitments(edit lines: Map<LineCode, Line>, order: OrderId, closed: 
 }
 
 pub spec fn Ledger.can_reopen(self, order: OrderId) -> Bool {
-  @closed_orders.get(order) is some(closed)
-    and every code, line in @lines { closed.cost(code) <= max(line.balance(), 0) }
+  @is_closed(order) and every code, line in @lines {
+    @orders[order].reopening_cost(code) <= max(line.balance(), 0)
+  }
 }
 
 // The order is open, with the amounts that it was closed with, and no invoice has changed.
 pub spec fn is_reopened(before: Ledger, after: Ledger, order: OrderId) -> Bool {
-  closed = before.closed_orders.get(order) else return false
-  after.open_orders.has(order)
-    and identical(after.open_orders[order], closed.amounts)
+  closed = before.orders.get(order) else return false
+  before.is_closed(order)
+    and after.is_open(order)
+    and identical(after.orders[order].lines, closed.lines)
     and identical(after.invoices, before.invoices)
     and every code, line in before.lines {
       after.lines.has(code) and is_restored(line, after.lines[code], order, closed, code)
@@ -78,13 +79,13 @@ pub spec fn is_restored(
   before: Line,
   after: Line,
   order: OrderId,
-  closed: ClosedOrder,
+  closed: Order,
   code: LineCode,
 ) -> Bool {
-  released = closed.released_on(code)
+  released = closed.on(code).released
   held_on(after, order) == released.carried + released.current
-    and after.commitment(order).current == closed.cost(code)
-    and after.balance() == before.balance() - closed.cost(code)
+    and after.commitment(order).current == closed.reopening_cost(code)
+    and after.balance() == before.balance() - closed.reopening_cost(code)
     and after.carried == before.carried + after.commitment(order).carried
     and after.lapsed == before.lapsed - after.commitment(order).carried
     and after.spent == before.spent
