@@ -93,111 +93,43 @@ pub fn Ledger.set_tolerance(edit self, tolerance: Tolerance) {
 
 // Returns the reason if the request is refused.
 pub fn Ledger.apply(edit self, order: OrderId, request: Request) -> Refusal? {
-  claim if result is not none { identical(self, old self) }
+  // A request is accepted exactly when it can be. Otherwise nothing changes, and the reason is
+  // true.
   claim (result is none) == (old self).can_apply(order, request)
+  claim if result is not none { identical(self, old self) }
   claim if result is some(refusal) { @is_reason(refusal, order, request) }
 
-  claim if result is none {
-    match request {
-      :place(changes) | :amend(changes) => are_changed(old @lines, @lines, order, changes)
-      :partial_bill(amount, _) => total_spent(@lines) == total_spent(old @lines) + amount
-        and every code, line in old @lines { is_paid(line, @lines[code], order) }
-      :final_bill(amount, _) => total_spent(@lines) == total_spent(old @lines) + amount
-        and are_settled(old self, @lines, order, amount)
-      :credit(amount, id) => are_refunded(old self, self, order, id, amount)
-      :reopen => is_reopened(old self, self, order)
-    }
+  // An accepted request does just what it asks.
+  claim if result is none { is_carried_out(old self, self, order, request) }
+
+  // No request touches another order or invoice, adds a line, or changes a budget or the tolerance.
+  claim keeps_other_orders(old self, self, order)
+  claim keeps_other_invoices(old self, self, order, request.invoice())
+  claim every code, _ in @lines { (old @lines).has(code) }
+  claim every code, line in old @lines { @lines.has(code) and @lines[code].budget == line.budget }
+  claim every code, line in old @lines { keeps_others(line, @lines[code], order) }
+  claim @tolerance == old @tolerance
+
+  // No request overdraws a line, or adds to an overdraft that a budget cut made.
+  claim every code, line in old @lines { @lines[code].balance() >= min(line.balance(), 0) }
+
+  // No request frees more than its order took from this year's budget. Nor does a credit or a
+  // reopening turn an earlier year's money into this year's, whether that's available or held.
+  claim every code, line in old @lines {
+    @lines[code].balance() - line.balance() <= (old self).most_freed(order, request, code)
   }
 
-  // Only an order, an amendment or an excess changes the amount that a tolerance goes by. A closed
-  // order keeps that, along with what it released.
-  claim if result is none {
-    match request {
-      :place(changes) | :amend(changes) => is_amended(old self, self, order, changes)
-      :partial_bill(_, _) | :credit(_, _) => identical(@orders, old @orders)
-      :final_bill(_, _) => is_remembered(old self, self, order)
-      :reopen => identical(@orders[order].lines, (old @orders)[order].lines)
-    }
-  }
+  claim if request is :credit(_, id) { credit_makes_no_money(old self, self, order, id) }
+  claim if request is :reopen { reopening_makes_no_money(old @lines, @lines, order) }
 
-  // Every excess is counted, and nothing takes one off the count.
+  // Every excess is counted, and nothing takes one off the count. Whenever an order pays one, all
+  // of its excesses together are within the tolerance.
   claim @excess_paid(order) - (old self).excess_paid(order)
-    == if result is none and request is :final_bill(amount, _) {
-      max(amount - total_held(old @lines, order), 0)
-    } else {
-      0
-    }
-
-  // Whenever an order pays an excess, all of its excesses together are within the tolerance.
+    == if result is none { (old self).excess_of(order, request) } else { 0 }
   claim if @excess_paid(order) > (old self).excess_paid(order) {
     (old self).is_open(order)
       and @tolerance.allows(@excess_paid(order), (old @orders)[order].amount())
   }
-
-  claim if result is none and request is :partial_bill(amount, _) {
-    is_in_proportion(old @lines, @lines, order, amount)
-  }
-
-  // A final bill closes the order, a credit leaves it as it was, and any other request leaves it
-  // open.
-  claim if result is none {
-    match request {
-      :final_bill(_, _) => @is_closed(order)
-      :credit(_, _) => identical(@orders, old @orders)
-      else => @is_open(order)
-    }
-  }
-
-  // A numbered bill is recorded with just what each line paid of it.
-  claim if result is none
-      and request is :partial_bill(amount, some(id)) | :final_bill(amount, some(id)) {
-    is_recorded(old @lines, self, order, id, amount)
-  }
-
-  claim keeps_other_invoices(old self, self, order, request.invoice())
-
-  // No request touches another order, or adds a line.
-  claim every code, line in old @lines { keeps_others(line, @lines[code], order) }
-  claim keeps_other_orders(old self, self, order)
-  claim every code, _ in @lines { (old @lines).has(code) }
-  claim @tolerance == old @tolerance
-
-  // No request changes a budget, or frees more than the order took from this year's. For a credit,
-  // that's what its invoice took.
-  claim every code, line in old @lines {
-    @lines.has(code)
-      and @lines[code].budget == line.budget
-      and @lines[code].balance() - line.balance()
-        <= if request is :credit(_, id) {
-          (old @invoices).get((order, id.key()))?.paid_this_year(code).current else 0
-        } else {
-          line.commitment(order).current
-        }
-  }
-
-  // A credit never turns an earlier year's money into this year's, whether that's available or
-  // held.
-  claim if request is :credit(_, id) {
-    every code, line in old @lines {
-      @lines[code].balance() + @lines[code].commitment(order).current
-        <= line.balance()
-          + line.commitment(order).current
-          + ((old @invoices).get((order, id.key()))?.paid_this_year(code).current else 0)
-    }
-  }
-
-  // A reopening makes no money, and turns none of an earlier year's into this year's.
-  claim if request is :reopen {
-    every code, line in old @lines {
-      @lines[code].balance() + @lines[code].commitment(order).current
-          == line.balance() + line.commitment(order).current
-        and @lines[code].carried + @lines[code].lapsed == line.carried + line.lapsed
-        and @lines[code].lapsed >= 0
-    }
-  }
-
-  // No request overdraws a line, or adds to an overdraft that a budget cut made.
-  claim every code, line in old @lines { @lines[code].balance() >= min(line.balance(), 0) }
 
   {
     match request {
@@ -265,33 +197,41 @@ pub spec fn Ledger.can_apply(self, order: OrderId, request: Request) -> Bool {
 
 // Whether what the refusal says about the request is true.
 pub spec fn Ledger.is_reason(self, refusal: Refusal, order: OrderId, request: Request) -> Bool {
-  match (refusal, request) {
-    (:number_in_use, :place(_)) => @orders.has(order)
-    (:no_such_order | :already_closed, :place(_)) => false
-    (:no_such_order, _) => not @orders.has(order)
-    (:not_paid(id), :credit(_, invoice)) =>
-      @has_order(order) and id == invoice and @unrefunded(order, id) == 0
-    (:credit_too_large(left, id), :credit(amount, invoice)) =>
-      id == invoice and left == @unrefunded(order, id) and 0 < left < amount
-    (:not_closed, :reopen) => @is_open(order)
-    (:would_overdraw(code), :reopen) => @is_closed(order)
-      and @lines.has(code)
-      and @orders[order].reopening_cost(code) > max(@lines[code].balance(), 0)
-    (_, :credit(_, _) | :reopen) => false
-    (:already_closed, _) => @is_closed(order)
-    (_, :place(changes) | :amend(changes)) => prevents_change(refusal, @lines, order, changes)
-    (:already_paid(id), :partial_bill(_, invoice) | :final_bill(_, invoice)) =>
-      @is_open(order) and invoice == id and @unrefunded(order, id) > 0
-    (:bill_too_large(left), :partial_bill(amount, invoice) | :final_bill(amount, invoice)) =>
-      @can_bill(order, invoice)
-        and left == total_held(@lines, order)
-        and amount > left
-        and not (request is :final_bill(_, _) and @tolerates(order, amount))
-    (:would_overdraw(_), :final_bill(amount, invoice)) => @can_bill(order, invoice)
-      and @tolerates(order, amount)
-      and prevents_change(refusal, @lines, order, @excess_shares(order, amount))
-    else => false
+  if refusal is :no_such_order { return request is not :place(_) and not @has_order(order) }
+  match request {
+    :place(shares) => @prevents_placing(refusal, order, shares)
+    :amend(changes) => @prevents_amending(refusal, order, changes)
+    :partial_bill(amount, invoice) => @prevents_bill(refusal, order, amount, invoice)
+    :final_bill(amount, invoice) => @prevents_final_bill(refusal, order, amount, invoice)
+    :credit(amount, id) => @prevents_credit(refusal, order, amount, id)
+    :reopen => @prevents_reopening(refusal, order)
   }
+}
+
+// What an accepted request does.
+pub spec fn is_carried_out(
+  before: Ledger,
+  after: Ledger,
+  order: OrderId,
+  request: Request,
+) -> Bool {
+  match request {
+    :place(changes) | :amend(changes) => after.is_open(order)
+      and are_changed(before.lines, after.lines, order, changes)
+      and is_amended(before, after, order, changes)
+    :partial_bill(amount, invoice) => is_billed(before, after, order, amount, invoice)
+    :final_bill(amount, invoice) => is_billed_and_closed(before, after, order, amount, invoice)
+    :credit(amount, id) =>
+      identical(after.orders, before.orders) and are_refunded(before, after, order, id, amount)
+    :reopen => is_reopened(before, after, order)
+  }
+}
+
+// How much of this year's money the order holds on a line. For a credit, it's how much the invoice
+// took there.
+pub spec fn Ledger.most_freed(self, order: OrderId, request: Request, code: LineCode) -> Usd {
+  if request is :credit(_, id) { return @paid_from_budget(order, id, code) }
+  @lines.get(code)?.commitment(order).current else 0
 }
 
 pub spec fn Ledger.is_open(self, order: OrderId) -> Bool {

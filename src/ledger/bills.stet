@@ -9,7 +9,7 @@ pub fn Ledger.pay(edit self, order: OrderId, amount: Usd, invoice: InvoiceId? = 
   claim if fails Refusal(refusal) { @is_reason(refusal, order, :partial_bill(amount, invoice)) }
   claim identical(self, Ledger { ..old self, lines: @lines, invoices: @invoices })
   claim keeps_other_invoices(old self, self, order, invoice)
-  claim if succeeds and invoice is some(id) { is_recorded(old @lines, self, order, id, amount) }
+  claim if succeeds { is_recorded(old @lines, self, order, invoice, amount) }
   claim if succeeds { total_spent(@lines) == total_spent(old @lines) + amount }
   claim if succeeds { is_in_proportion(old @lines, @lines, order, amount) }
   claim every code, line in old @lines { @lines.has(code) and is_paid(line, @lines[code], order) }
@@ -95,6 +95,38 @@ pub spec fn Ledger.can_bill(self, order: OrderId, invoice: InvoiceId?) -> Bool {
   @is_open(order) and not (invoice is some(id) and @unrefunded(order, id) > 0)
 }
 
+pub spec fn Ledger.prevents_bill(
+  self,
+  refusal: Refusal,
+  order: OrderId,
+  bill: Usd,
+  invoice: InvoiceId?,
+) -> Bool {
+  match refusal {
+    :already_closed => @is_closed(order)
+    :already_paid(id) => @is_open(order) and invoice == id and @unrefunded(order, id) > 0
+    :bill_too_large(left) =>
+      @can_bill(order, invoice) and left == total_held(@lines, order) and bill > left
+    else => false
+  }
+}
+
+// What a partial bill does. Its order stays open, with the same amounts.
+pub spec fn is_billed(
+  before: Ledger,
+  after: Ledger,
+  order: OrderId,
+  bill: Usd,
+  invoice: InvoiceId?,
+) -> Bool {
+  after.is_open(order)
+    and identical(after.orders, before.orders)
+    and total_spent(after.lines) == total_spent(before.lines) + bill
+    and is_in_proportion(before.lines, after.lines, order, bill)
+    and is_recorded(before.lines, after, order, invoice, bill)
+    and every code, line in before.lines { is_paid(line, after.lines[code], order) }
+}
+
 // Each line has paid for as much of the bill as it held of the order.
 pub spec fn is_in_proportion(
   before: Map<LineCode, Line>,
@@ -148,14 +180,16 @@ pub spec fn is_paid(before: Line, after: Line, order: OrderId) -> Bool {
     and keeps_others(before, after, order)
 }
 
-// The invoice has all of the bill, with what each line paid and how much of that was carried money.
+// A numbered bill's invoice has all of it, with what each line paid and how much of that was
+// carried money.
 pub spec fn is_recorded(
   before: Map<LineCode, Line>,
   after: Ledger,
   order: OrderId,
-  id: InvoiceId,
+  number: InvoiceId?,
   bill: Usd,
 ) -> Bool {
+  id = number else return true
   if bill == 0 { return after.unrefunded(order, id) == 0 }
   invoice = after.invoices.get((order, id.key())) else return false
   invoice.is_this_year and invoice.unrefunded() == bill and every code, line in before {

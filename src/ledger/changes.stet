@@ -104,6 +104,26 @@ pub spec fn can_change(
   }
 }
 
+pub spec fn Ledger.prevents_placing(
+  self,
+  refusal: Refusal,
+  order: OrderId,
+  shares: Map<LineCode, Usd>,
+) -> Bool {
+  if refusal is :number_in_use { return @has_order(order) }
+  prevents_change(refusal, @lines, order, shares)
+}
+
+pub spec fn Ledger.prevents_amending(
+  self,
+  refusal: Refusal,
+  order: OrderId,
+  changes: Map<LineCode, Usd>,
+) -> Bool {
+  if refusal is :already_closed { return @is_closed(order) }
+  prevents_change(refusal, @lines, order, changes)
+}
+
 // The line that the refusal names really can't take its change.
 pub spec fn prevents_change(
   refusal: Refusal,
@@ -151,6 +171,7 @@ pub spec fn is_changed(before: Line, after: Line, order: OrderId, change: Usd) -
     and keeps_others(before, after, order)
 }
 
+// The order's amount on each line has changed by just that much, and its excesses haven't.
 pub spec fn is_amended(
   before: Ledger,
   after: Ledger,

@@ -88,6 +88,21 @@ pub spec fn Ledger.unrefunded(self, order: OrderId, id: InvoiceId) -> Usd {
   @invoices.get((order, id.key()))?.unrefunded() else 0
 }
 
+pub spec fn Ledger.prevents_credit(
+  self,
+  refusal: Refusal,
+  order: OrderId,
+  amount: Usd,
+  invoice: InvoiceId,
+) -> Bool {
+  match refusal {
+    :not_paid(id) => @has_order(order) and id == invoice and @unrefunded(order, id) == 0
+    :credit_too_large(left, id) =>
+      id == invoice and left == @unrefunded(order, id) and 0 < left < amount
+    else => false
+  }
+}
+
 // What a credit does to its invoice, and to each line.
 pub spec fn are_refunded(
   before: Ledger,
@@ -138,4 +153,25 @@ pub spec fn is_refunded(
         and after.balance() == before.balance() + current
         and after.lapsed == before.lapsed + carried
     }
+}
+
+// No line gains more of this year's money, available or held, than the invoice took from it.
+pub spec fn credit_makes_no_money(
+  before: Ledger,
+  after: Ledger,
+  order: OrderId,
+  id: InvoiceId,
+) -> Bool {
+  every code, line in before.lines {
+    after.lines.get(code) is some(now)
+      and now.balance() + now.commitment(order).current
+        <= line.balance()
+          + line.commitment(order).current
+          + before.paid_from_budget(order, id, code)
+  }
+}
+
+// What's left of the invoice on a line, counting only this year's money.
+pub spec fn Ledger.paid_from_budget(self, order: OrderId, id: InvoiceId, code: LineCode) -> Usd {
+  @invoices.get((order, id.key()))?.paid_this_year(code).current else 0
 }

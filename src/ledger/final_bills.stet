@@ -2,7 +2,7 @@
 part of ledger
 
 // Pays the final bill, which may be zero, and releases the remainder. An excess that's within the
-// tolerance is first added to the order, as an amendment would be.
+// tolerance is first set aside for the order, as an increase would be.
 pub fn Ledger.settle(edit self, order: OrderId, amount: Usd, invoice: InvoiceId? = none) {
   require amount >= 0
   claim succeeds == old (@can_bill(order, invoice) and @can_settle(order, amount))
@@ -10,7 +10,7 @@ pub fn Ledger.settle(edit self, order: OrderId, amount: Usd, invoice: InvoiceId?
   claim if fails Refusal(refusal) { @is_reason(refusal, order, :final_bill(amount, invoice)) }
   claim if succeeds { total_spent(@lines) == total_spent(old @lines) + amount }
   claim if succeeds { are_settled(old self, @lines, order, amount) }
-  claim if succeeds and invoice is some(id) { is_recorded(old @lines, self, order, id, amount) }
+  claim if succeeds { is_recorded(old @lines, self, order, invoice, amount) }
   claim if succeeds { @is_closed(order) }
   claim if succeeds { is_remembered(old self, self, order) }
   claim keeps_other_orders(old self, self, order)
@@ -155,6 +155,41 @@ pub spec fn Ledger.tolerates(self, order: OrderId, bill: Usd) -> Bool {
 
 pub spec fn Ledger.excess_shares(self, order: OrderId, bill: Usd) -> Map<LineCode, Usd> {
   share_out(bill - total_held(@lines, order), @orders[order].excess_weights())
+}
+
+pub spec fn Ledger.excess_of(self, order: OrderId, request: Request) -> Usd {
+  if request is :final_bill(bill, _) { max(bill - total_held(@lines, order), 0) } else { 0 }
+}
+
+pub spec fn Ledger.prevents_final_bill(
+  self,
+  refusal: Refusal,
+  order: OrderId,
+  bill: Usd,
+  invoice: InvoiceId?,
+) -> Bool {
+  match refusal {
+    :would_overdraw(_) => @can_bill(order, invoice)
+      and @tolerates(order, bill)
+      and prevents_change(refusal, @lines, order, @excess_shares(order, bill))
+    :bill_too_large(_) =>
+      @prevents_bill(refusal, order, bill, invoice) and not @tolerates(order, bill)
+    else => @prevents_bill(refusal, order, bill, invoice)
+  }
+}
+
+// What a final bill does.
+pub spec fn is_billed_and_closed(
+  before: Ledger,
+  after: Ledger,
+  order: OrderId,
+  bill: Usd,
+  invoice: InvoiceId?,
+) -> Bool {
+  total_spent(after.lines) == total_spent(before.lines) + bill
+    and are_settled(before, after.lines, order, bill)
+    and is_recorded(before.lines, after, order, invoice, bill)
+    and is_remembered(before, after, order)
 }
 
 // What a final bill does to each line.

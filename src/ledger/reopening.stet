@@ -61,6 +61,16 @@ pub spec fn Ledger.can_reopen(self, order: OrderId) -> Bool {
   }
 }
 
+pub spec fn Ledger.prevents_reopening(self, refusal: Refusal, order: OrderId) -> Bool {
+  match refusal {
+    :not_closed => @is_open(order)
+    :would_overdraw(code) => @is_closed(order)
+      and @lines.has(code)
+      and @orders[order].reopening_cost(code) > max(@lines[code].balance(), 0)
+    else => false
+  }
+}
+
 // The order is open, with the amounts that it was closed with, and no invoice has changed.
 pub spec fn is_reopened(before: Ledger, after: Ledger, order: OrderId) -> Bool {
   closed = before.orders.get(order) else return false
@@ -92,4 +102,19 @@ pub spec fn is_restored(
     and after.spent_carried == before.spent_carried
     and after.budget == before.budget
     and keeps_others(before, after, order)
+}
+
+// Each line has as much of this year's money as it had, and as much of earlier years'.
+pub spec fn reopening_makes_no_money(
+  before: Map<LineCode, Line>,
+  after: Map<LineCode, Line>,
+  order: OrderId,
+) -> Bool {
+  every code, line in before {
+    after.get(code) is some(now)
+      and now.balance() + now.commitment(order).current
+        == line.balance() + line.commitment(order).current
+      and now.carried + now.lapsed == line.carried + line.lapsed
+      and now.lapsed >= 0
+  }
 }
