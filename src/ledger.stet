@@ -1,5 +1,7 @@
 // Orders, each of which may be split among several budget lines. This replaces the old module's
 // encumbrances. A request is either carried out on all of its lines, or refused with none changed.
+//
+// Each kind of request has a part in ledger/, with its code first and then what its claims mean.
 part ledger/changes, ledger/bills, ledger/final_bills, ledger/credits, ledger/reopening
 part proofs/ledger
 
@@ -12,6 +14,13 @@ import ./order { Order, OrderLine, is_increased }
 import ./shares { is_fair_share, share_out }
 import ./terms { InvoiceId, InvoiceKey, LineCode, OrderId, Request, Tolerance, Usd }
 
+pub type Verdict = accepted(Acceptance) | refused(Refusal)
+
+pub type Acceptance =
+  | ordinary
+  | with_excess  // a final bill for more than its order had left
+  | late_credit  // a credit for an invoice that was paid in an earlier year, which only lapses
+
 pub type Refusal =
   | number_in_use
   | no_such_order
@@ -23,6 +32,10 @@ pub type Refusal =
   | already_paid(InvoiceId)
   | not_paid(InvoiceId)
   | credit_too_large(left: Usd, InvoiceId)
+
+pub fn Verdict.refusal(self) -> Refusal? {
+  if self is :refused(refusal) { refusal } else { none }
+}
 
 pub type Ledger {
   pub readonly lines: Map<LineCode, Line> = Map(),
@@ -91,16 +104,16 @@ pub fn Ledger.set_tolerance(edit self, tolerance: Tolerance) {
   @tolerance = tolerance
 }
 
-// Returns the reason if the request is refused.
-pub fn Ledger.apply(edit self, order: OrderId, request: Request) -> Refusal? {
+pub fn Ledger.apply(edit self, order: OrderId, request: Request) -> Verdict {
   // A request is accepted exactly when it can be. Otherwise nothing changes, and the reason is
   // true.
-  claim (result is none) == (old self).can_apply(order, request)
-  claim if result is not none { identical(self, old self) }
-  claim if result is some(refusal) { @is_reason(refusal, order, request) }
+  claim (result is :accepted(_)) == (old self).can_apply(order, request)
+  claim if result is :refused(_) { identical(self, old self) }
+  claim if result is :refused(refusal) { @is_reason(refusal, order, request) }
 
-  // An accepted request does just what it asks.
-  claim if result is none { is_carried_out(old self, self, order, request) }
+  // An accepted request does just what it asks, and the verdict says how.
+  claim if result is :accepted(_) { is_carried_out(old self, self, order, request) }
+  claim if result is :accepted(acceptance) { acceptance == (old self).acceptance(order, request) }
 
   // No request touches another order or invoice, adds a line, or changes a budget or the tolerance.
   claim keeps_other_orders(old self, self, order)
@@ -125,7 +138,7 @@ pub fn Ledger.apply(edit self, order: OrderId, request: Request) -> Refusal? {
   // Every excess is counted, and nothing takes one off the count. Whenever an order pays one, all
   // of its excesses together are within the tolerance.
   claim @excess_paid(order) - (old self).excess_paid(order)
-    == if result is none { (old self).excess_of(order, request) } else { 0 }
+    == if result is :accepted(_) { (old self).excess_of(order, request) } else { 0 }
   claim if @excess_paid(order) > (old self).excess_paid(order) {
     (old self).is_open(order)
       and @tolerance.allows(@excess_paid(order), (old @orders)[order].amount())
@@ -138,15 +151,15 @@ pub fn Ledger.apply(edit self, order: OrderId, request: Request) -> Refusal? {
       // allow(slow-guard): the same.
       :amend(changes) => @amend(order, changes)
       :partial_bill(amount, invoice) => @pay(order, amount, invoice)
-      :final_bill(amount, invoice) => @settle(order, amount, invoice)
-      :credit(amount, invoice) => @credit(order, amount, invoice)
+      :final_bill(amount, invoice) => return :accepted(@settle(order, amount, invoice))
+      :credit(amount, invoice) => return :accepted(@credit(order, amount, invoice))
       :reopen => @reopen(order)
     }
   } catch refusal {
-    return refusal
+    return :refused(refusal)
   }
 
-  none
+  :accepted(:ordinary)
 }
 
 // Carries every open order forward. Each line starts with no budget of its own.
@@ -225,6 +238,11 @@ pub spec fn is_carried_out(
       identical(after.orders, before.orders) and are_refunded(before, after, order, id, amount)
     :reopen => is_reopened(before, after, order)
   }
+}
+
+pub spec fn Ledger.acceptance(self, order: OrderId, request: Request) -> Acceptance {
+  if @excess_of(order, request) > 0 { return :with_excess }
+  if request is :credit(_, id) and @was_paid_earlier(order, id) { :late_credit } else { :ordinary }
 }
 
 // How much of this year's money the order holds on a line. For a credit, it's how much the invoice

@@ -252,7 +252,7 @@ test "the ledger agrees with a model that follows every cent" (steps: List<Step>
       :year(_) => ledger.start_next_year()
       :line(code, _, _) => ledger.set_budget(code, 0)
       :budget(code, change) => ledger.set_budget(code, ledger.lines[code].budget + change)
-      :request(order, request) => expect ledger.apply(order, request) == refusal
+      :request(order, request) => expect ledger.apply(order, request).refusal() == refusal
       :tolerance(tolerance) => ledger.set_tolerance(tolerance)
     }
 

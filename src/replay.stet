@@ -152,25 +152,18 @@ fn Replay.post(edit self, row: Int, order: OrderId, request: Request) {
     (line.available(), line.lapsed, line.spent)
   })
 
-  has_excess = request is :final_bill(amount, _)
-    and amount > codes.sum(code => @ledger.lines[code].commitment(order).open())
-  is_late_credit = request is :credit(_, id)
-    and @ledger.invoices.get((order, id.key())) is some(invoice)
-    and not invoice.is_this_year
-  refusal = @ledger.apply(order, request)
-  if refusal is some(:number_in_use) { fail Mistake.order_exists(order) }
+  verdict = @ledger.apply(order, request)
+  if verdict is :refused(:number_in_use) { fail Mistake.order_exists(order) }
 
   outcome = Outcome {
     row,
     order,
-    refusal,
+    verdict,
     posting: @old_budget.post(order, request),
-    has_excess,
-    is_late_credit,
     first_disagreement: history.first_disagreement,
   }
 
-  if refusal is some(reason) { @refused.push(Refused { row, order, refusal: reason }) }
+  if verdict is :refused(refusal) { @refused.push(Refused { row, order, refusal }) }
   if outcome.one_sided_bill(request) is some(bill) { @one_sided_bills.push(bill) }
   if outcome.is_disagreement() {
     history.first_disagreement = history.first_disagreement else row

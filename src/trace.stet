@@ -1,6 +1,6 @@
 // Explains differences in available money and in spending. A difference is the old module's figure
 // less the ledger's.
-import ./ledger { Refusal }
+import ./ledger { Refusal, Verdict }
 import ./old_budget { Posting }
 import ./terms { LineCode, OrderId, Request, Usd }
 
@@ -20,17 +20,15 @@ pub data ChargeDifference { row: Int, order: OrderId, code: LineCode, amount: Us
 pub data Outcome {
   row: Int,
   order: OrderId,
-  refusal: Refusal?,
+  verdict: Verdict,
   posting: Posting,
-  has_excess: Bool,          // it's a final bill for more than the ledger had left of the order
-  is_late_credit: Bool,      // it's a credit for an invoice that was paid in an earlier year
   first_disagreement: Int?,  // the first earlier row on which they disagreed about this order
 }
 
 pub fn Outcome.is_disagreement(self) -> Bool {
   // Such a credit only lapses, so the old module misses nothing by not recording it.
-  if @is_late_credit { return false }
-  @posting is :posted_in_part or (@refusal is none) != (@posting is :posted)
+  if @verdict is :accepted(:late_credit) { return false }
+  @posting is :posted_in_part or (@verdict is :accepted(_)) != (@posting is :posted)
 }
 
 // Accounts for what the request added to one line's difference. `lapsed` and `old_released` are how
@@ -43,7 +41,7 @@ pub fn Outcome.explain(self, difference: Usd, lapsed: Usd, old_released: Usd) ->
 
   if difference == 0 { return [] }
   if @is_disagreement() {
-    return [@trace(:disagreement(@refusal, @posting), difference)]
+    return [@trace(:disagreement(@verdict.refusal(), @posting), difference)]
   }
 
   // After a disagreement, the old module may have spent what lapsed, or never held it. It can only
@@ -61,7 +59,7 @@ pub fn Outcome.explain(self, difference: Usd, lapsed: Usd, old_released: Usd) ->
   // the way that they round. They have different rules for an excess.
   cause: Cause = if @first_disagreement is some(row) {
     :earlier_disagreement(row)
-  } else if @has_excess {
+  } else if @verdict is :accepted(:with_excess) {
     :excess
   } else {
     :rounding
@@ -77,20 +75,24 @@ pub fn Outcome.explain(self, difference: Usd, lapsed: Usd, old_released: Usd) ->
 pub fn Outcome.one_sided_bill(self, request: Request) -> Trace? {
   claim (result?.amount else 0)
     == paid(request, @posting is :posted)
-      - paid(request, @refusal is none)
-      + refunded(request, @refusal is none and not @is_late_credit)
+      - paid(request, @verdict is :accepted(_))
+      + refunded(request, @verdict is :accepted(:ordinary | :with_excess))
   claim if result is some(trace) {
     trace.row == @row and trace.order == @order and trace.amount != 0
   }
 
   :partial_bill(amount, _) | :final_bill(amount, _) | :credit(amount, _) = request else return none
   if amount == 0 { return none }
-  cause: Cause = :disagreement(@refusal, @posting)
+  cause: Cause = :disagreement(@verdict.refusal(), @posting)
   if request is :credit(_, _) {
-    return if @refusal is none and not @is_late_credit { @trace(cause, amount) } else { none }
+    return if @verdict is :accepted(:ordinary | :with_excess) {
+      @trace(cause, amount)
+    } else {
+      none
+    }
   }
 
-  match (@posting is :posted, @refusal is none) {
+  match (@posting is :posted, @verdict is :accepted(_)) {
     (true, false) => @trace(cause, amount)
     (false, true) => @trace(cause, -amount)
     else => none
@@ -101,7 +103,7 @@ pub fn Outcome.one_sided_bill(self, request: Request) -> Trace? {
 // their charges only differ by rounding or by an excess.
 pub fn Outcome.compares_charges(self, request: Request) -> Bool {
   request is :partial_bill(_, _) | :final_bill(_, _)
-    and @refusal is none
+    and @verdict is :accepted(_)
     and @posting is :posted
     and @first_disagreement is not none
 }

@@ -2,7 +2,12 @@
 part of ledger
 
 // Refunds some or all of a paid invoice, on an open or a closed order.
-pub fn Ledger.credit(edit self, order: OrderId, amount: Usd, id: InvoiceId) {
+pub fn Ledger.credit(
+  edit self,
+  order: OrderId,
+  amount: Usd,
+  id: InvoiceId,
+) -> ignorable Acceptance {
   require amount > 0
   claim succeeds == old (amount <= @unrefunded(order, id))
   claim if fails { identical(self, old self) }
@@ -10,6 +15,7 @@ pub fn Ledger.credit(edit self, order: OrderId, amount: Usd, id: InvoiceId) {
   claim identical(self, Ledger { ..old self, lines: @lines, invoices: @invoices })
   claim keeps_other_invoices(old self, self, order, id)
   claim if succeeds { are_refunded(old self, self, order, id, amount) }
+  claim if succeeds { result == (old self).acceptance(order, :credit(amount, id)) }
 
   if not @has_order(order) { fail Refusal.no_such_order }
   if not @has_paid(order, id) { fail Refusal.not_paid(id) }
@@ -19,6 +25,7 @@ pub fn Ledger.credit(edit self, order: OrderId, amount: Usd, id: InvoiceId) {
   refunds = invoice.credit(amount)
   is_open = @orders[order].status is :open
   make_refunds(edit @lines, order, refunds, invoice.is_this_year, is_open)
+  if invoice.is_this_year { :ordinary } else { :late_credit }
 }
 
 fn make_refunds(
@@ -86,6 +93,10 @@ fn make_refunds(
 // What the order has paid of an invoice, less its credits.
 pub spec fn Ledger.unrefunded(self, order: OrderId, id: InvoiceId) -> Usd {
   @invoices.get((order, id.key()))?.unrefunded() else 0
+}
+
+pub spec fn Ledger.was_paid_earlier(self, order: OrderId, id: InvoiceId) -> Bool {
+  @invoices.get((order, id.key())) is some(invoice) and not invoice.is_this_year
 }
 
 pub spec fn Ledger.prevents_credit(

@@ -3,7 +3,12 @@ part of ledger
 
 // Pays the final bill, which may be zero, and releases the remainder. An excess that's within the
 // tolerance is first set aside for the order, as an increase would be.
-pub fn Ledger.settle(edit self, order: OrderId, amount: Usd, invoice: InvoiceId? = none) {
+pub fn Ledger.settle(
+  edit self,
+  order: OrderId,
+  amount: Usd,
+  invoice: InvoiceId? = none,
+) -> ignorable Acceptance {
   require amount >= 0
   claim succeeds == old (@can_bill(order, invoice) and @can_settle(order, amount))
   claim if fails { identical(self, old self) }
@@ -13,6 +18,10 @@ pub fn Ledger.settle(edit self, order: OrderId, amount: Usd, invoice: InvoiceId?
   claim if succeeds { is_recorded(old @lines, self, order, invoice, amount) }
   claim if succeeds { @is_closed(order) }
   claim if succeeds { is_remembered(old self, self, order) }
+  claim if succeeds {
+    result == (old self).acceptance(order, :final_bill(amount, invoice))
+  }
+
   claim keeps_other_orders(old self, self, order)
 
   // No line gains more than the order took from this year's budget. Only an excess costs it any,
@@ -30,17 +39,20 @@ pub fn Ledger.settle(edit self, order: OrderId, amount: Usd, invoice: InvoiceId?
   }
 
   @check_billable(order, invoice)
-  @add_excess(order, amount)
+  has_excess = @add_excess(order, amount)
   spec raised = @lines
   @pay(order, amount, invoice)
   spec paid = @lines
   @close(order)
   proof settled_in_steps(old self, raised, paid, @lines, order, amount)
+  if has_excess { :with_excess } else { :ordinary }
 }
 
-// Raises the order to a final bill that's above it, if the tolerance allows that.
-fn Ledger.add_excess(edit self, order: OrderId, bill: Usd) {
+// Raises the order to a final bill that's above it, if the tolerance allows that. Returns whether
+// it did.
+fn Ledger.add_excess(edit self, order: OrderId, bill: Usd) -> Bool {
   proved require @is_open(order)
+  claim if succeeds { result == (old self).tolerates(order, bill) }
   claim fails == old (@tolerates(order, bill) and not @can_settle(order, bill))
   claim if fails Refusal(refusal) {
     refusal is :would_overdraw(_)
@@ -68,12 +80,13 @@ fn Ledger.add_excess(edit self, order: OrderId, bill: Usd) {
   }
 
   excess = bill - @open_shares(order).values().sum()
-  if 0 < excess <= @orders[order].tolerance_left(@tolerance) {
-    shares = share_out(excess, @orders[order].excess_weights())
-    check_changes(@lines, order, shares)
-    make_changes(edit @lines, order, shares)
-    @orders[order].add_excess(shares)
-  }
+  if excess <= 0 or excess > @orders[order].tolerance_left(@tolerance) { return false }
+
+  shares = share_out(excess, @orders[order].excess_weights())
+  check_changes(@lines, order, shares)
+  make_changes(edit @lines, order, shares)
+  @orders[order].add_excess(shares)
+  true
 }
 
 fn Ledger.close(edit self, order: OrderId) {
