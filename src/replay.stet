@@ -5,26 +5,28 @@ import ./ledger { Ledger, Refusal }
 import ./line { Line, Overdraft }
 import ./old_budget { LineProblem, OldBudget, OldLine }
 import ./old_share { OldShare }
+import ./outcome { Outcome }
+import ./spending { ChargeDifference, OneSidedBill, SpendingComparison }
 import ./terms { LineCode, OrderId, Request }
-import ./trace { ChargeDifference, Comparison, Outcome, Trace }
+import ./trace { LineComparison, Trace }
 
 pub data Year {
   number: Int,
   lines: List<YearLine>,
-  spending: Comparison,  // its traces are the bills that only one side paid
+  spending: SpendingComparison,
   charge_differences: List<ChargeDifference>,
   refused: List<Refused>,
   overdrawn_last_year: List<Overdrawn>,
 }
 
-pub data YearLine { old_line: OldLine, line: Line, comparison: Comparison }
+pub data YearLine { old_line: OldLine, line: Line, comparison: LineComparison }
 pub data Refused { row: Int, order: OrderId, refusal: Refusal }
 pub data Overdrawn { code: LineCode, overdraft: Overdraft }
 
 // This is true even if the differences had canceled out by the end of the year.
 pub fn Year.has_differences(self) -> Bool {
   @lines.any(each => not each.comparison.traces.is_empty())
-    or not @spending.traces.is_empty()
+    or not @spending.one_sided_bills.is_empty()
     or not @charge_differences.is_empty()
 }
 
@@ -100,7 +102,7 @@ pub type Replay {
   year: Int? = none,
   refused: List<Refused> = [],                      // in this year
   traces: Map<LineCode, List<Trace>> = Map(),       // in this year
-  one_sided_bills: List<Trace> = [],                // in this year
+  one_sided_bills: List<OneSidedBill> = [],         // in this year
   charge_differences: List<ChargeDifference> = [],  // in this year
   histories: Map<OrderId, OrderHistory> = Map(),
   past_years: List<Year> = [],
@@ -158,13 +160,14 @@ fn Replay.post(edit self, row: Int, order: OrderId, request: Request) {
   outcome = Outcome {
     row,
     order,
+    request,
     verdict,
     posting: @old_budget.post(order, request),
     first_disagreement: history.first_disagreement,
   }
 
   if verdict is :refused(refusal) { @refused.push(Refused { row, order, refusal }) }
-  if outcome.one_sided_bill(request) is some(bill) { @one_sided_bills.push(bill) }
+  if spending.one_sided_bill(outcome) is some(bill) { @one_sided_bills.push(bill) }
   if outcome.is_disagreement() {
     history.first_disagreement = history.first_disagreement else row
   }
@@ -174,7 +177,8 @@ fn Replay.post(edit self, row: Int, order: OrderId, request: Request) {
     line = @ledger.lines[code]
     (available_before, lapsed_before, spent_before) = new_before[at]
     old_gain = old_after[at].available - old_before[at].available
-    traces = outcome.explain(
+    traces = trace.explain(
+      outcome,
       difference: old_gain - (line.available() - available_before),
       lapsed: line.lapsed - lapsed_before,
       old_released: history.old_shares[code].follow(old_before[at], old_after[at]),
@@ -183,7 +187,7 @@ fn Replay.post(edit self, row: Int, order: OrderId, request: Request) {
     @traces.get_or_insert(code, []).append(traces)
 
     amount = (old_after[at].spent - old_before[at].spent) - (line.spent - spent_before)
-    if amount != 0 and outcome.compares_charges(request) {
+    if amount != 0 and spending.compares_charges(outcome) {
       @charge_differences.push(ChargeDifference { row, order, code, amount })
     }
   }
@@ -209,15 +213,15 @@ fn Replay.record_year(edit self, number: Int) {
     code = old_line.code
     line = @ledger.lines[code]
     traces = @traces.swap_remove(code) else []  // A line with no orders this year has no entry.
-    comparison = Comparison.checked(old_line.available, line.available(), traces)
+    comparison = LineComparison.checked(old_line.available, line.available(), traces)
       else fail Untraced { year: number, code }
     lines.push(YearLine { old_line, line, comparison })
   }
 
-  spending = Comparison.checked(
-    old_figure: @old_budget.figures(@ledger.lines.keys()).sum(figures => figures.spent),
-    new_figure: lines.sum(each => each.line.spent),
-    traces: replace(edit @one_sided_bills, []),
+  spending = SpendingComparison.checked(
+    old_spent: @old_budget.figures(@ledger.lines.keys()).sum(figures => figures.spent),
+    new_spent: lines.sum(each => each.line.spent),
+    bills: replace(edit @one_sided_bills, []),
   ) else fail UntracedSpending { year: number }
 
   var charge_differences = replace(edit @charge_differences, [])

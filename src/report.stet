@@ -3,8 +3,9 @@ import unicode
 import ./ledger { Refusal }
 import ./old_budget { OldLine, Posting }
 import ./replay { Year, YearLine }
+import ./spending { ChargeDifference, OneSidedBill }
 import ./terms { OrderId, Usd }
-import ./trace { Cause, ChargeDifference, Trace }
+import ./trace { Cause, Trace }
 
 pub fn balances(year: Year) -> Text {
   var text = "Balances for {year.number}\n\n"
@@ -59,7 +60,7 @@ pub fn comparison(year: Year) -> Text {
   var text = "Available money in {year.number}\n\n"
   text += by_department(year.lines, ["Old module", "New", "Difference"], each => {
     sides = each.comparison
-    [sides.old_figure, sides.new_figure, sides.difference()]
+    [sides.old_available, sides.new_available, sides.difference()]
   })
 
   if not year.has_differences() {
@@ -72,10 +73,9 @@ pub fn comparison(year: Year) -> Text {
     text += trace_table(each.comparison.traces)
   }
 
-  // A bill's wording says which side paid it, so its amount has no sign.
-  bills = year.spending.traces.map(bill => Trace { ..bill, amount: bill.amount.abs() })
+  bills = year.spending.one_sided_bills
   if not bills.is_empty() {
-    text += "\nBills that only one side paid\n" + trace_table(bills)
+    text += "\nBills that only one side paid\n" + bill_table(bills)
   }
 
   if not year.charge_differences.is_empty() {
@@ -89,6 +89,12 @@ pub fn comparison(year: Year) -> Text {
 fn trace_table(traces: [Trace]) -> Text {
   difference_table(
     traces.map(trace => (trace.row, trace.order, trace.amount, explanation(trace.cause)))
+  )
+}
+
+fn bill_table(bills: [OneSidedBill]) -> Text {
+  difference_table(
+    bills.map(bill => (bill.row, bill.order, bill.amount, disagreement(bill.refusal, bill.posting)))
   )
 }
 
@@ -144,14 +150,17 @@ fn table_row(name: Str, fund: Str, cells: [Text]) -> List<Text> {
 
 fn explanation(cause: Cause) -> Text {
   match cause {
-    :disagreement(some(refusal), posting) =>
-      "refused, as {reason(refusal)}, but the old module {old_action(posting)}"
-    :disagreement(none, posting) => "accepted, but the old module {old_action(posting)}"
+    :disagreement(refusal, posting) => disagreement(refusal, posting)
     :earlier_disagreement(row) => "the two sides have disagreed about this order since row {row}"
     :lapse => "released from a previous year's order, and the old module added it to this year"
     :rounding => "the old module rounds the shares of a bill differently"
     :excess => "the old module shares a bill above its order differently"
   }
+}
+
+fn disagreement(refusal: Refusal?, posting: Posting) -> Text {
+  why = refusal else return "accepted, but the old module {old_action(posting)}"
+  "refused, as {reason(why)}, but the old module {old_action(posting)}"
 }
 
 table old_action(posting: Posting) -> Str {

@@ -1,0 +1,19 @@
+// What the two sides did with one request.
+import ./ledger { Verdict }
+import ./old_budget { Posting }
+import ./terms { OrderId, Request }
+
+pub data Outcome {
+  row: Int,
+  order: OrderId,
+  request: read Request,
+  verdict: Verdict,          // the ledger's
+  posting: Posting,          // the old module's
+  first_disagreement: Int?,  // the first earlier row on which they disagreed about this order
+}
+
+pub fn Outcome.is_disagreement(self) -> Bool {
+  // Such a credit only lapses, so the old module misses nothing by not recording it.
+  if @verdict is :accepted(:late_credit) { return false }
+  @posting is :posted_in_part or (@verdict is :accepted(_)) != (@posting is :posted)
+}
