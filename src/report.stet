@@ -177,7 +177,7 @@ table old_action(posting: Posting) -> Str {
 
 fn reason(refusal: Refusal) -> Text {
   match refusal {
-    :number_in_use => "that order number has been used"
+    :number_in_use => panic("a reused order number ends the replay, so no report has one")
     :no_such_order => "there's no such order"
     :already_closed => "the order is closed"
     :not_closed => "the order isn't closed"
