@@ -4,9 +4,11 @@
 import cli
 import io
 import system
+import ./findings { Untraced, UntracedSpending }
 import ./journal { BadRow, Parser }
-import ./replay { EmptyJournal, Mistake, Replay, Untraced, UntracedSpending, Year }
+import ./replay { EmptyJournal, Mistake, Replay }
 import ./report
+import ./year { Year }
 
 // Tracks the money that a city has set aside for its orders. A JOURNAL of - is standard input.
 type Command =

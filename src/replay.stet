@@ -1,67 +1,13 @@
 // Replays a journal through the old module and the ledger, and keeps the figures from the end of
 // each year. The old module holds the budget lines, and the ledger gets each line's budget from it.
+import ./findings { Findings }
 import ./journal { Entry }
-import ./ledger { Ledger, Refusal }
-import ./line { Line, Overdraft }
-import ./old_budget { LineProblem, OldBudget, OldLine }
+import ./ledger { Ledger }
+import ./old_budget { LineProblem, OldBudget }
 import ./old_share { OldShare }
-import ./outcome { Outcome }
-import ./spending { ChargeDifference, OneSidedBill, SpendingComparison }
+import ./outcome { LineEffect, Outcome }
 import ./terms { LineCode, OrderId, Request }
-import ./trace { LineComparison, Trace }
-
-pub data Year {
-  number: Int,
-  lines: List<YearLine>,
-  spending: SpendingComparison,
-  charge_differences: List<ChargeDifference>,
-  refused: List<Refused>,
-  overdrawn_last_year: List<Overdrawn>,
-}
-
-pub data YearLine { old_line: OldLine, line: Line, comparison: LineComparison }
-pub data Refused { row: Int, order: OrderId, refusal: Refusal }
-pub data Overdrawn { code: LineCode, overdraft: Overdraft }
-
-// This is true even if the differences had canceled out by the end of the year.
-pub fn Year.has_differences(self) -> Bool {
-  @lines.any(each => not each.comparison.traces.is_empty())
-    or not @spending.one_sided_bills.is_empty()
-    or not @charge_differences.is_empty()
-}
-
-fn Year.overdrawn(self) -> List<Overdrawn> {
-  claim are_overdrafts_of(result, self)
-
-  @lines.filter_map(each => Overdrawn {
-    code: each.old_line.code,
-    overdraft: try each.line.overdraft(),
-  })
-}
-
-// Every line that ended the year overdrawn is named with its exact overdraft, and no other is.
-spec fn are_overdrafts_of(named: [Overdrawn], year: Year) -> Bool {
-  (every each in year.lines {
-    each.line.balance() >= 0 or any overdrawn in named { is_overdraft_of(overdrawn, each) }
-  })
-    and every overdrawn in named {
-      any each in year.lines { is_overdraft_of(overdrawn, each) }
-    }
-}
-
-spec fn is_overdraft_of(overdrawn: Overdrawn, each: YearLine) -> Bool {
-  each.line.balance() < 0
-    and overdrawn.code == each.old_line.code
-    and overdrawn.overdraft.amount == -each.line.balance()
-}
-
-// Each year is told of the overdrafts of just the one before.
-spec fn passes_overdrafts_on(years: [Year]) -> Bool {
-  every at in 0..years.size {
-    named = years[at].overdrawn_last_year
-    if at == 0 { named.is_empty() } else { are_overdrafts_of(named, years[at - 1]) }
-  }
-}
+import ./year { Year, passes_overdrafts_on }
 
 // An error in the journal itself. Unlike a refused request, it ends the replay.
 pub type Mistake =
@@ -83,13 +29,6 @@ pub fn Mistake.message(self) -> Text {
 
 pub data EmptyJournal {}
 
-// The old module's figure for a line has moved in a way that no order accounts for.
-pub data Untraced { year: Int, code: LineCode }
-
-// The two sides' total spending differs by something other than the bills that only one side paid,
-// over a year or on one bill.
-pub data UntracedSpending { year: Int }
-
 type OrderHistory {
   // Every line that was named is here, since either side may have used any of them.
   old_shares: Map<LineCode, OldShare> = Map(),
@@ -100,10 +39,7 @@ pub type Replay {
   old_budget: OldBudget,
   ledger: Ledger = Ledger.new(),
   year: Int? = none,
-  refused: List<Refused> = [],                      // in this year
-  traces: Map<LineCode, List<Trace>> = Map(),       // in this year
-  one_sided_bills: List<OneSidedBill> = [],         // in this year
-  charge_differences: List<ChargeDifference> = [],  // in this year
+  findings: Findings = Findings.new(),  // of this year
   histories: Map<OrderId, OrderHistory> = Map(),
   past_years: List<Year> = [],
 }
@@ -166,31 +102,26 @@ fn Replay.post(edit self, row: Int, order: OrderId, request: Request) {
     first_disagreement: history.first_disagreement,
   }
 
-  if verdict is :refused(refusal) { @refused.push(Refused { row, order, refusal }) }
-  if spending.one_sided_bill(outcome) is some(bill) { @one_sided_bills.push(bill) }
   if outcome.is_disagreement() {
     history.first_disagreement = history.first_disagreement else row
   }
 
   old_after = @old_budget.figures(codes)
+  var effects = List<LineEffect>()
   for at, code in codes {
     line = @ledger.lines[code]
     (available_before, lapsed_before, spent_before) = new_before[at]
     old_gain = old_after[at].available - old_before[at].available
-    traces = trace.explain(
-      outcome,
+    effects.push(LineEffect {
+      code,
       difference: old_gain - (line.available() - available_before),
+      extra_charge: (old_after[at].spent - old_before[at].spent) - (line.spent - spent_before),
       lapsed: line.lapsed - lapsed_before,
       old_released: history.old_shares[code].follow(old_before[at], old_after[at]),
-    )
-
-    @traces.get_or_insert(code, []).append(traces)
-
-    amount = (old_after[at].spent - old_before[at].spent) - (line.spent - spent_before)
-    if amount != 0 and spending.compares_charges(outcome) {
-      @charge_differences.push(ChargeDifference { row, order, code, amount })
-    }
+    })
   }
+
+  @findings.add(outcome, effects)
 }
 
 fn Replay.start_year(edit self, number: Int) {
@@ -208,38 +139,7 @@ fn Replay.start_year(edit self, number: Int) {
 }
 
 fn Replay.record_year(edit self, number: Int) {
-  var lines = List<YearLine>()
-  for old_line in @old_budget.lines() {
-    code = old_line.code
-    line = @ledger.lines[code]
-    traces = @traces.swap_remove(code) else []  // A line with no orders this year has no entry.
-    comparison = LineComparison.checked(old_line.available, line.available(), traces)
-      else fail Untraced { year: number, code }
-    lines.push(YearLine { old_line, line, comparison })
-  }
-
-  spending = SpendingComparison.checked(
-    old_spent: @old_budget.figures(@ledger.lines.keys()).sum(figures => figures.spent),
-    new_spent: lines.sum(each => each.line.spent),
-    bills: replace(edit @one_sided_bills, []),
-  ) else fail UntracedSpending { year: number }
-
-  var charge_differences = replace(edit @charge_differences, [])
-  charge_differences.sort_by(
-    each => (each.row, @ledger.lines.position(each.code) else panic("no line is removed"))
-  )
-  for bill in charge_differences.chunks_by(each => each.row) {
-    if bill.sum(each => each.amount) != 0 { fail UntracedSpending { year: number } }
-  }
-
-  refused = replace(edit @refused, [])
+  findings = replace(edit @findings, Findings.new())
   overdrawn_last_year = @past_years.last()?.overdrawn() else []
-  @past_years.push(Year {
-    number,
-    lines,
-    spending,
-    charge_differences,
-    refused,
-    overdrawn_last_year,
-  })
+  @past_years.push(findings.into_year(number, @old_budget, @ledger, overdrawn_last_year))
 }

@@ -1,10 +1,11 @@
 import ./both_models { Event, events_of }
+import ./findings { Untraced, UntracedSpending }
 import ./journal { Parser }
 import ./model { without_reused_numbers }
-import ./old_budget { OldFigures, OldModule }
+import ./old_budget { OldFigures, OldLine, OldModule }
 import ./steps { Step, each_journal }
 import ./terms { Usd }
-import ./trace { Cause }
+import ./trace { Cause, Trace }
 
 // A replay of five rows: a year, and two lines with budgets of 1,000 and 500.
 fn city() -> Replay {

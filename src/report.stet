@@ -2,10 +2,10 @@
 import unicode
 import ./ledger { Refusal }
 import ./old_budget { OldLine, Posting }
-import ./replay { Year, YearLine }
 import ./spending { ChargeDifference, OneSidedBill }
 import ./terms { OrderId, Usd }
 import ./trace { Cause, Trace }
+import ./year { Year, YearLine }
 
 pub fn balances(year: Year) -> Text {
   var text = "Balances for {year.number}\n\n"

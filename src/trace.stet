@@ -2,7 +2,7 @@
 // ledger's.
 import ./ledger { Refusal }
 import ./old_budget { Posting }
-import ./outcome { Outcome }
+import ./outcome { LineEffect, Outcome }
 import ./terms { OrderId, Usd }
 
 pub type Cause =
@@ -15,14 +15,14 @@ pub type Cause =
 // Part of a line's difference, and the request that made it.
 pub data Trace { row: Int, order: OrderId, cause: Cause, amount: Usd }
 
-// Accounts for what a request added to one line's difference. `lapsed` and `old_released` are how
-// much carried money the ledger and the old module released there.
-pub fn explain(outcome: Outcome, difference: Usd, lapsed: Usd, old_released: Usd) -> List<Trace> {
-  claim result.sum(trace => trace.amount) == difference
+// Accounts for what a request added to one line's difference.
+pub fn explain(outcome: Outcome, effect: LineEffect) -> List<Trace> {
+  claim result.sum(trace => trace.amount) == effect.difference
   claim every trace in result {
     trace.row == outcome.row and trace.order == outcome.order and trace.amount != 0
   }
 
+  difference = effect.difference
   if difference == 0 { return [] }
   if outcome.is_disagreement() {
     return [
@@ -33,9 +33,9 @@ pub fn explain(outcome: Outcome, difference: Usd, lapsed: Usd, old_released: Usd
   // After a disagreement, the old module may have spent what lapsed, or never held it. It can only
   // have kept carried money that it released itself, and gained on the ledger.
   kept = if outcome.first_disagreement is none {
-    lapsed
+    effect.lapsed
   } else {
-    min(lapsed, difference.clamp(0, old_released))
+    min(effect.lapsed, difference.clamp(0, effect.old_released))
   }
 
   var traces = List<Trace>()
