@@ -4,8 +4,8 @@ import ./findings { Findings }
 import ./journal { Entry }
 import ./ledger { Ledger }
 import ./old_budget { LineProblem, OldBudget }
-import ./old_share { OldShare }
-import ./outcome { LineEffect, Outcome }
+import ./order_history { OrderHistory, figures_of }
+import ./outcome { Outcome }
 import ./terms { LineCode, OrderId, Request }
 import ./year { Year, passes_overdrafts_on }
 
@@ -28,12 +28,6 @@ pub fn Mistake.message(self) -> Text {
 }
 
 pub data EmptyJournal {}
-
-type OrderHistory {
-  // Every line that was named is here, since either side may have used any of them.
-  old_shares: Map<LineCode, OldShare> = Map(),
-  first_disagreement: Int? = none,
-}
 
 pub type Replay {
   old_budget: OldBudget,
@@ -77,51 +71,28 @@ pub fn Replay.finish(take self) -> List<Year> {
 }
 
 fn Replay.post(edit self, row: Int, order: OrderId, request: Request) {
-  for code in request.lines() {
-    if not @ledger.lines.has(code) { fail Mistake.bad_line(code, :no_such_line) }
-  }
+  named = request.lines()
+  @check_lines(named)
+  edit history = @histories.get_or_insert(order, OrderHistory.new())
+  history.add_lines(named)
+  codes = history.lines()
 
-  edit history = @histories.get_or_insert(order, OrderHistory {})
-  for code in request.lines() { _ = history.old_shares.get_or_insert(code, OldShare.new()) }
-  codes = history.old_shares.keys()
-  old_before = @old_budget.figures(codes)
-  new_before = codes.map(code => {
-    line = @ledger.lines[code]
-    (line.available(), line.lapsed, line.spent)
-  })
-
+  before = figures_of(codes, @old_budget, @ledger)
   verdict = @ledger.apply(order, request)
   if verdict is :refused(:number_in_use) { fail Mistake.order_exists(order) }
+  posting = @old_budget.post(order, request)
+  after = figures_of(codes, @old_budget, @ledger)
 
-  outcome = Outcome {
-    row,
-    order,
-    request,
-    verdict,
-    posting: @old_budget.post(order, request),
-    first_disagreement: history.first_disagreement,
-  }
-
-  if outcome.is_disagreement() {
-    history.first_disagreement = history.first_disagreement else row
-  }
-
-  old_after = @old_budget.figures(codes)
-  var effects = List<LineEffect>()
-  for at, code in codes {
-    line = @ledger.lines[code]
-    (available_before, lapsed_before, spent_before) = new_before[at]
-    old_gain = old_after[at].available - old_before[at].available
-    effects.push(LineEffect {
-      code,
-      difference: old_gain - (line.available() - available_before),
-      extra_charge: (old_after[at].spent - old_before[at].spent) - (line.spent - spent_before),
-      lapsed: line.lapsed - lapsed_before,
-      old_released: history.old_shares[code].follow(old_before[at], old_after[at]),
-    })
-  }
-
+  first_disagreement = history.first_disagreement
+  outcome = Outcome { row, order, request, verdict, posting, first_disagreement }
+  effects = history.follow(outcome, before, after)
   @findings.add(outcome, effects)
+}
+
+fn Replay.check_lines(self, codes: [LineCode]) {
+  for code in codes {
+    if not @ledger.lines.has(code) { fail Mistake.bad_line(code, :no_such_line) }
+  }
 }
 
 fn Replay.start_year(edit self, number: Int) {
@@ -130,9 +101,7 @@ fn Replay.start_year(edit self, number: Int) {
     @record_year(ending)
     @old_budget.close_year()
     @ledger.start_next_year()
-    for _, edit history in @histories {
-      for _, edit share in history.old_shares { share.start_next_year() }
-    }
+    for _, edit history in @histories { history.start_next_year() }
   }
 
   @year = number
