@@ -32,7 +32,8 @@ pub fn Findings.add(edit self, outcome: Outcome, effects: [LineEffect]) {
 
   for effect in effects {
     code = effect.code
-    @traces.get_or_insert(code, []).append(trace.explain(outcome, effect))
+    traces = trace.explain(outcome, effect)
+    if not traces.is_empty() { @traces.get_or_insert(code, []).append(traces) }
     if effect.extra_charge != 0 and spending.compares_charges(outcome) {
       @charge_differences.push(ChargeDifference { row, order, code, amount: effect.extra_charge })
     }
@@ -71,7 +72,7 @@ fn checked_lines(
   for old_line in old_budget.lines() {
     code = old_line.code
     line = ledger.lines[code]
-    own_traces = traces.swap_remove(code) else []  // A line with no orders this year has no entry.
+    own_traces = traces.swap_remove(code) else []  // A line that never differed has no entry.
     comparison = LineComparison.checked(old_line.available, line.available(), own_traces)
       else fail Untraced { year, code }
     lines.push(YearLine { old_line, line, comparison })

@@ -40,7 +40,8 @@ pub fn OrderHistory.start_next_year(edit self) {
   for _, edit share in @old_shares { share.start_next_year() }
 }
 
-// Takes the figures from either side of a request, and returns what it did to each line.
+// Takes the figures for `lines()` from either side of a request, and returns what it did to each
+// line.
 pub fn OrderHistory.follow(
   edit self,
   outcome: Outcome,
@@ -50,6 +51,7 @@ pub fn OrderHistory.follow(
   if outcome.is_disagreement() { @first_disagreement = @first_disagreement else outcome.row }
 
   var effects = List<LineEffect>()
+  effects.reserve(before.size)
   for at, was in before {
     now = after[at]
     old_gain = now.old_module.available - was.old_module.available
@@ -59,7 +61,7 @@ pub fn OrderHistory.follow(
       difference: old_gain - (now.ledger.available - was.ledger.available),
       extra_charge: old_charge - (now.ledger.spent - was.ledger.spent),
       lapsed: now.ledger.lapsed - was.ledger.lapsed,
-      old_released: @old_shares[was.code].follow(was.old_module, now.old_module),
+      old_released: @old_shares.value_at(at).follow(was.old_module, now.old_module),
     })
   }
 

@@ -5,7 +5,7 @@ import ./terms { LineCode, OrderId, Request, Usd }
 
 pub data Outcome {
   row: Int,
-  order: OrderId,
+  order: read OrderId,
   request: read Request,
   verdict: Verdict,          // the ledger's
   posting: Posting,          // the old module's

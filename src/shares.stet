@@ -2,9 +2,9 @@
 import ./terms { LineCode, Usd }
 
 // Odd cents go to the lines that rounding down cost most, and on a tie to the earlier one.
-pub fn share_out(amount: Usd, weights: Map<LineCode, Usd>) -> Map<LineCode, Usd> {
+pub fn share_out(amount: Usd, take weights: Map<LineCode, Usd>) -> Map<LineCode, Usd> {
   require amount > 0
-  claim are_shares_of(result, amount, weights)
+  claim are_shares_of(result, amount, old weights)
 
   parts = amount.split_by_weights(weights.values().map(weight => weight.units))
     else panic("some line has a weight, and none is negative")
@@ -14,15 +14,15 @@ pub fn share_out(amount: Usd, weights: Map<LineCode, Usd>) -> Map<LineCode, Usd>
     parts[i] >= 0 and is_fair_share(parts[i], amount, weights[codes[i]], weights.values().sum())
   }
 
-  var shares = Map<LineCode, Usd>()
-  for at, code in weights.keys() {
-    invariant every each: LineCode { shares.has(each) == codes[..at].has(each) }
+  var shares = weights  // Each weight is overwritten, which is quicker than building another map.
+  for at, part in parts {
+    invariant shares.keys() == codes
     invariant every i in 0..at { shares[codes[i]] == parts[i] }
-    invariant shares.values().sum() == parts[..at].sum()
 
-    shares[code] = parts[at]
+    shares.value_at(at) = part
   }
 
+  prove shares.values() == parts
   shares
 }
 

@@ -45,6 +45,7 @@ pub fn Ledger.open_shares(self, order: OrderId) -> Map<LineCode, Usd> {
 
   own_lines = @orders[order].lines
   var shares = Map<LineCode, Usd>()
+  shares.reserve(own_lines.size)
   for code, _ in own_lines {
     invariant every each: LineCode {
       shares.has(each) == (own_lines.has(each) and not _rest.has(each))
@@ -73,6 +74,7 @@ fn make_payments(
   claim are_paid(old lines, lines, order, result)
 
   var payments = Map<LineCode, Payment>()
+  payments.reserve(shares.size)
   for code, share in shares {
     invariant total_spent(lines) + _rest.entry_list().sum(entry => entry.value)
       == total_spent(old lines) + shares.values().sum()
