@@ -10,7 +10,7 @@ import ./line {
   Commitment, Line, Payment, is_carried_over, is_lapsed, is_same_but_for_budget, is_unused,
   keeps_others,
 }
-import ./order { Order, OrderLine, is_increased }
+import ./order { Order, OrderLine, is_a_year_older, is_increased }
 import ./shares { is_fair_share, share_out }
 import ./terms { InvoiceId, InvoiceKey, LineCode, OrderId, Request, Tolerance, Usd }
 
@@ -45,7 +45,9 @@ pub type Ledger {
 }
   // Only an open order holds money, and it knows every line where it does.
   claim every code, line in @lines {
-    every order, _ in line.commitments { @is_open(order) and @orders[order].lines.has(code) }
+    every order, _ in line.commitments {
+      @orders.has(order) and @orders[order].status is :open and @orders[order].lines.has(code)
+    }
   }
 
   // An order's lines all exist, so a bill or a reopening always finds them.
@@ -175,17 +177,28 @@ pub fn Ledger.start_next_year(edit self) {
     @invoices.has(key) and identical(@invoices[key], Invoice { ..invoice, is_this_year: false })
   }
 
-  // So is every order. An open one stays open, and any other was now closed in an earlier year.
+  // So is every order.
   claim every order, _ in @orders { (old @orders).has(order) }
   claim every order, record in old @orders {
-    @orders.has(order)
-      and identical(@orders[order].lines, record.lines)
-      and @orders[order].status == if record.status is :open { :open } else { :closed_earlier }
+    @orders.has(order) and is_a_year_older(record, @orders[order])
   }
 
   for _, edit line in @lines { line.start_next_year() }
   for _, edit invoice in @invoices { invoice.is_this_year = false }
-  for _, edit record in @orders { record.start_next_year() }
+  for _, edit record in @orders {
+    invariant every order, before in old @orders {
+      @orders.has(order)
+        and if _rest.has(order) {
+          identical(@orders[order], before)
+        } else {
+          is_a_year_older(before, @orders[order])
+        }
+    }
+
+    record.start_next_year()
+  }
+
+  prove every _, record in @orders { record.status is not :closed_this_year }
 }
 
 pub fn Ledger.has_order(self, order: OrderId) -> Bool { @orders.has(order) }

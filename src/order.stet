@@ -66,6 +66,8 @@ pub fn Order.add_excess(edit self, shares: Map<LineCode, Usd>) {
 }
 
 pub fn Order.start_next_year(edit self) {
+  claim is_a_year_older(old self, self)
+
   if @status is :closed_this_year { @status = :closed_earlier }
 }
 
@@ -128,4 +130,10 @@ pub spec fn is_increased(before: OrderLine, after: OrderLine, amount: Usd, exces
   after.amount == before.amount + amount
     and after.excess == before.excess + excess
     and after.released == before.released
+}
+
+// An open order stays open, any other was now closed in an earlier year, and no amount changes.
+pub spec fn is_a_year_older(before: Order, after: Order) -> Bool {
+  identical(after.lines, before.lines)
+    and if before.status is :open { after.status is :open } else { after.status is :closed_earlier }
 }

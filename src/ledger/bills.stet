@@ -21,6 +21,14 @@ pub fn Ledger.pay(edit self, order: OrderId, amount: Usd, invoice: InvoiceId? = 
   if amount == 0 { return }
 
   payments = make_payments(edit @lines, order, share_out(amount, held))
+  prove every code, line in @lines {
+    (old @lines).has(code) and keeps_others((old @lines)[code], line, order)
+  }
+
+  prove every code, line in @lines {
+    not line.commitments.has(order) or @orders[order].lines.has(code)
+  }
+
   if invoice is some(id) { @invoices[(order, id.key())] = Invoice { payments } }
 }
 

@@ -21,6 +21,12 @@ pub fn Ledger.place(edit self, order: OrderId, shares: Map<LineCode, Usd>) {
   if @has_order(order) { fail Refusal.number_in_use }
   check_changes(@lines, order, shares)
   make_changes(edit @lines, order, shares)
+  prove every code, line in @lines {
+    (old @lines).has(code) and keeps_others((old @lines)[code], line, order)
+  }
+
+  prove every code, line in @lines { shares.has(code) or not line.commitments.has(order) }
+
   var record = Order {}
   record.amend(shares)
   @orders[order] = record

@@ -19,12 +19,28 @@ pub fn Ledger.credit(
 
   if not @has_order(order) { fail Refusal.no_such_order }
   if not @has_paid(order, id) { fail Refusal.not_paid(id) }
+  prove every code, line in @lines {
+    @paid_from_budget(order, id, code) <= line.spent - line.spent_carried
+  }
+
   edit invoice = @invoices[(order, id.key())]
   if amount > invoice.left() { fail Refusal.credit_too_large(invoice.left(), id) }
 
   refunds = invoice.credit(amount)
+  prove every code, refund in refunds {
+    refund.current <= (old @invoices)[(order, id.key())].paid_on(code).current
+  }
+
   is_open = @orders[order].status is :open
   make_refunds(edit @lines, order, refunds, invoice.is_this_year, is_open)
+  prove every code, line in @lines {
+    (old @lines).has(code) and keeps_others((old @lines)[code], line, order)
+  }
+
+  prove every code, line in @lines {
+    not line.commitments.has(order) or (is_open and @orders[order].lines.has(code))
+  }
+
   if invoice.is_this_year { :ordinary } else { :late_credit }
 }
 

@@ -83,8 +83,23 @@ fn Ledger.add_excess(edit self, order: OrderId, bill: Usd) -> Bool {
   if excess <= 0 or excess > @orders[order].tolerance_left(@tolerance) { return false }
 
   shares = share_out(excess, @orders[order].excess_weights())
+  prove every code: LineCode { shares.has(code) == @orders[order].lines.has(code) }
+  prove every code, share in shares { is_fair_excess(share, excess, @orders[order], code) }
+  prove @orders[order].amount() + @orders[order].excess_paid() > 0
+  prove every code: LineCode {
+    is_fair_excess(shares.get(code) else 0, excess, @orders[order], code)
+  }
+
   check_changes(@lines, order, shares)
   make_changes(edit @lines, order, shares)
+  prove every code, line in @lines {
+    (old @lines).has(code) and keeps_others((old @lines)[code], line, order)
+  }
+
+  prove every code, line in old @lines {
+    @lines.has(code) and line.balance() - @lines[code].balance() == (shares.get(code) else 0)
+  }
+
   @orders[order].add_excess(shares)
   true
 }
@@ -275,14 +290,14 @@ pub spec fn is_remembered(before: Ledger, after: Ledger, order: OrderId) -> Bool
 
 // The order now holds just the bill, and each line has added its share out of what was available.
 spec fn are_raised(before: Ledger, after: Map<LineCode, Line>, order: OrderId, bill: Usd) -> Bool {
-  record = before.orders.get(order) else return false
+  if not before.is_open(order) { return false }
   excess = bill - total_held(before.lines, order)
   total_held(after, order) == bill and every code, line in before.lines {
     part = line.balance() - (after.get(code) else line).balance()
     after.has(code)
       and is_changed(line, after[code], order, part)
       and 0 <= part <= max(line.balance(), 0)
-      and is_fair_excess(part, excess, record, code)
+      and is_fair_excess(part, excess, before.orders[order], code)
   }
 }
 
