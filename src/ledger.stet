@@ -107,8 +107,7 @@ pub fn Ledger.set_tolerance(edit self, tolerance: Tolerance) {
 }
 
 pub fn Ledger.apply(edit self, order: OrderId, request: Request) -> Verdict {
-  // A request is accepted exactly when it can be. Otherwise nothing changes, and the reason is
-  // true.
+  // A request is accepted exactly when it can be. A refusal is true, and changes nothing.
   claim (result is :accepted(_)) == (old self).can_apply(order, request)
   claim if result is :refused(_) { identical(self, old self) }
   claim if result is :refused(refusal) { @is_reason(refusal, order, request) }
@@ -177,7 +176,7 @@ pub fn Ledger.start_next_year(edit self) {
     @invoices.has(key) and identical(@invoices[key], Invoice { ..invoice, is_this_year: false })
   }
 
-  // So is every order.
+  // Every order is kept too.
   claim every order, _ in @orders { (old @orders).has(order) }
   claim every order, record in old @orders {
     @orders.has(order) and is_a_year_older(record, @orders[order])
@@ -299,6 +298,14 @@ pub spec fn keeps_other_orders(before: Ledger, after: Ledger, order: OrderId) ->
   every other: OrderId {
     other == order or identical(after.orders.get(other), before.orders.get(other))
   }
+}
+
+spec fn keeps_other_commitments(
+  before: Map<LineCode, Line>,
+  after: Map<LineCode, Line>,
+  order: OrderId,
+) -> Bool {
+  every code, line in after { before.has(code) and keeps_others(before[code], line, order) }
 }
 
 pub spec fn keeps_other_invoices(

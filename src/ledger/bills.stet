@@ -22,10 +22,6 @@ pub fn Ledger.pay(edit self, order: OrderId, amount: Usd, invoice: InvoiceId? = 
 
   payments = make_payments(edit @lines, order, share_out(amount, held))
   prove every code, line in @lines {
-    (old @lines).has(code) and keeps_others((old @lines)[code], line, order)
-  }
-
-  prove every code, line in @lines {
     not line.commitments.has(order) or @orders[order].lines.has(code)
   }
 
@@ -80,6 +76,7 @@ fn make_payments(
   claim every code: LineCode { result.has(code) == shares.has(code) }
   claim every code, paid in result { paid.carried + paid.current == shares[code] }
   claim are_paid(old lines, lines, order, result)
+  claim keeps_other_commitments(old lines, lines, order)
 
   var payments = Map<LineCode, Payment>()
   payments.reserve(shares.size)

@@ -21,10 +21,6 @@ pub fn Ledger.place(edit self, order: OrderId, shares: Map<LineCode, Usd>) {
   if @has_order(order) { fail Refusal.number_in_use }
   check_changes(@lines, order, shares)
   make_changes(edit @lines, order, shares)
-  prove every code, line in @lines {
-    (old @lines).has(code) and keeps_others((old @lines)[code], line, order)
-  }
-
   prove every code, line in @lines { shares.has(code) or not line.commitments.has(order) }
 
   var record = Order {}
@@ -75,6 +71,7 @@ fn check_changes(lines: Map<LineCode, Line>, order: OrderId, changes: Map<LineCo
 fn make_changes(edit lines: Map<LineCode, Line>, order: OrderId, changes: Map<LineCode, Usd>) {
   proved require every code, _ in changes { lines.has(code) }
   claim are_changed(old lines, lines, order, changes)
+  claim keeps_other_commitments(old lines, lines, order)
   claim total_spent(lines) == total_spent(old lines)
   claim total_held(lines, order) == total_held(old lines, order) + changes.values().sum()
 

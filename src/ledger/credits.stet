@@ -34,10 +34,6 @@ pub fn Ledger.credit(
   is_open = @orders[order].status is :open
   make_refunds(edit @lines, order, refunds, invoice.is_this_year, is_open)
   prove every code, line in @lines {
-    (old @lines).has(code) and keeps_others((old @lines)[code], line, order)
-  }
-
-  prove every code, line in @lines {
     not line.commitments.has(order) or (is_open and @orders[order].lines.has(code))
   }
 
@@ -61,6 +57,7 @@ fn make_refunds(
         and refund.current <= lines[code].spent - lines[code].spent_carried)
   }
 
+  claim keeps_other_commitments(old lines, lines, order)
   claim every code: LineCode {
     if refunds.get(code) is some(refund) {
       lines.has(code)

@@ -92,10 +92,6 @@ fn Ledger.add_excess(edit self, order: OrderId, bill: Usd) -> Bool {
 
   check_changes(@lines, order, shares)
   make_changes(edit @lines, order, shares)
-  prove every code, line in @lines {
-    (old @lines).has(code) and keeps_others((old @lines)[code], line, order)
-  }
-
   prove every code, line in old @lines {
     @lines.has(code) and line.balance() - @lines[code].balance() == (shares.get(code) else 0)
   }
