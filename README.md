@@ -1,43 +1,102 @@
 # Money Already Spoken For
 
-`spoken-for` tracks the money that a city has set aside for its orders, through amendments, bills,
-credits and year end. It takes that job over from the budget office's older C module, which is in
-legacy/ and still holds the budget lines. It replays a journal through both, and traces each
-difference in available money or spending to an order.
+A city sets money aside when it orders something, and releases what's left after the final bill.
+`spoken-for` keeps track of that money, so that each department knows what it can still spend.
 
-    stet release -o out/spoken-for    # needs a C compiler; keep the folder out/ together
-    out/spoken-for balances examples/city.journal
-    out/spoken-for compare examples/city.journal
+It takes that job over from the budget office's *old module*, which is written in C, is in legacy/, and
+still holds the budget lines. The new record of orders and their money is called the *ledger*. You give
+the program a *journal*, which is a text file of budgets, orders and bills. It replays the journal
+through both the old module and the ledger, and traces each difference between them to an order.
 
-- `balances` shows what each department and line can still spend, the orders that are still open,
-  and the requests that were refused. Available is Budget + Carried - Spent - Committed. Carried is
-  earlier years' money for their own orders. What they release moves from there to Lapsed, which
-  also gets any credit for an earlier year's invoice.
-  It ends with any lines that the year before left overdrawn, and how much of each overdraft was
-  carried in open orders. That isn't charged to the new year: covering it is the council's decision.
-- `compare` shows the available money on both sides, and the journal rows behind each difference. A
-  positive difference is money that only the old module would let a department spend. Each year then
-  lists any bills that only one side paid, which count as differences too. The old module can't record
-  a credit, so one for this year's invoice is listed there, as paid by the old module alone. Nor can
-  it reopen an order, so an accepted `reopen` is a disagreement, traced where it moves available money.
-  Last come the bills that both sides paid but charged differently, on orders that they had already
-  disagreed about. Each line whose charge differs has a row, and those count as differences as well.
+## An example
+Build the program from the top of this project. That needs Stet and a C compiler. If you move the
+program afterward, move the whole folder out/.
+
+    stet release -o out/spoken-for
+
+This journal is examples/short.journal. PO-1 is split between two funds, and is partly paid. PO-2 asks
+for more than MAINS has left. PO-3 costs less than was set aside for it.
 
 ```
-ENGINES differs by -30,000.00
-  row 49  PO-103   15,000.00  released from a previous year's order, and the old module added it to this year
-  row 49  PO-103   25,000.00  the two sides have disagreed about this order since row 27
-  row 50  PO-201  -70,000.00  refused, as it would overdraw ENGINES, but the old module posted it
+year 2026
+line PAVING General Streets
+line MAINS Water Utilities
+budget PAVING 1,000
+budget MAINS 500
+order PO-1 PAVING 600 MAINS 300
+bill PO-1 300 INV-1
+order PO-2 PAVING 100 MAINS 250
+order PO-3 PAVING 150
+final PO-3 120 INV-2
 ```
 
-Both report on every year in the journal, and save nothing. A journal of `-` is standard input. The
-exit code is 1 if `compare` found a difference, 2 for a mistake in the journal or the command line,
-and 3 if output was lost or a difference couldn't be traced. Otherwise it's 0, even with refusals.
+The `balances` command shows what each department and line can still spend, the orders that are still
+open, and the requests that the ledger refused.
+
+```
+$ out/spoken-for balances examples/short.journal
+Balances for 2026
+
+Department and line  Fund       Budget  Carried   Spent  Committed  Available  Lapsed
+Streets                       1,000.00     0.00  320.00     400.00     280.00    0.00
+  PAVING             General  1,000.00     0.00  320.00     400.00     280.00    0.00
+Utilities                       500.00     0.00  100.00     200.00     200.00    0.00
+  MAINS              Water      500.00     0.00  100.00     200.00     200.00    0.00
+All departments               1,500.00     0.00  420.00     600.00     480.00    0.00
+
+Still committed  Order  Amount  Of which carried
+  PAVING         PO-1   400.00              0.00
+  MAINS          PO-1   200.00              0.00
+
+Refused
+  row 8, PO-2: it would overdraw MAINS
+```
+
+The `compare` command shows the available money on both sides, and the journal rows behind each
+difference. The ledger's column is headed New. Here the ledger refused all of PO-2, while the old module
+set aside the part that fit.
+
+```
+$ out/spoken-for compare examples/short.journal
+Available money in 2026
+
+Department and line  Fund     Old module     New  Difference
+Streets                           180.00  280.00     -100.00
+  PAVING             General      180.00  280.00     -100.00
+Utilities                         200.00  200.00        0.00
+  MAINS              Water        200.00  200.00        0.00
+All departments                   380.00  480.00     -100.00
+
+PAVING differs by -100.00
+  row 8  PO-2  -100.00  refused, as it would overdraw MAINS, but the old module posted part of it
+```
+
+## Reading the reports
+Both commands report on every year in the journal, and save nothing. A journal of `-` is standard input.
+
+In `balances`, Available is Budget + Carried - Spent - Committed. Carried is earlier years' money for
+their own orders. What those orders release moves from there to Lapsed, and can't be spent. A year's
+report ends with any lines that the year before left overdrawn, and how much of each overdraft was
+carried in open orders. An overdraft changes none of the new year's figures, since covering it is the
+council's decision.
+
+In `compare`, a positive difference is money that only the old module would let a department spend. The
+two sides *disagree* about an order when one carries out a request for it and the other doesn't, or does
+so only in part. The old module can't reopen an order, so an accepted `reopen` is a disagreement, which
+is traced where it moves available money. A year may end with two lists, which count as differences too.
+- The first has the bills that only one side paid. The old module can't record a credit, so one for this
+  year's invoice is listed there, as paid by the old module alone.
+- The second has the bills that both sides paid but charged differently, on orders that they had already
+  disagreed about. Each line whose charge differs has a row.
+
+The exit code is 1 if `compare` found a difference, 2 for a mistake in the journal or the command line,
+and 3 if output was lost or a difference couldn't be traced. If the old module's process is killed during
+a replay, there's no report, and the exit code is 101. Otherwise it's 0, even if requests were refused.
 
 ## The journal
-A journal is a text file with one entry on each row, in the order that things happened. Blank rows
-and rows that start with `#` are skipped. Amounts are in dollars, as in `1250` or `1,250.75`. Every
-row, even a comment, has to be UTF-8 with no control character but the tab.
+A journal has one entry on each row, in the order that things happened. Blank rows and rows that start
+with `#` are skipped. Amounts are in dollars, as in `1250` or `1,250.75`. Every row, even a comment,
+has to be UTF-8 with no control character but the tab.
 
 A comment needs its own row: a word that's just `#` makes any other row malformed. As part of a word,
 it's ordinary text, as in `Fire Station #2` or the invoice `#7`.
@@ -72,78 +131,50 @@ A `reopen` is refused if it would overdraw a line, as when the released money ha
 Carried money that was released this year comes back from Lapsed. The rest comes out of this year's
 available money, and so does all of it if the order was closed in an earlier year.
 
+## Before you enter a journal
 **Check that a journal is whole, and has no row twice.** An unnumbered bill can still be paid twice, if
 its order has that much left. A partial credit can still be taken twice, if its invoice has that much
 left. Any one word after a bill's amount is its number, so `bill PO-1 1 200` pays 1.00. A last row
 that's cut short is believed if it still makes sense, as when `final PO-1 850` becomes `final PO-1 8`.
 
+**To correct a final bill that was paid this year,** enter `reopen`, then `credit`, then the right bill.
+A credit that's entered while the order is closed isn't held again, so the order may have too little
+left for that bill.
+
+**Leave out a refund of a payment that only the old module made,** such as its second payment of an
+invoice. As a `credit`, it would come off the real payment.
+
 ## What's proved
-These hold for the new ledger, in src/ledger.stet and the modules that it uses, as the command calls it.
-A *request* is an order, an amendment, a bill, a cancellation, a credit or a `reopen`. Money that
-*lapses* can't be spent.
+Stet proves these rules of the ledger for every input. A *request* is an order, an amendment, a bill, a
+cancellation, a credit or a `reopen`. `stet prove --list-claims` lists the claims in full.
 
-**Available money**
-- A line's available money is its budget plus what was carried, less its spending and what open orders
-  hold there, to the cent. It's never more than this year's budget.
-- No request overdraws a line, changes a budget or touches another order. None makes more money
-  available than its order took from this year's budget.
-- A refused request changes nothing, and the reason given is true.
-- Setting a line's budget changes no other line, no order, and nothing that's spent, carried or lapsed.
-  A cut can still overdraw the line.
+- **The figures add up.** A line's available money is its budget plus what was carried, less its
+  spending and what open orders hold there, to the cent.
+- **No request overdraws a line,** changes a budget or touches another order. A budget cut can still
+  overdraw a line.
+- **A request is refused only for a true reason,** and then changes nothing. An accepted order or
+  amendment changes what its order holds by just the amounts given.
+- **A bill adds exactly its amount to spending.** It's paid from what its order holds, apart from any
+  excess. Whenever an order pays an excess, all of its excesses together are within the tolerance then
+  in force. No order pays an invoice number twice, unless it was credited in full between.
+- **Shares are in proportion.** Each line's share of a bill, an excess or a credit is less than a cent
+  from exact. No line gets back more of an invoice than it paid.
+- **An earlier year's money never enlarges this year's budget.** An open order keeps all that it holds
+  across year end, and a closed order holds nothing. No release, credit or reopening turns an earlier
+  year's money into this year's.
+- **A reopened order holds exactly what its latest closing released** on each line. Reopening changes no
+  spending and no invoice.
 
-**Orders**
-- A new order is accepted exactly when its number is unused and every line has its share available.
-- The replay never gets past an order that has an accepted order's number (src/replay.stet).
-- An amendment is accepted exactly when its order is open, each increase is available, and no decrease
-  is more than the order has left on that line.
-- Each changes what the order holds by just the amounts given.
-
-**Bills**
-- A bill is accepted exactly when its order is open, hasn't paid its invoice number, and has that much
-  left. A final bill may also have an excess within the tolerance, if every line has its part available.
-- Whenever an order pays an excess, all of its excesses together are within the tolerance then in force.
-  No reopening, credit or year end takes one off that total.
-- Only an amendment or a paid excess changes an order's amount. The tolerance goes by that amount
-  without the excesses.
-- A bill adds exactly its amount to spending. It's paid from what its order holds, carried money first
-  on each line. Only an excess comes out of available money, once the order has paid all that it held.
-- A partial bill leaves its order open. A final bill closes it: of what's left, this year's money is
-  available again, and carried money lapses.
-- Each line's share of a bill, an excess or a credit is less than a cent from its exact proportion.
-- No order pays an invoice number twice, in any year or in either case of its letters, unless it was
-  credited in full between.
-
-**Credits**
-- A credit is accepted exactly when that much is left of its invoice, and takes just that much off it.
-- No line gets back more than it paid of the invoice. On each line, this year's money comes back first.
-- A credit for this year's invoice lowers spending. An open order holds the money again, carried money
-  as carried. A closed order stays closed: this year's money is available again, and the rest lapses.
-- A credit for an earlier year's invoice all lapses, and changes no other figure.
-- A credit never turns an earlier year's money into this year's.
-
-**Reopening**
-- On each line, a reopened order holds exactly what its latest closing released. Its amount is as it
-  was, plus that line's part of any excess. No spending or invoice changes.
-- Reopening makes no money. Carried money that the closing let lapse this year comes back as carried.
-  The rest comes out of this year's available money.
-- A `reopen` is accepted exactly when its order is closed, and each line has enough available for
-  what it must give of this year's money.
-
-**Year end**
-- Every open order keeps all that it held, and none of that counts as the new year's money. A closed
-  order holds nothing.
-- A line has an overdraft exactly when it has less than nothing available, and of just that much. The
-  part that's put down to open orders is the overdraft, or this year's money that they hold if that's
-  less. The rest has been spent.
-- Every line that's recorded as ending a year overdrawn, and no other, is passed to the next year with
-  the exact amount (src/replay.stet). Recording the lines, and passing on the part that's in open
-  orders, is only tested.
+Two rules of the replay are proved too. It never gets past an order that has an accepted order's number.
+And every line that it records as ending a year overdrawn, and no other, is passed to the next year with
+the exact amount.
 
 **Where the proofs stop.** Reading the journal, handing its rows and the old module's budgets to the
-ledger, and printing the reports are only tested. Nor do the proofs rule out a crash. The ledger stops
-the program if a sum overflows, or if it's given an unknown line, a share or a credit that isn't
-positive, or a negative bill. That the journal's checks keep those out is only tested. So is that an
-order's amount as amended is never negative on a line.
+ledger, and printing the reports are only tested. So are recording each year's lines, and passing on the
+part of an overdraft that's in open orders. Nor do the proofs rule out a crash. The ledger stops the
+program if a sum overflows, or if it's given an unknown line, a share or a credit that isn't positive,
+or a negative bill. That the journal's checks keep those out is only tested. So is that an order's
+amount on a line, with its excesses there, is never negative.
 
 ## What's checked on every run
 If any of these fails, nothing is reported.
@@ -169,4 +200,5 @@ each cent by the ledger's rules, and the other has the old module's five habits.
 
 Examples test malformed journals, how the columns line up, and exit codes 2 and 3. test/large.sh
 replays 100,000 orders on 2,000 lines, with invoice numbers, tolerances, credits and reopenings. By
-hand, a million such orders took under a minute, and about 1.6 GB.
+hand, a million such orders took under a minute, and about 1.6 GB. test/largest_amounts.sh tries the
+largest amounts that a journal may have.

@@ -5,6 +5,8 @@ import server/scenarios { CommandResult, run_command }
 pub const city_journal: [u8] = embed "../examples/city.journal"
 const city_balances: [u8] = embed "../examples/city.balances"
 const city_comparison: [u8] = embed "../examples/city.comparison"
+const short_journal: [u8] = embed "../examples/short.journal"
+const readme: [u8] = embed "../README.md"
 
 // Openings for a journal, of three, five and four rows.
 pub const two_lines = "year 2026\nline PAVING General Streets\nline MAINS Water Utilities\n"
@@ -32,6 +34,13 @@ test "the example's balances" with scenarios {
 test "the example's comparison" with scenarios {
   expect run_tool("compare city", files: [("city", city_journal)])
     == CommandResult { exit_code: 1, stdout: city_comparison.utf8_lossy() }
+}
+
+test "README.md shows its journal and both of its reports whole" with scenarios {
+  arguments = "{each("balances", "compare")} examples/short.journal"
+  outcome = run_tool(arguments, files: [("examples/short.journal", short_journal)])
+  expect readme.contains("```\n{short_journal.utf8_lossy()}```")
+  expect readme.contains("```\n$ out/spoken-for {arguments}\n{outcome.stdout}```")
 }
 
 test "a journal may have CRLF, tabs, extra spaces and no last line ending" with scenarios {
