@@ -128,8 +128,9 @@ share one tolerance, whichever year they were paid in, credited or not. They are
 that the percentage is of. A bill within what its order has left needs no tolerance.
 
 A `reopen` is refused if it would overdraw a line, as when the released money has since been used.
-Carried money that was released this year comes back from Lapsed. The rest comes out of this year's
-available money, and so does all of it if the order was closed in an earlier year.
+Carried money that was released this year comes back from Lapsed, and lapses again if it isn't spent.
+The rest comes out of this year's available money, and so does all of it if the order was closed in an
+earlier year.
 
 ## Before you enter a journal
 **Check that a journal is whole, and has no row twice.** An unnumbered bill can still be paid twice, if
