@@ -20,7 +20,18 @@ pub fn Ledger.pay(edit self, order: OrderId, amount: Usd, invoice: InvoiceId? = 
   if amount > left { fail Refusal.bill_too_large(left) }
   if amount == 0 { return }
 
-  payments = make_payments(edit @lines, order, share_out(amount, held))
+  shares = share_out(amount, held)
+
+  // The other lines hold nothing, so nothing is their fair share.
+  prove every code, line in @lines {
+    is_fair_share(shares.get(code) else 0, amount, held_on(line, order), left)
+  }
+
+  payments = make_payments(edit @lines, order, shares)
+  prove every code, line in old @lines {
+    @lines.has(code) and @lines[code].spent - line.spent == (shares.get(code) else 0)
+  }
+
   prove every code, line in @lines {
     not line.commitments.has(order) or @orders[order].lines.has(code)
   }
